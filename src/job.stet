@@ -1,0 +1,79 @@
+// What the scaffolder supplies: the building front, the stock and the rules for ties. Lengths are
+// whole millimeters, measured from the wall's left end and from the ground.
+import json { Json }
+
+// Ten kilometers. The search keeps a table with a row for each millimeter of the wall, so a length
+// given in the wrong unit could otherwise fill the memory.
+const max_millimeters = 10_000_000
+
+pub type Distance = Int where 0 <= it <= max_millimeters
+pub type Length = Int where 1 <= it <= max_millimeters
+pub type Quantity = Int where it >= 0
+
+// How many of each part, by name.
+pub type Parts = Map<Text, Quantity>
+
+pub data Wall { length: Length, height: Length }
+
+// A window or a door.
+pub data Opening { name: Text, left: Distance, bottom: Distance, width: Length, height: Length }
+
+// `parts` is what one bay needs on one lift, apart from its standards.
+pub data StockBay { length: Length, parts: Parts }
+
+// `pair_parts` is what goes with one pair of standards on one lift, such as a transom.
+pub data StockLift { height: Length, pair_parts: Parts = Map() }
+
+pub data TieRules {
+  across: Length,
+  up: Length,
+  reach: Distance = 300,    // how far to either side of its standard a tie may be
+  clearance: Length = 100,  // how far a tie stays from openings, and the wall's ends and top
+  parts: Parts = Map.of_pairs([("wall tie", 1)]),
+}
+
+// How far the scaffold may run past each end of the wall, and rise above it.
+pub data Overhang { side: Distance = 1500, top: Distance = 2000 }
+
+// A size that was listed twice would have two lists of parts, with no way to choose between them.
+pub type StockBays = List<StockBay>
+  where it.size > 0 and all_differ(it.map(bay => bay.length)),
+    "must have at least one length, and none twice"
+
+pub type StockLifts = List<StockLift>
+  where it.size > 0 and all_differ(it.map(lift => lift.height)),
+    "must have at least one height, and none twice"
+
+pub data Job {
+  wall: Wall,
+  openings: List<Opening>,
+  bays: StockBays,
+  lifts: StockLifts,
+  ties: TieRules,
+  base_parts: Parts = Map(),  // what goes under one pair of standards
+  overhang: Overhang = Overhang {},
+}
+
+pub Job is Json
+
+pub data OpeningOffWall { name: Text }
+
+OpeningOffWall is Shown {
+  fn text(self) -> Text { "the opening \"{@name}\" doesn't fit on the wall" }
+}
+
+fn all_differ(sizes: [Length]) -> Bool { Set.of(sizes).size == sizes.size }
+
+// An unknown field is refused, since a misspelled "clearance" would silently take the default.
+pub fn Job.from_json(source: [u8]) -> Job {
+  job = json.decode_strict<Job>(source)
+
+  // Such an opening has a wrong measurement, so a tie could land in the real one.
+  for opening in job.openings {
+    is_too_wide = opening.left + opening.width > job.wall.length
+    is_too_tall = opening.bottom + opening.height > job.wall.height
+    if is_too_wide or is_too_tall { fail OpeningOffWall { name: opening.name } }
+  }
+
+  job
+}

@@ -1,0 +1,54 @@
+import tasks
+
+const valid = """
+  \{
+    "wall": \{"length": 5000, "height": 4000},
+    "openings": [\{"name": "door", "left": 4000, "bottom": 0, "width": 1000, "height": 2100}],
+    "bays": [\{"length": 2500, "parts": \{"board": 4}}, \{"length": 2000, "parts": \{}}],
+    "lifts": [\{"height": 1500}, \{"height": 1000}],
+    "ties": \{"across": 3000, "up": 3500}
+  }
+  """
+
+fn complaint(from: Str, to: Str) -> Text {
+  _ = Job.from_json(valid.replace(from, to)) catch e { return "{e}" }
+  "accepted"
+}
+
+test "what a job leaves out takes its default" {
+  job = Job.from_json(valid)
+  expect job.ties.reach == 300 and job.ties.clearance == 100
+  expect job.ties.parts == Map.of_pairs([("wall tie", 1)])
+  expect job.overhang == Overhang { side: 1500, top: 2000 }
+  expect job.base_parts.is_empty()
+}
+
+test "a mistake in a job is named" {
+  expect complaint("5000", "0") == `"wall.length": must be 1 to 10000000`
+  expect complaint("5000", "10000001") == `"wall.length": must be 1 to 10000000`
+  expect complaint("5000", "5.5") == `"wall.length": must be a whole number`
+  expect complaint(`"board": 4`, `"board": -4`) == `"bays[0].parts.*, line 4": must be at least 0`
+  expect complaint(`"board": 4`, `"board": 4, "board": 2`)
+    == `"bays[0].parts.*, line 4": appears twice`
+  expect complaint(`"up"`, `"clearence": 50, "up"`)
+    == `"ties": line 6: clearence isn't allowed here. Did you mean clearance?`
+  expect complaint("2500", "2000") == `"bays": must have at least one length, and none twice`
+  expect complaint("1500", "1000") == `"lifts": must have at least one height, and none twice`
+  expect complaint(`{"height": 1500}, {"height": 1000}`, "")
+    == `"lifts": must have at least one height, and none twice`
+}
+
+test "an opening may touch the wall's edge, but not pass it" {
+  expect complaint("2100", "4000") == "accepted"
+  expect complaint("2100", "4001") == `the opening "door" doesn't fit on the wall`
+  expect complaint("5000", "4999") == `the opening "door" doesn't fit on the wall`
+}
+
+test "a damaged job is read or refused, with no panic or hang" (position: u16, new_byte: u8?) {
+  var source = copy valid.bytes
+  index = Int(position) % source.size
+  if new_byte is some(byte) { source[index] = byte } else { source.truncate(index) }
+  tasks.isolated(limits: tasks.Limits { cpu: :total(1s), memory: 1 << 28 }, () => {
+    _ = Job.from_json(source) catch _ { return }
+  })
+}
