@@ -4,7 +4,7 @@ import json { Json }
 
 // Ten kilometers. The search keeps a table with a row for each millimeter of the wall, so a length
 // given in the wrong unit could otherwise fill the memory.
-const max_millimeters = 10_000_000
+pub const max_millimeters = 10_000_000
 
 pub type Distance = Int where 0 <= it <= max_millimeters
 pub type Length = Int where 1 <= it <= max_millimeters

@@ -1,0 +1,78 @@
+import ./job { Overhang }
+import ./samples { blank_wall, opening }
+
+// The sample layout meets every limit of this job exactly, so one millimeter more breaks a rule.
+fn tight_job() -> Job {
+  var job = blank_wall(7600, 5500, [2000], [2000])
+  job.overhang = Overhang { side: 200, top: 500 }
+  job.ties.across = 3700
+  job
+}
+
+fn sample() -> Layout {
+  Layout {
+    standards: [-200, 1800, 3800, 5800, 7800],
+    levels: [0, 2000, 4000, 6000],
+    tie_lines: [
+      TieLine { standard: 0, x: 100, heights: [4000] },
+      TieLine { standard: 2, x: 3800, heights: [2000] },
+      TieLine { standard: 4, x: 7500, heights: [2000, 4000] },
+    ],
+  }
+}
+
+fn is_valid_if(change: fn(edit Job, edit Layout)) -> Bool {
+  var job = tight_job(), layout = sample()
+  change(edit job, edit layout)
+  layout.is_valid_for(job)
+}
+
+expect sample().is_valid_for(tight_job())
+
+test "a size that isn't stocked is invalid" {
+  expect not is_valid_if((_, layout) => layout.standards[1] += 1)
+  expect not is_valid_if((_, layout) => layout.levels[3] -= 1)
+}
+
+test "too much overhang, or too little cover, is invalid" {
+  expect not is_valid_if((job, _) => job.overhang.top -= 1)
+  expect not is_valid_if((job, _) => job.wall.height = 6001)
+  expect not is_valid_if((job, _) => job.wall.length = 7801)
+  expect not is_valid_if((job, _) => {
+    job.wall.length = 7800
+    job.overhang.side = 199
+  })
+
+  expect not is_valid_if((_, layout) => layout.standards.push(9800))
+  expect not is_valid_if((_, layout) => layout.levels.remove_range(0, 1))
+}
+
+test "a tie away from the frame is invalid" {
+  expect not is_valid_if((job, _) => job.ties.reach -= 1)
+  expect not is_valid_if((_, layout) => layout.tie_lines[2].standard = 5)
+  expect not is_valid_if((_, layout) => layout.tie_lines[1].heights = [3000])
+  expect not is_valid_if((_, layout) => layout.tie_lines[1].heights = [0, 2000])
+}
+
+test "a tie off the wall, or too near its edge, is invalid" {
+  expect not is_valid_if((job, _) => job.ties.clearance += 1)
+  expect not is_valid_if((_, layout) => layout.tie_lines[0].heights.push(6000))
+}
+
+test "a tie may be exactly its clearance from each side of an opening, and no nearer" {
+  (left, bottom, nearer_x, nearer_y) =
+    each((3900, 1800, -1, 0), (3200, 1800, 1, 0), (3600, 2100, 0, -1), (3600, 1400, 0, 1))
+  expect is_valid_if((job, _) => job.openings = [opening("a", left, bottom, 500, 500)])
+  expect not is_valid_if((job, _) => {
+    job.openings = [opening("a", left + nearer_x, bottom + nearer_y, 500, 500)]
+  })
+}
+
+test "ties too far apart, or none at all, are invalid" {
+  expect not is_valid_if((job, _) => job.ties.across -= 1)
+  expect not is_valid_if((job, _) => job.ties.up -= 1)
+  expect not is_valid_if((_, layout) => layout.tie_lines.remove_range(0, 1))
+  expect not is_valid_if((_, layout) => layout.tie_lines.truncate(2))
+  expect not is_valid_if((_, layout) => layout.tie_lines.clear())
+  expect not is_valid_if((_, layout) => layout.tie_lines[0].heights.clear())
+}
