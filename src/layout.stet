@@ -24,6 +24,7 @@ pub Layout is Json
 pub fn Layout.left(self) -> Position { @standards[0] }
 pub fn Layout.right(self) -> Position { @standards[@standards.size - 1] }
 pub fn Layout.top(self) -> Position { @levels[@levels.size - 1] }
+pub fn Layout.tie_count(self) -> Int { @tie_lines.sum(line => line.heights.size) }
 
 pub fn Layout.is_valid_for(self, job: Job) -> Bool {
   @uses_stock_sizes(job)

@@ -1,0 +1,52 @@
+import ./layout { TieLine }
+import ./samples { blank_wall }
+
+fn stocked_job() -> Job {
+  var job = blank_wall(7000, 5500, [2500, 2000, 1000], [2000, 1500, 500])
+  job.bays[0].parts = Map.of_pairs([("ledger 2500", 2), ("clip", 1)])
+  job.bays[1].parts = Map.of_pairs([("ledger 2000", 2), ("clip", 3), ("toe board", 0)])
+  job.bays[2].parts = Map.of_pairs([("ledger 1000", 2)])
+  job.lifts[0].pair_parts = Map.of_pairs([("transom", 1)])
+  job.lifts[1].pair_parts = Map.of_pairs([("transom", 1), ("clip", 10)])
+  job.base_parts = Map.of_pairs([("base jack", 2)])
+  job
+}
+
+// Three bays by three lifts, on four pairs of standards.
+fn sample() -> Layout {
+  Layout {
+    standards: [0, 2500, 4500, 7000],
+    levels: [0, 2000, 4000, 5500],
+    tie_lines: [
+      TieLine { standard: 1, x: 2500, heights: [2000, 4000] },
+      TieLine { standard: 2, x: 4500, heights: [4000] },
+    ],
+  }
+}
+
+test "the list matches a count made by hand" {
+  expect parts_for(stocked_job(), sample()) == Map.of_pairs([
+    ("standard 2000", 16),
+    ("standard 1500", 8),
+    ("transom", 12),
+    ("ledger 2500", 12),
+    ("ledger 2000", 6),
+    ("clip", 6 + 9 + 40),
+    ("base jack", 8),
+    ("wall tie", 3),
+  ])
+}
+
+test "a second bay adds one pair of standards, and not two" {
+  job = blank_wall(2500, 2000, [2500], [2000])
+  var layout = Layout { standards: [0, 2500], levels: [0, 2000], tie_lines: [] }
+  expect parts_for(job, layout) == Map.of_pairs([("standard 2000", 4)])
+  layout.standards.push(5000)
+  expect parts_for(job, layout) == Map.of_pairs([("standard 2000", 6)])
+}
+
+test "a total that's too large is refused" {
+  var job = stocked_job()
+  job.base_parts["clip"] = each(Int.max_value(), Int.max_value() / 4)
+  expect parts_for(job, sample()) fails TooManyParts { name: "clip" }
+}
