@@ -1,0 +1,112 @@
+// The search along the wall: which bays to use, and which standards to tie. It's told where a line
+// of ties can go, as `anchorable`, a list of spans from left to right that don't overlap.
+import ./job { Job, TieRules }
+import ./layout { Position }
+
+// A stretch of wall that includes both of its ends.
+pub data Span { first: Position, last: Position }
+
+// A row of bays, given by where its standards are.
+pub data Run { standards: List<Position> } where standards.size >= 2
+
+pub fn Run.bay_count(self) -> Int { @standards.size - 1 }
+pub fn Run.length(self) -> Int { @standards[@bay_count()] - @standards[0] }
+
+// The start of a run, as far as one of its standards.
+type Partial {
+  standard: Position,
+  left_end: Position,
+  bay_count: Int,
+  // The furthest tie that these standards can have, or `left_end` if they can't have one. A tie's
+  // clearance keeps it above 0, and a left end never is.
+  support: Position,
+  previous: Size?,
+}
+
+// Whether this does as well as `other`, at the same standard, however the run goes on.
+fn Partial.is_as_good_as(self, other: Partial) -> Bool {
+  @support >= other.support and (@bay_count, -@left_end) <= (other.bay_count, -other.left_end)
+}
+
+fn Partial.rank(self, job: Job) -> (Int, Int, Int) {
+  unevenness = (@standard - job.wall.length + @left_end).abs()
+  (@bay_count, @standard - @left_end, unevenness)
+}
+
+// Of all the runs that cover the wall and can be tied, returns the one with the fewest bays, then
+// the least overhang, then the most even overhang.
+pub fn best_run(job: Job, anchorable: [Span]) -> Run? {
+  side = job.overhang.side
+
+  // The partial runs that end at x are partials[starts[x + side]..starts[x + side + 1]].
+  var partials = List<Partial>(), starts: List<Size> = [0], here = List<Partial>()
+  for standard in -side..=job.wall.length + side {
+    here.clear()
+    if standard <= 0 {
+      support = furthest_tie(job.ties, anchorable, standard, standard)
+      here.push(Partial { standard, left_end: standard, bay_count: 0, support, previous: none })
+    }
+
+    for bay in job.bays {
+      row = standard - bay.length + side
+      if row < 0 { continue }
+      for at in starts[row]..starts[row + 1] {
+        before = partials[at]
+        if standard - job.ties.reach - before.support > job.ties.across { continue }
+        keep_if_useful(edit here, Partial {
+          standard,
+          left_end: before.left_end,
+          bay_count: before.bay_count + 1,
+          support: furthest_tie(job.ties, anchorable, standard, before.support),
+          previous: at,
+        })
+      }
+    }
+
+    partials.extend(here)
+    starts.push(partials.size)
+  }
+
+  complete = partials[starts[job.wall.length + side]..].filter(
+    partial => can_end_at(job.ties, partial.standard, partial.support)
+  )
+  trace_back(partials, try complete.min_by(partial => partial.rank(job)))
+}
+
+fn keep_if_useful(edit kept: List<Partial>, partial: Partial) {
+  if kept.any(other => other.is_as_good_as(partial)) { return }
+  kept.retain(other => not partial.is_as_good_as(other))
+  kept.push(partial)
+}
+
+fn trace_back(partials: [Partial], last: Partial) -> Run {
+  var standards: List<Position> = [last.standard], previous = last.previous
+  while previous is some(at) {
+    standards.push(partials[at].standard)
+    previous = partials[at].previous
+  }
+
+  Run { standards: standards.reversed() }
+}
+
+fn can_end_at(rules: TieRules, right_end: Position, support: Position) -> Bool {
+  support > 0 and right_end - support <= rules.across
+}
+
+// The furthest right that the next tie can be, or `support` if this standard can't add one. A tie
+// further right is never worse for the standards that follow, so no other needs to be tried.
+fn furthest_tie(
+  rules: TieRules,
+  anchorable: [Span],
+  standard: Position,
+  support: Position,
+) -> Position {
+  limit = min(standard + rules.reach, support + rules.across)
+  x = last_up_to(anchorable, limit) else return support
+  if x >= standard - rules.reach and x > support { x } else { support }
+}
+
+fn last_up_to(spans: [Span], limit: Int) -> Position? {
+  span = try spans.get(spans.partition_point(span => span.first <= limit) - 1)
+  min(span.last, limit)
+}
