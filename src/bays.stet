@@ -110,3 +110,57 @@ fn last_up_to(spans: [Span], limit: Int) -> Position? {
   span = try spans.get(spans.partition_point(span => span.first <= limit) - 1)
   min(span.last, limit)
 }
+
+fn first_from(spans: [Span], limit: Int) -> Position? {
+  span = try spans.get(spans.partition_point(span => span.last < limit))
+  max(span.first, limit)
+}
+
+// Where a line of ties meets the wall, and the index of the standard that it holds.
+pub data Anchor { standard: Size, x: Position }
+
+// The furthest tie of each standard that can have one, or none if they can't meet the spacing.
+fn Run.furthest_anchors(self, rules: TieRules, anchorable: [Span]) -> List<Anchor>? {
+  var anchors = List<Anchor>(), support = @standards[0]
+  for index, standard in @standards {
+    x = furthest_tie(rules, anchorable, standard, support)
+    if x > support { anchors.push(Anchor { standard: index, x }) }
+    support = x
+  }
+
+  if can_end_at(rules, @standards[@bay_count()], support) { anchors } else { none }
+}
+
+pub fn Run.can_be_tied(self, rules: TieRules, anchorable: [Span]) -> Bool {
+  @furthest_anchors(rules, anchorable) is not none
+}
+
+// Ties the outermost standards that can be tied, and skips those between them that the spacing
+// doesn't need. Each tie is as near its standard as the wall and the tie on its right allow.
+pub fn Run.anchors(self, rules: TieRules, anchorable: [Span]) -> List<Anchor>? {
+  furthest = try @furthest_anchors(rules, anchorable)
+
+  // Going from right to left, any spot up to a standard's furthest can be reached from its left.
+  var anchors = List<Anchor>(), held_from: Int = @standards[@bay_count()]
+  for i, anchor in reverse furthest {
+    needed = held_from - rules.across
+    if 0 < i < furthest.size - 1 and furthest[i - 1].x >= needed { continue }
+
+    standard = @standards[anchor.standard]
+    var low = max(needed, standard - rules.reach)
+    if i > 0 { low = max(low, furthest[i - 1].x + 1) }
+    x = nearest(anchorable, standard, low, anchor.x)
+    anchors.push(Anchor { ..anchor, x })
+    held_from = x
+  }
+
+  anchors.reversed()
+}
+
+// The anchorable spot from `low` to `high` that's nearest to `standard`. `high` has to be one.
+fn nearest(anchorable: [Span], standard: Position, low: Int, high: Position) -> Position {
+  ideal = standard.clamp(low, high)
+  right = first_from(anchorable, ideal) else panic("`high` is anchorable")
+  left = last_up_to(anchorable, ideal) else return right
+  if left >= low and ideal - left < right - ideal { left } else { right }
+}

@@ -1,3 +1,4 @@
+import ./job { Length }
 import ./samples { blank_wall }
 
 fn spans(ends: [(Position, Position)]) -> List<Span> {
@@ -40,4 +41,31 @@ test "no run spans a gap that's wider than the spacing" {
 
 test "even a run that's shorter than the spacing needs a tie" {
   expect standards_of(blank_wall(2000, 4000, [2000], [2000]), []) is none
+}
+
+// The ties of four 2 m bays, as pairs of a standard's index and the tie's position.
+fn ties_of(across: Length, anchorable: [(Position, Position)]) -> List<(Int, Int)>? {
+  run = Run { standards: [0, 2000, 4000, 6000, 8000] }
+  anchors = try run.anchors(TieRules { across, up: 4000 }, spans(anchorable))
+  anchors.map(anchor => (Int(anchor.standard), Int(anchor.x)))
+}
+
+test "both ends are tied, and between them only what the spacing needs" {
+  expect ties_of(4000, [(100, 7900)]) == [(0, 100), (2, 4000), (4, 7900)]
+  expect ties_of(9000, [(100, 7900)]) == [(0, 100), (4, 7900)]
+}
+
+test "a tie moves to the nearer side of a narrow opening" {
+  expect ties_of(4500, [(100, 3850), (4200, 7900)]) == [(0, 100), (2, 3850), (4, 7900)]
+  expect ties_of(4500, [(100, 3750), (4200, 7900)]) == [(0, 100), (2, 4200), (4, 7900)]
+}
+
+test "spacing is measured between the ties, and not between their standards" {
+  // Standard 2 is 4000 from the end, but its tie would be 4150 from the end's.
+  expect ties_of(4000, [(100, 3750), (4500, 7900)]) == [(0, 100), (1, 2000), (3, 6000), (4, 7900)]
+}
+
+test "the neighbors of a blocked standard are tied in its place" {
+  expect ties_of(4000, [(100, 3000), (5000, 7900)]) == [(0, 100), (1, 2000), (3, 6000), (4, 7900)]
+  expect ties_of(3399, [(100, 3000), (5000, 7900)]) is none
 }
