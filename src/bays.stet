@@ -4,7 +4,9 @@ import ./job { Job, TieRules }
 import ./layout { Position }
 
 // A stretch of wall that includes both of its ends.
-pub data Span { first: Position, last: Position }
+pub data Span { first: Int, last: Int }
+
+pub fn Span.has(self, position: Int) -> Bool { @first <= position <= @last }
 
 // A row of bays, given by where its standards are.
 pub data Run { standards: List<Position> } where standards.size >= 2
