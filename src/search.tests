@@ -1,0 +1,59 @@
+import ./samples { blank_wall, opening }
+
+fn layout_for(job: Job) -> Layout {
+  layout = best_layout(job) else panic("the job has a layout")
+  expect layout.is_valid_for(job)
+  layout
+}
+
+test "a blank wall gets the fewest lifts, and then the lowest top" {
+  expect layout_for(blank_wall(8000, 7400, [2000], [1000, 1500, 2000])) == Layout {
+    standards: [0, 2000, 4000, 6000, 8000],
+    levels: [0, 2000, 4000, 6000, 7500],
+    tie_lines: [
+      TieLine { standard: 0, x: 100, heights: [4000, 6000] },
+      TieLine { standard: 2, x: 4000, heights: [4000, 6000] },
+      TieLine { standard: 4, x: 7900, heights: [4000, 6000] },
+    ],
+  }
+}
+
+test "the lifts change order to miss a band of windows" {
+  var job = blank_wall(8000, 5500, [2000], [2000, 1500])
+  job.ties.up = 2000
+  job.openings = [opening("band", 0, 1700, 8000, 1000)]
+  expect layout_for(job).levels == [0, 1500, 3500, 5500]
+}
+
+test "a lift is added when the fewest can't be tied" {
+  var job = blank_wall(8000, 6000, [2000], [2000, 1000])
+  job.ties.up = 2000
+  job.openings = [opening("band", 0, 1500, 8000, 1000)]
+  job.overhang.top = 0
+  expect layout_for(job).levels == [0, 1000, 3000, 5000, 6000]
+}
+
+test "lines of ties are staggered where a window is in the way of one" {
+  var job = blank_wall(8000, 8200, [2000], [2000])
+  job.openings = [opening("window", 3000, 3500, 2000, 1200)]
+  expect layout_for(job).tie_lines.map(line => line.heights)
+    == [[4000, 8000], [2000, 6000, 8000], [4000, 8000]]
+}
+
+test "the bays give way to a tall window" {
+  var job = blank_wall(7500, 6000, [2500, 1250], [2000])
+  job.overhang.side = 0
+  job.ties.across = 3500
+  expect layout_for(job).standards.size == 4
+
+  job.openings = [opening("stairs", 2000, 0, 1000, 6000)]
+  expect layout_for(job).standards.size == 5
+}
+
+test "there's no layout if nothing fits, or no lift meets the wall" {
+  var job = blank_wall(5100, 4000, [2500], [2000])
+  job.overhang.side = 1199
+  expect best_layout(job) is none
+  expect best_layout(blank_wall(5000, 2099, [2500], [2000])) is none
+  expect best_layout(blank_wall(5000, 2100, [2500], [2000])) is not none
+}
