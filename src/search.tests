@@ -1,3 +1,4 @@
+import ./model
 import ./samples { blank_wall, opening }
 
 fn layout_for(job: Job) -> Layout {
@@ -56,4 +57,28 @@ test "there's no layout if nothing fits, or no lift meets the wall" {
   expect best_layout(job) is none
   expect best_layout(blank_wall(5000, 2099, [2500], [2000])) is none
   expect best_layout(blank_wall(5000, 2100, [2500], [2000])) is not none
+}
+
+fn rank_of(layout: Layout) -> model.Rank {
+  (layout.levels.size - 1, layout.standards.size - 1, layout.right() - layout.left(), layout.top())
+}
+
+test "the search finds a valid layout of the best rank, whenever the model finds any" {
+  set_time_limit(120s)
+  var solved = 0, changed_by_openings = 0
+  for seed in 0..4000 {
+    job = model.tiny_job(u64(seed))
+    layout = best_layout(job)
+    expect (seed, layout.map(found => rank_of(found))) == (seed, model.best_rank(job))
+    if layout is some(found) {
+      expect found.is_valid_for(job)
+      solved += 1
+      if rank_of(layout_for(Job { ..job, openings: [] })) != rank_of(found) {
+        changed_by_openings += 1
+      }
+    }
+  }
+
+  // The jobs have to be varied enough to make the search work.
+  expect 1000 < solved < 3000 and changed_by_openings > 100
 }

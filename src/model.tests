@@ -1,0 +1,110 @@
+// A slow model of the planner for tiny jobs, which tries every frame and every spot for a tie. It
+// calls none of the planner's code.
+import random
+import ./job { Job, Opening, Overhang, StockBay, StockLift, TieRules, Wall }
+
+// Lifts, bays, length and height, in the order that they count.
+pub type Rank = (Int, Int, Int, Int)
+
+pub fn best_rank(job: Job) -> Rank? {
+  side = job.overhang.side
+  var runs = List<List<Int>>()
+  for start in -side..=0 {
+    runs.append(sequences([start], job.bays.map(bay => Int(bay.length)), job.wall.length, side))
+  }
+
+  lifts = job.lifts.map(lift => Int(lift.height))
+  var ranks = List<Rank>()
+  for levels in sequences([0], lifts, job.wall.height, job.overhang.top) {
+    lines = List.filled_by(job.wall.length + 1, x => can_tie_line(job, levels, x))
+    for run in runs {
+      if can_tie_run(job, run, lines) {
+        ranks.push(
+          (levels.size - 1, run.size - 1, run[run.size - 1] - run[0], levels[levels.size - 1])
+        )
+      }
+    }
+  }
+
+  ranks.min()
+}
+
+// Every way to go on from `so_far` by the steps, and end at the goal or at most `excess` past it.
+fn sequences(so_far: List<Int>, steps: [Int], goal: Int, excess: Int) -> List<List<Int>> {
+  var found = List<List<Int>>()
+  end = so_far[so_far.size - 1]
+  if end > goal + excess { return found }
+  if end >= goal { found.push(so_far) }
+  for step in steps {
+    found.append(sequences(so_far + [end + step], steps, goal, excess))
+  }
+
+  found
+}
+
+fn is_solid(job: Job, x: Int, y: Int) -> Bool {
+  margin = job.ties.clearance
+  if x < margin or job.wall.length - x < margin or job.wall.height - y < margin { return false }
+  job.openings.all(opening => {
+    sideways = max(opening.left - x, x - opening.left - opening.width)
+    upward = max(opening.bottom - y, y - opening.bottom - opening.height)
+    max(sideways, upward) >= margin
+  })
+}
+
+fn can_tie_line(job: Job, levels: [Int], x: Int) -> Bool {
+  ties = levels[1..].filter(y => is_solid(job, x, y))
+  supports = [0] + ties + [levels[levels.size - 1]]
+  ties.size > 0 and every i in 1..supports.size { supports[i] - supports[i - 1] <= job.ties.up }
+}
+
+// `lines` says for each x whether a line of ties can go there.
+fn can_tie_run(job: Job, standards: [Int], lines: [Bool]) -> Bool {
+  across = job.ties.across
+  var reached = List<Int>()
+  for standard in standards {
+    earlier = copy reached
+    for x in standard - job.ties.reach..=standard + job.ties.reach {
+      follows = x - standards[0] <= across or earlier.any(tie => 0 < x - tie <= across)
+      if lines.get(x) == true and follows { reached.push_unique(x) }
+    }
+  }
+
+  reached.any(tie => standards[standards.size - 1] - tie <= across)
+}
+
+// A job so small that its sizes often meet a limit exactly.
+pub fn tiny_job(seed: u64) -> Job {
+  var rng = random.new(seed)
+  wall = Wall { length: 1 + rng.below(20), height: 3 + rng.below(14) }
+
+  var openings = List<Opening>()
+  for number in 0..rng.below(7) {
+    left = rng.below(wall.length)
+    bottom = rng.below(wall.height)
+    width = 1 + rng.below(min(wall.length - left, 10))
+    height = 1 + rng.below(min(wall.height - bottom, 6))
+    openings.push(Opening { name: "{number}", left, bottom, width, height })
+  }
+
+  Job {
+    wall,
+    openings,
+    bays: some_sizes(edit rng).map(length => StockBay { length, parts: Map() }),
+    lifts: some_sizes(edit rng).map(height => StockLift { height }),
+    ties: TieRules {
+      across: 2 + rng.below(9),
+      up: 3 + rng.below(6),
+      reach: rng.below(4),
+      clearance: 1 + rng.below(2),
+    },
+    overhang: Overhang { side: rng.below(4), top: rng.below(5) },
+  }
+}
+
+fn some_sizes(edit rng: random.Rng) -> List<Int> {
+  var sizes: List<Int> = [2, 3, 4, 5, 7]
+  rng.shuffle(edit sizes)
+  sizes.truncate(if rng.below(6) == 0 { 1 } else { 2 + rng.below(2) })
+  sizes
+}
