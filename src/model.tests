@@ -7,17 +7,11 @@ import ./job { Job, Opening, Overhang, StockBay, StockLift, TieRules, Wall }
 pub type Rank = (Int, Int, Int, Int)
 
 pub fn best_rank(job: Job) -> Rank? {
-  side = job.overhang.side
-  var runs = List<List<Int>>()
-  for start in -side..=0 {
-    runs.append(sequences([start], job.bays.map(bay => Int(bay.length)), job.wall.length, side))
-  }
-
-  lifts = job.lifts.map(lift => Int(lift.height))
+  all_runs = runs(job, job.overhang.side)
   var ranks = List<Rank>()
-  for levels in sequences([0], lifts, job.wall.height, job.overhang.top) {
+  for levels in stacks(job, job.overhang.top) {
     lines = List.filled_by(job.wall.length + 1, x => can_tie_line(job, levels, x))
-    for run in runs {
+    for run in all_runs {
       if can_tie_run(job, run, lines) {
         ranks.push(
           (levels.size - 1, run.size - 1, run[run.size - 1] - run[0], levels[levels.size - 1])
@@ -27,6 +21,22 @@ pub fn best_rank(job: Job) -> Rank? {
   }
 
   ranks.min()
+}
+
+// The standards of every run of bays that covers the wall, within this overhang.
+pub fn runs(job: Job, side: Int) -> List<List<Int>> {
+  lengths = job.bays.map(bay => Int(bay.length))
+  var found = List<List<Int>>()
+  for start in -side..=0 {
+    found.append(sequences([start], lengths, job.wall.length, side))
+  }
+
+  found
+}
+
+// The levels of every stack of lifts that covers the wall, within this overhang.
+pub fn stacks(job: Job, top: Int) -> List<List<Int>> {
+  sequences([0], job.lifts.map(lift => Int(lift.height)), job.wall.height, top)
 }
 
 // Every way to go on from `so_far` by the steps, and end at the goal or at most `excess` past it.

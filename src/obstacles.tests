@@ -1,0 +1,101 @@
+import ./job { StockLift }
+import ./model
+import ./samples { blank_wall, opening }
+
+test "stock that doesn't fit says how much overhang it needs" {
+  expect find_obstacle(blank_wall(4001, 4000, [4000], [2000])) == :bays_do_not_fit(2000)
+
+  var job = blank_wall(5000, 4100, [2500], [2000, 1500])
+  job.overhang.top = 399
+  expect find_obstacle(job) == :lifts_do_not_fit(400)
+}
+
+test "a spacing that the stock can't meet says what it could" {
+  var job = blank_wall(10000, 6000, [2500], [2000, 1500])
+  job.ties.up = 1000
+  expect find_obstacle(job) == :spacing_up_too_tight(1500)
+
+  job.ties = TieRules { across: 2000, up: 4000, reach: 0 }
+  expect find_obstacle(job) == :spacing_across_too_tight(2500)
+}
+
+test "a wall can be too small to tie to" {
+  expect find_obstacle(blank_wall(150, 4000, [2500], [2000])) == :no_standard_meets_wall
+  expect find_obstacle(blank_wall(5000, 1800, [2500], [2000])) == :no_lift_meets_wall
+}
+
+test "only the openings that are to blame are named" {
+  lower = opening("lower glass", 3000, 0, 5000, 3000)
+  upper = opening("upper glass", 3000, 3000, 5000, 2000)
+  var job = blank_wall(12000, 9000, [2500, 2000], [2000, 1500])
+  job.openings = [
+    opening("door", 500, 0, 900, 2100),
+    lower,
+    opening("vent", 0, 7000, 300, 300),
+    upper,
+  ]
+  expect find_obstacle(job) == :blocked_by([lower, upper])
+}
+
+fn is_possible(job: Job, change: fn(edit Job)) -> Bool {
+  var changed = copy job
+  change(edit changed)
+  model.best_rank(changed) is not none
+}
+
+// Whether the model finds a layout for a blank wall with these spacings.
+fn is_blank_possible(job: Job, across: Length, up: Length) -> Bool {
+  is_possible(job, changed => {
+    changed.openings = []
+    changed.ties = TieRules { ..job.ties, across, up }
+  })
+}
+
+test "the model confirms each obstacle" {
+  set_time_limit(120s)
+  wide = 99
+  var blocked = 0
+  for seed in 0..1500 {
+    job = model.tiny_job(u64(seed))
+    if has_layout(job) { continue }
+
+    // These lifts always fit and can be tied, so only the bays can be at fault.
+    var flat = Job { ..job, lifts: [StockLift { height: 3 }] }
+    flat.wall.height = 6
+
+    match find_obstacle(job) {
+      :bays_do_not_fit(side) => {
+        expect side > job.overhang.side
+        expect model.runs(job, side - 1).is_empty() and not model.runs(job, side).is_empty()
+      }
+      :lifts_do_not_fit(top) => {
+        expect top > job.overhang.top
+        expect model.stacks(job, top - 1).is_empty() and not model.stacks(job, top).is_empty()
+      }
+      :spacing_across_too_tight(across) => {
+        expect across > job.ties.across
+        expect is_blank_possible(flat, across, wide)
+          and not is_blank_possible(flat, across - 1, wide)
+      }
+      :spacing_up_too_tight(up) => {
+        expect up > job.ties.up
+        expect is_blank_possible(job, job.ties.across, up)
+        expect not is_blank_possible(job, wide, up - 1)
+      }
+      :no_standard_meets_wall => expect not is_blank_possible(flat, wide, wide)
+      :no_lift_meets_wall => {
+        expect is_blank_possible(flat, wide, wide) and not is_blank_possible(job, wide, wide)
+      }
+      :blocked_by(openings) => {
+        blocked += 1
+        expect openings.size > 0 and openings.all(blamed => job.openings.has(blamed))
+        expect not is_possible(job, changed => changed.openings = openings)
+        for spared in openings {
+          expect is_possible(job, changed => changed.openings = openings.filter(it => it != spared))
+        }
+      }
+    }
+  }
+
+  expect blocked > 100
+}
