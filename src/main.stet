@@ -1,8 +1,12 @@
-// The command: reads a job, and says what it holds.
+// The command: reads a job, and prints its plan or what's in the way of one.
 import cli
 import io
 import system
 import ./job { Job }
+import ./obstacles { Obstacle }
+import ./parts { TooManyParts }
+import ./report
+import ./scaffold
 
 // Fits stock scaffold sizes to a building front, places wall ties and lists the parts.
 data Options {
@@ -11,11 +15,20 @@ data Options {
 
 Options is cli.Cli { job as "JOB" }
 
+const exit_no_layout = 1
 const exit_bad_job = 2
 const exit_output_lost = 3
 
 fn complain(exit_code: u8, message: Str) -> u8 {
   io.report(exit_code, "scaffold: {system.unquoted_line(message)}")
+}
+
+fn answer(exit_code: u8, text: Str) -> u8 {
+  io.write_stdout(text) catch e {
+    return complain(exit_output_lost, "the output is incomplete: {e}")
+  }
+
+  exit_code
 }
 
 fn main() -> u8 {
@@ -24,9 +37,12 @@ fn main() -> u8 {
     return complain(exit_bad_job, "{e}")
   }
 
-  io.write_stdout("Wall: {job.wall.length} x {job.wall.height} mm\n") catch e {
-    return complain(exit_output_lost, "the output is incomplete: {e}")
+  plan = scaffold.plan(job) catch e {
+    return match e {
+      Obstacle(obstacle) => answer(exit_no_layout, report.describe_obstacle(job, obstacle))
+      TooManyParts(error) => complain(exit_bad_job, "{error}")
+    }
   }
 
-  0
+  answer(0, report.describe_plan(job, plan))
 }

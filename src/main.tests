@@ -3,13 +3,43 @@ import server/scenarios { CommandResult, run_command }
 
 const house: [u8] = embed "../examples/house.json"
 
+const house_plan = """
+  4 bays, 4 lifts and 8 ties. Sizes are in mm, from the wall's left end and the ground.
+
+  Bays          2500 2500 2500 2500
+  Standards at  -400 2100 4600 7100 9600
+  Lifts         2000 1500 2000 2000
+  Decks at      2000 3500 5500 7500
+  Overhang      400 left, 0 right, 100 on top
+
+  Standards at  Ties at  Heights
+          2100     2100  3500 5500
+          4600     4600  3500 5500
+          7100     6800  3500 5500
+          9600     9500  3500 5500
+
+  Count  Part
+     30  standard 2000
+     20  transom
+     10  standard 1500
+     32  ledger 2500
+     32  guardrail 2500
+     64  board 2500
+     10  base jack
+      5  sole board
+      8  tie tube
+      8  ring bolt
+     16  coupler
+
+  """
+
 fn with_tool(scene: fn()) {
   scenarios.run(main, autostart: false, files: [("house.json", house.utf8_lossy())], scene)
 }
 
-test "a job is read from a file or from standard input" with scenarios {
+test "a job is planned from a file or from standard input" with scenarios {
   with_tool(() => {
-    expected = CommandResult { stdout: "Wall: 9600 x 7400 mm\n" }
+    expected = CommandResult { stdout: house_plan }
     expect run_command("house.json") == expected
     expect run_command("-", input: house.utf8_lossy()) == expected
   })
@@ -21,5 +51,28 @@ test "a job that can't be read exits with 2" with scenarios {
       == CommandResult { exit_code: 2, stderr: "scaffold: \"x\": no such file or folder\n" }
     expect run_command("-", input: `{}`)
       == CommandResult { exit_code: 2, stderr: "scaffold: \"wall\": is needed\n" }
+  })
+}
+
+test "a job with no layout exits with 1, and says what's in the way" with scenarios {
+  tight = house.utf8_lossy().replace(`"across": 4000, "up": 4000`, `"across": 3000, "up": 2000`)
+  explanation = """
+    No layout works. However the bays and lifts are arranged, ties can't be at most
+    3000 mm apart across and 2000 mm up, and stay 100 mm clear of this opening:
+      shop window: 2900 to 6000 across, 600 to 2400 up
+
+    """
+  with_tool(() => {
+    expect run_command("-", input: tight) == CommandResult { exit_code: 1, stdout: explanation }
+  })
+}
+
+test "a total that's too large to count exits with 2" with scenarios {
+  huge = house.utf8_lossy().replace(`"coupler": 2`, `"coupler": 9223372036854775807`)
+  with_tool(() => {
+    expect run_command("-", input: huge) == CommandResult {
+      exit_code: 2,
+      stderr: "scaffold: the total for \"coupler\" is too large to count\n",
+    }
   })
 }

@@ -84,13 +84,13 @@ fn least_spacing(allowed: Length, works: fn(Length) -> Bool) -> Length? {
 // Drops each opening that isn't needed to block every layout. It tries large batches first, since a
 // front may have hundreds of openings, of which only a few are to blame.
 fn blocking_openings(job: Job) -> List<Opening> {
-  var suspects = copy job.openings, batch = job.openings.size
+  var trial = copy job, suspects = copy job.openings, batch = job.openings.size
   loop {
     batch = batch.ceil_div(2)
     var at = 0
     while at < suspects.size {
-      rest = suspects[..at] + suspects[min(at + batch, suspects.size)..]
-      if has_layout(Job { ..job, openings: rest }) { at += batch } else { suspects = rest }
+      trial.openings = suspects[..at] + suspects[min(at + batch, suspects.size)..]
+      if has_layout(trial) { at += batch } else { suspects = trial.openings }
     }
 
     if batch <= 1 { return suspects }

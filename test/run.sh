@@ -21,7 +21,11 @@ expect_text() {
 house=$(dirname "$0")/../examples/house.json
 
 expect_exit 0 "$PROGRAM" "$house"
-expect_text out 'Wall: 9600 x 7400 mm'
+expect_text out '4 bays, 4 lifts and 8 ties'
+
+sed 's/"up": 4000/"up": 1000/' "$house" > tight.json
+expect_exit 1 "$PROGRAM" tight.json
+expect_text out 'the spacing would have to be 1500 mm'
 
 expect_exit 2 "$PROGRAM" missing
 expect_text err 'no such file or folder'

@@ -1,0 +1,81 @@
+// Plans and obstacles, in words for a scaffolder.
+import printf
+import unicode
+import ./job { Job, Opening }
+import ./layout { Layout, Position, TieLine }
+import ./obstacles { Obstacle }
+import ./scaffold { Plan }
+
+pub fn describe_plan(job: Job, plan: Plan) -> Text {
+  layout = plan.layout
+  bays = (layout.standards.size - 1).with_noun("bay", "bays")
+  lifts = (layout.levels.size - 1).with_noun("lift", "lifts")
+  ties = layout.tie_count().with_noun("tie", "ties")
+
+  overhang = "{-layout.left()} left, {layout.right() - job.wall.length} right, "
+    + "{layout.top() - job.wall.height} on top"
+  frame: List<List<Text>> = [
+    ["Bays", gaps(layout.standards)],
+    ["Standards at", listed(layout.standards)],
+    ["Lifts", gaps(layout.levels)],
+    ["Decks at", listed(layout.levels[1..])],
+    ["Overhang", overhang],
+  ]
+
+  var tie_rows: List<List<Text>> = [["Standards at", "Ties at", "Heights"]]
+  for line in layout.tie_lines {
+    tie_rows.push(["{layout.standards[line.standard]}", "{line.x}", listed(line.heights)])
+  }
+
+  var part_rows: List<List<Text>> = [["Count", "Part"]]
+  for name, count in plan.parts { part_rows.push(["{count}", name]) }
+
+  [
+    "{bays}, {lifts} and {ties}. Sizes are in mm, from the wall's left end and the ground.\n",
+    unicode.format_table(frame, []),
+    unicode.format_table(tie_rows, [:right, :right]),
+    unicode.format_table(part_rows, [:right]),
+  ].join("\n")
+}
+
+fn listed(positions: [Position]) -> Text { positions.map(position => "{position}").join(" ") }
+
+fn gaps(positions: [Position]) -> Text {
+  List.filled_by(positions.size - 1, i => "{positions[i + 1] - positions[i]}").join(" ")
+}
+
+pub fn describe_obstacle(job: Job, obstacle: Obstacle) -> Text {
+  rules = job.ties
+  reason = match obstacle {
+    :bays_do_not_fit(side) => "No run of stock bays covers {job.wall.length} mm with at most "
+      + "{job.overhang.side} mm over at each end.\nThe closest fit needs {side} mm."
+    :lifts_do_not_fit(top) => "No stack of stock lifts reaches {job.wall.height} mm with at most "
+      + "{job.overhang.top} mm over.\nThe closest fit needs {top} mm."
+    :spacing_across_too_tight(across) => "No run of stock bays can be tied every {rules.across} mm "
+      + "across.\nEven with no openings, the spacing would have to be {across} mm."
+    :spacing_up_too_tight(up) => "No stack of stock lifts can be tied every {rules.up} mm up.\n"
+      + "Even with no openings, the spacing would have to be {up} mm."
+    :no_standard_meets_wall => "No standard can be tied to the wall.\nA tie has to be within "
+      + "{rules.reach} mm of its standard, and at least {rules.clearance} mm from the wall's ends."
+    :no_lift_meets_wall =>
+      "No lift can be tied to the wall.\nA tie has to be at the top of a lift, "
+        + "and at least {rules.clearance} mm below the top of the wall."
+    :blocked_by(openings) => describe_blockage(job, openings)
+  }
+
+  "No layout works. {reason}\n"
+}
+
+fn describe_blockage(job: Job, openings: [Opening]) -> Text {
+  culprit = if openings.size == 1 { "this opening" } else { "these openings together" }
+  var text = "However the bays and lifts are arranged, ties can't be at most\n"
+    + "{job.ties.across} mm apart across and {job.ties.up} mm up, "
+    + "and stay {job.ties.clearance} mm clear of {culprit}:"
+  for opening in openings {
+    text.add("\n  {printf.replace_control_chars(opening.name)}: ")
+    text.add("{opening.left} to {opening.left + opening.width} across, ")
+    text.add("{opening.bottom} to {opening.bottom + opening.height} up")
+  }
+
+  text
+}

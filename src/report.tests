@@ -1,0 +1,36 @@
+import ./samples { blank_wall, opening }
+
+fn described(obstacle: Obstacle) -> List<Text> {
+  var job = blank_wall(9000, 7000, [2500], [2000])
+  job.ties.up = 3000
+  describe_obstacle(job, obstacle).lines().map(line => "{line}")
+}
+
+test "each obstacle gives the limit that wasn't met, and what would be needed" {
+  expect described(:bays_do_not_fit(1600)) == [
+    "No layout works. No run of stock bays covers 9000 mm with at most 1500 mm over at each end.",
+    "The closest fit needs 1600 mm.",
+  ]
+  expect described(:lifts_do_not_fit(2100)) == [
+    "No layout works. No stack of stock lifts reaches 7000 mm with at most 2000 mm over.",
+    "The closest fit needs 2100 mm.",
+  ]
+  expect described(:spacing_across_too_tight(4100)) == [
+    "No layout works. No run of stock bays can be tied every 4000 mm across.",
+    "Even with no openings, the spacing would have to be 4100 mm.",
+  ]
+  expect described(:spacing_up_too_tight(3100)) == [
+    "No layout works. No stack of stock lifts can be tied every 3000 mm up.",
+    "Even with no openings, the spacing would have to be 3100 mm.",
+  ]
+  expect described(:no_standard_meets_wall)[1]
+    == "A tie has to be within 300 mm of its standard, and at least 100 mm from the wall's ends."
+  expect described(:no_lift_meets_wall)[1]
+    == "A tie has to be at the top of a lift, and at least 100 mm below the top of the wall."
+}
+
+test "an opening's name can't break the lines of the report" {
+  openings = [opening("a\nb", 1, 2, 30, 40), opening("c", 5, 6, 70, 80)]
+  expect described(:blocked_by(openings))[2..]
+    == ["  a\u{FFFD}b: 1 to 31 across, 2 to 42 up", "  c: 5 to 75 across, 6 to 86 up"]
+}

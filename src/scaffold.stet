@@ -1,0 +1,23 @@
+// The library's entry point: plans a scaffold for a straight building front.
+import json { Json }
+import ./job { Job, Parts }
+import ./layout { Layout }
+import ./obstacles { find_obstacle }
+import ./parts { parts_for }
+import ./search { best_layout }
+
+pub data Plan { layout: Layout, parts: Parts }
+
+pub Plan is Json
+
+// Returns the best layout with its parts, or fails with the Obstacle if there's no layout.
+pub fn plan(job: Job) -> Plan {
+  claim if succeeds { result.layout.is_valid_for(job) }
+
+  layout = best_layout(job) else fail find_obstacle(job)
+
+  // People will stand on this, so the search isn't taken at its word.
+  if not layout.is_valid_for(job) { panic("the search found a layout that breaks a rule") }
+  parts = parts_for(job, layout)
+  Plan { layout, parts }
+}
