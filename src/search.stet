@@ -11,6 +11,9 @@ import ./strips { Strip, cut_into_strips }
 // In place of a strip's latest tie, once the strip can't carry a line of ties to the top.
 const lost = -1
 
+// In place of a strip's lowest tie, where no tie is high enough.
+const hopeless = Int.max_value()
+
 type Stack {
   levels: List<Position>,
   // For each strip, the highest level so far that can be tied, which is 0 at first, or `lost`.
@@ -38,20 +41,42 @@ fn Stack.is_as_good_as(self, other: Stack) -> Bool {
 }
 
 // The best that the lifts above some height could do.
-type Outlook { lifts_left: Int, top: Int }
+type Outlook {
+  lifts_left: Int,
+  top: Int,
+  // For each strip, the lowest that its latest tie may be, if some lifts are to carry its line on
+  // to the top. Without this, an obstacle high up would be found anew by every stack below it.
+  lowest_ties: List<Int>,
+}
 
 // Has each height that stock lifts can both reach and finish from.
-fn outlooks_by_height(job: Job) -> Map<Int, Outlook> {
+fn outlooks_by_height(job: Job, strips: [Strip]) -> Map<Int, Outlook> {
   var outlooks = Map<Int, Outlook>()
   for height in reverse reachable_heights(job) {
     if height >= job.wall.height {
-      outlooks[height] = Outlook { lifts_left: 0, top: height }
+      // Any tie will do, but a line has to have one.
+      lowest_ties = List.filled(strips.size, 1)
+      outlooks[height] = Outlook { lifts_left: 0, top: height, lowest_ties }
       continue
     }
 
-    above = job.lifts.filter_map(lift => outlooks.get(height + lift.height))
-    best = above.min_by(outlook => (outlook.lifts_left, outlook.top)) else continue
-    outlooks[height] = Outlook { lifts_left: best.lifts_left + 1, top: best.top }
+    next_levels = job.lifts.map(lift => height + lift.height).filter(next => outlooks.has(next))
+    (lifts_left, top) = next_levels
+        .map(next => (outlooks[next].lifts_left + 1, outlooks[next].top))
+        .min()
+      else continue
+
+    var lowest_ties = List.filled(strips.size, hopeless)
+    for next in next_levels {
+      for i, lowest_there in outlooks[next].lowest_ties {
+        in_range = max(next - job.ties.up, 0)
+        is_tied_there = lowest_there <= next and strips[i].takes_tie_at(next)
+        lowest = if is_tied_there { in_range } else { max(in_range, lowest_there) }
+        lowest_ties[i] = min(lowest_ties[i], lowest)
+      }
+    }
+
+    outlooks[height] = Outlook { lifts_left, top, lowest_ties }
   }
 
   outlooks
@@ -77,9 +102,9 @@ fn reachable_heights(job: Job) -> List<Int> {
 // the least height. Returns none only if no layout is valid.
 pub fn best_layout(job: Job) -> Layout? {
   strips = cut_into_strips(job)
-  outlooks = outlooks_by_height(job)
+  outlooks = outlooks_by_height(job, strips)
   from_ground = try outlooks.get(0)
-  untied = List.filled(strips.size, 0)
+  untied = from_ground.lowest_ties.map(lowest => if lowest > 0 { lost } else { 0 })
 
   var queue = Heap.of(
     [
@@ -121,10 +146,10 @@ pub fn best_layout(job: Job) -> Layout? {
 
 fn Stack.raised_to(self, height: Position, outlook: Outlook, strips: [Strip], job: Job) -> Stack {
   latest_ties = List.filled_by(strips.size, i => {
-    latest = @latest_ties[i]
-    if latest == lost or height - latest > job.ties.up { return lost }
-    if strips[i].takes_tie_at(height) { return height }
-    if latest == 0 and height >= job.wall.height { lost } else { latest }
+    below = @latest_ties[i]
+    if below == lost or height - below > job.ties.up { return lost }
+    latest = if strips[i].takes_tie_at(height) { height } else { below }
+    if latest < outlook.lowest_ties[i] { lost } else { latest }
   })
 
   lift_count = @levels.size + outlook.lifts_left

@@ -1,0 +1,46 @@
+#!/bin/sh
+# Runs the built program, $PROGRAM, on fronts as large as any real one, and on the longest allowed.
+set -eu
+
+# Prints a job for a front of $1 mm with $2 floors. Its windows come every $3 mm, and are shifted by
+# up to $4 mm so that they don't line up. $5 is any further opening, followed by a comma.
+front() {
+  awk -v length_="$1" -v floors="$2" -v pitch="$3" -v shift="$4" -v extra="$5" '
+    function jitter() { seed = (seed * 75 + 74) % 65537; return seed % (shift + 1) }
+    BEGIN {
+      printf "{\"wall\": {\"length\": %d, \"height\": %d}, ", length_, floors * 3000 + 700
+      printf "\"openings\": [%s\n", extra
+      for (floor = 0; floor < floors; floor++)
+        for (x = 600; x + 1500 + shift < length_; x += pitch) {
+          printf "%s{\"name\": \"window %d\", \"left\": %d, ", comma, ++count, x + jitter()
+          printf "\"bottom\": %d, ", floor * 3000 + 600 + jitter() / 3
+          print "\"width\": 1500, \"height\": 1400}"
+          comma = ","
+        }
+      print "], \"bays\": [{\"length\": 3070, \"parts\": {}}, {\"length\": 2570, \"parts\": {}},"
+      print "{\"length\": 2070, \"parts\": {}}, {\"length\": 1090, \"parts\": {}}],"
+      print "\"lifts\": [{\"height\": 1981}, {\"height\": 1524}, {\"height\": 991}],"
+      print "\"ties\": {\"across\": 4000, \"up\": 4000}}"
+    }'
+}
+
+# Plans the job on standard input, and expects the exit code $1 and the text $2 within a minute.
+expect_answer() {
+  code=0
+  timeout 60 "$PROGRAM" - > out || code=$?
+  if [ "$code" != "$1" ] || ! grep -qF -- "$2" out; then
+    echo "expected exit code $1 and '$2', but got $code: $(head -c 500 out)"
+    exit 1
+  fi
+}
+
+# The piers match the longest bay, so these are the fewest bays and lifts that cover each wall.
+front 300000 50 3070 0 '' | expect_answer 0 '98 bays, 77 lifts'
+front 10000000 2 3070 0 '' | expect_answer 0 '3,258 bays, 4 lifts'
+
+# Here the longest bays drift into the windows, so shorter ones have to be mixed in.
+front 300000 50 3400 0 '' | expect_answer 0 '105 bays, 77 lifts'
+
+# An obstacle at the top has to be found without trying every stack of lifts below it.
+atrium='{"name": "atrium", "left": 9000, "bottom": 55000, "width": 5000, "height": 4500},'
+front 60000 20 3400 1800 "$atrium" | expect_answer 1 'atrium: 9000 to 14000 across'
