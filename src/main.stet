@@ -1,19 +1,24 @@
 // The command: reads a job, and prints its plan or what's in the way of one.
 import cli
 import io
+import json { Json }
 import system
 import ./job { Job }
 import ./obstacles { Obstacle }
-import ./parts { TooManyParts }
 import ./report
-import ./scaffold
+import ./scaffold { Plan }
 
 // Fits stock scaffold sizes to a building front, places wall ties and lists the parts.
 data Options {
   job: cli.FileOrDash,  // the job as JSON, or - for standard input
+  as_json: Bool,        // print the plan or the obstacle as JSON
 }
 
-Options is cli.Cli { job as "JOB" }
+Options is cli.Cli { job as "JOB", as_json as "--json" }
+
+type Answer = plan(Plan) | obstacle(Obstacle)
+
+Answer is Json
 
 const exit_no_layout = 1
 const exit_bad_job = 2
@@ -23,12 +28,16 @@ fn complain(exit_code: u8, message: Str) -> u8 {
   io.report(exit_code, "scaffold: {system.unquoted_line(message)}")
 }
 
-fn answer(exit_code: u8, text: Str) -> u8 {
-  io.write_stdout(text) catch e {
-    return complain(exit_output_lost, "the output is incomplete: {e}")
-  }
+fn answer_for(job: Job) -> Answer {
+  plan = scaffold.plan(job) catch Obstacle(obstacle) { return :obstacle(obstacle) }
+  :plan(plan)
+}
 
-  exit_code
+fn Answer.describe(self, job: Job) -> Text {
+  match self {
+    :plan(plan) => report.describe_plan(job, plan)
+    :obstacle(obstacle) => report.describe_obstacle(job, obstacle)
+  }
 }
 
 fn main() -> u8 {
@@ -37,12 +46,11 @@ fn main() -> u8 {
     return complain(exit_bad_job, "{e}")
   }
 
-  plan = scaffold.plan(job) catch e {
-    return match e {
-      Obstacle(obstacle) => answer(exit_no_layout, report.describe_obstacle(job, obstacle))
-      TooManyParts(error) => complain(exit_bad_job, "{error}")
-    }
+  answer = answer_for(job) catch e { return complain(exit_bad_job, "{e}") }
+  output = if options.as_json { "{json.encode(answer)}\n" } else { answer.describe(job) }
+  io.write_stdout(output) catch e {
+    return complain(exit_output_lost, "the output is incomplete: {e}")
   }
 
-  answer(0, report.describe_plan(job, plan))
+  if answer is :plan(_) { 0 } else { exit_no_layout }
 }

@@ -32,3 +32,8 @@ expect_text err 'no such file or folder'
 
 expect_exit 0 "$PROGRAM" --help
 expect_text out usage
+
+# A plan that couldn't be written mustn't look like one that was.
+if [ -w /dev/full ]; then
+  expect_exit 3 sh -c '"$0" "$1" > /dev/full' "$PROGRAM" "$house"
+fi
