@@ -8,20 +8,61 @@ TooManyParts is Shown {
   fn text(self) -> Text { "the total for \"{@name}\" is too large to count" }
 }
 
+pub spec fn amount(parts: Parts, name: Text) -> Int { parts.get(name) else 0 }
+
+// How many of the bays or the lifts between these positions have this size.
+spec fn of_size(positions: [Position], size: Int) -> Int {
+  range_list(1, positions.size).count(i => positions[i] - positions[i - 1] == size)
+}
+
+// A row of bays stands on one more pair of standards than it has bays.
+pub spec fn needed(job: Job, layout: Layout, name: Text) -> Int {
+  bays = layout.standards.size - 1
+  lifts = layout.levels.size - 1
+  job.lifts.sum(
+    lift => for_one_pair(lift, name) * ((bays + 1) * of_size(layout.levels, lift.height))
+  )
+    + job.bays.sum(bay => amount(bay.parts, name) * (lifts * of_size(layout.standards, bay.length)))
+    + amount(job.base_parts, name) * (bays + 1)
+    + amount(job.ties.parts, name) * layout.tie_lines.sum(line => line.heights.size)
+}
+
+spec fn for_one_pair(lift: StockLift, name: Text) -> Int {
+  amount(lift.pair_parts, name) + if name == standard_name(lift) { 2 } else { 0 }
+}
+
 // Leaves out the parts that the layout needs none of. Parts with the same name are added together.
 pub fn parts_for(job: Job, layout: Layout) -> Parts {
+  claim if succeeds {
+    every name: Text { amount(result, name) == needed(job, layout, name) }
+  }
+
   // Neighboring bays share their standards, so whatever goes with a pair is counted by pairs.
   pairs = layout.standards.size
   lifts = layout.levels.size - 1
 
   var totals: Parts = Map()
-  for lift in job.lifts {
+  for at, lift in job.lifts {
+    invariant every name: Text {
+      amount(totals, name) == job.lifts[..at].sum(
+        done => for_one_pair(done, name) * (pairs * of_size(layout.levels, done.height))
+      )
+    }
+
     pair_lifts = pairs * count_gaps(layout.levels, lift.height)
     add(edit totals, standard_name(lift), 2, pair_lifts)
     add_all(edit totals, lift.pair_parts, pair_lifts)
   }
 
-  for bay in job.bays {
+  spec for_lifts = totals
+  for at, bay in job.bays {
+    invariant every name: Text {
+      amount(totals, name)
+        == amount(for_lifts, name) + job.bays[..at].sum(
+          done => amount(done.parts, name) * (lifts * of_size(layout.standards, done.length))
+        )
+    }
+
     add_all(edit totals, bay.parts, lifts * count_gaps(layout.standards, bay.length))
   }
 
@@ -33,6 +74,8 @@ pub fn parts_for(job: Job, layout: Layout) -> Parts {
 fn standard_name(lift: StockLift) -> Text { "standard {lift.height}" }
 
 fn count_gaps(positions: [Position], size: Int) -> Quantity {
+  claim result == of_size(positions, size)
+
   var count = 0
   for i in 1..positions.size {
     if positions[i] - positions[i - 1] == size { count += 1 }
@@ -42,10 +85,23 @@ fn count_gaps(positions: [Position], size: Int) -> Quantity {
 }
 
 fn add_all(edit totals: Parts, parts: Parts, times: Quantity) {
+  claim if succeeds {
+    every name: Text {
+      amount(totals, name) == amount(old totals, name) + amount(parts, name) * times
+    }
+  }
+
   for name, quantity in parts { add(edit totals, name, quantity, times) }
 }
 
 fn add(edit totals: Parts, name: Str, quantity: Quantity, times: Quantity) {
+  claim if succeeds {
+    every other: Text {
+      amount(totals, other)
+        == amount(old totals, other) + if other == name { quantity * times } else { 0 }
+    }
+  }
+
   more = quantity.checked_mul(times) else fail TooManyParts { name }
   total = more.checked_add(totals.get(name) else 0) else fail TooManyParts { name }
   if total > 0 { totals[name] = total }

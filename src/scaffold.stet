@@ -3,7 +3,7 @@ import json { Json }
 import ./job { Job, Parts }
 import ./layout { Layout }
 import ./obstacles { find_obstacle }
-import ./parts { parts_for }
+import ./parts { amount, needed, parts_for }
 import ./search { best_layout }
 
 pub data Plan { layout: Layout, parts: Parts }
@@ -13,6 +13,11 @@ pub Plan is Json
 // Returns the best layout with its parts, or fails with the Obstacle if there's no layout.
 pub fn plan(job: Job) -> Plan {
   claim if succeeds { result.layout.is_valid_for(job) }
+  claim if succeeds {
+    every name: Text {
+      amount(result.parts, name) == needed(job, result.layout, name)
+    }
+  }
 
   layout = best_layout(job) else fail find_obstacle(job)
 
