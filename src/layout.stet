@@ -95,3 +95,47 @@ fn is_spaced(ties: [Position], start: Position, end: Position, spacing: Position
     and end - ties[ties.size - 1] <= spacing
     and every i in 1..ties.size { 0 < ties[i] - ties[i - 1] <= spacing }
 }
+
+// The two lemmas below say what a valid layout spares the scaffolder, in other terms than the
+// rules.
+
+// Nobody drills into a window or a door, or even into its edge.
+pub proof fn no_tie_touches_an_opening(layout: Layout, job: Job, opening: Opening) {
+  require layout.is_valid_for(job), job.openings.has(opening)
+
+  claim every line in layout.tie_lines {
+    every y in line.heights {
+      not (0 <= line.x - opening.left <= opening.width
+        and 0 <= y - opening.bottom <= opening.height)
+    }
+  }
+}
+
+// Any patch of scaffold that's one spacing wide and one spacing high has a tie, wherever its lower
+// left corner is.
+pub proof fn no_patch_is_untied(layout: Layout, job: Job, left: Int, bottom: Int) {
+  require layout.is_valid_for(job)
+  require layout.left() <= left, left + job.ties.across <= layout.right()
+  require 0 <= bottom, bottom + job.ties.up <= layout.top()
+
+  claim any line in layout.tie_lines {
+    left <= line.x <= left + job.ties.across
+      and any y in line.heights { bottom <= y <= bottom + job.ties.up }
+  }
+
+  spec xs = layout.tie_lines.map(line => line.x)
+  spec line = layout.tie_lines[next_tie(xs, left, job.ties.across, 0)]
+  prove left <= line.x <= left + job.ties.across
+  spec y = line.heights[next_tie(line.heights, bottom, job.ties.up, 0)]
+  prove bottom <= y <= bottom + job.ties.up
+}
+
+// The index of a tie that's within one spacing after `from`, found by walking on from `at`.
+spec fn next_tie(ties: [Position], from: Int, spacing: Int, at: Int) -> Int {
+  require 0 <= at < ties.size, ties[at] <= from + spacing, from <= ties[ties.size - 1]
+  require every i in 1..ties.size { ties[i] - ties[i - 1] <= spacing }
+
+  claim 0 <= result < ties.size and from <= ties[result] <= from + spacing
+
+  if ties[at] >= from { at } else { next_tie(ties, from, spacing, at + 1) }
+}
