@@ -17,3 +17,17 @@
 4. Ties are never further apart than I allow, across or up.
 5. The parts list is exactly what the layout needs, and a shared pair of standards is counted once.
 6. I'm told that there's no layout only when there is none, and then I'm told what's in the way.
+
+## Other rules
+- Between the outermost ties, standards and lifts that the spacing doesn't need are left untied. The
+  number of ties isn't part of the ranking, and isn't always the least possible.
+- Spacing is measured where ties meet the wall, and not between the standards that they hold.
+- The overhang is split between the two ends as evenly as the chosen lifts and their ties allow.
+- Every lift of every bay gets that bay's parts, and stock is never short.
+- Parts with the same name are added together, and a part with a total of 0 isn't listed.
+- A job is refused if it has an unknown field, a stock size listed twice, or a total too large for
+  64 bits. A job in JSON is also refused if an opening passes the wall's edge. Openings may overlap.
+- One obstacle is reported: the first of bay sizes, lift sizes, spacing across, spacing up, and
+  openings. Mending it may reveal another.
+- The openings that are blamed block every layout by themselves, and none can be left out of that
+  set. There may be other such sets.

@@ -1,4 +1,103 @@
 # Scaffold bay configurator
 
 A library, with a small command, that fits stock scaffold sizes to a straight building front, places
-wall ties clear of the openings and lists the parts. examples/house.json is a sample job.
+wall ties clear of its windows and doors, and lists the parts. If no arrangement works, it says
+what's in the way. It checks geometry against your limits, and knows nothing of loads or bracing.
+
+## The command
+```
+$ stet build
+$ tmp/main examples/house.json
+4 bays, 4 lifts and 8 ties. Sizes are in mm, from the wall's left end and the ground.
+
+Bays          2500 2500 2500 2500
+Standards at  -400 2100 4600 7100 9600
+Lifts         2000 1500 2000 2000
+Decks at      2000 3500 5500 7500
+Overhang      400 left, 0 right, 100 on top
+
+Standards at  Ties at  Heights
+        2100     2100  3500 5500
+        4600     4600  3500 5500
+        7100     6800  3500 5500
+        9600     9500  3500 5500
+
+Count  Part
+   30  standard 2000
+   20  transom
+   10  standard 1500
+   ...
+```
+With `-` it reads standard input. Here the same job has a tighter spacing:
+```
+$ sed 's/"across": 4000, "up": 4000/"across": 3000, "up": 2000/' examples/house.json | tmp/main -
+No layout works. However the bays and lifts are arranged, ties can't be at most
+3000 mm apart across and 2000 mm up, and stay 100 mm clear of this opening:
+  shop window: 2900 to 6000 across, 600 to 2400 up
+```
+`--json` prints `{"plan": …}` or `{"obstacle": …}` instead. The exit code is 0 for a plan, 1 if no
+layout works, 2 for a mistake in the job or the command line, and 3 if the output was lost.
+
+## The job
+A job is JSON, like [examples/house.json](examples/house.json). Sizes are whole millimeters, up to
+10 km. Parts are names with counts, as in `{"ledger": 2}`.
+
+| Field | Holds | Default |
+|-|-|-|
+| `wall` | `length` and `height` | |
+| `openings` | for each: `name`, `left`, `bottom`, `width` and `height` | |
+| `bays` | for each stock size: `length`, and the `parts` of one bay on one lift | |
+| `lifts` | for each stock size: `height`, and `pair_parts` for one pair of standards on one lift | no `pair_parts` |
+| `base_parts` | what goes under one pair of standards | none |
+| `ties.across`, `ties.up` | the greatest spacing of ties | |
+| `ties.reach` | how far to either side of its standard a tie may be | 300 |
+| `ties.clearance` | how far a tie stays from openings, and the wall's ends and top (at least 1) | 100 |
+| `ties.parts` | what one tie needs | one `wall tie` |
+| `overhang.side`, `overhang.top` | how far the scaffold may pass each end, and the top | 1500, 2000 |
+
+**Don't list standards among a bay's parts.** They're counted for you, as `standard 2000` and so on,
+once for each pair. Put anything else that neighboring bays share in `pair_parts` or `base_parts`.
+
+## Which layout you get
+The scaffold covers the whole wall. Ties stand in plumb lines, each beside one pair of standards,
+with each tie at the top of a lift. Lines are at most `across` apart, and the outer ones at most
+that far from the scaffold's ends. In a line, ties are at most `up` from each other, the ground and
+the scaffold's top.
+
+Every mix and order of stock sizes is considered, at every position along the wall. The best has the
+fewest lifts, then the fewest bays, then the least length, then the least height. A front of 300 m
+and 50 floors with regular windows takes about a second. The search never gives up, so one with
+hundreds of windows that don't line up, and barely enough spacing, can take minutes or more.
+
+## The library
+`scaffold.plan` takes a `Job`, and returns a `Plan` or fails with an `Obstacle`. It does no input or
+output. From a file in src/:
+```stet
+import ./job { Job, Opening, StockBay, StockLift, TieRules, Wall }
+import ./scaffold
+
+fn main() {
+  plan = scaffold.plan(Job {
+    wall: Wall { length: 7500, height: 5000 },
+    openings: [Opening { name: "door", left: 2000, bottom: 0, width: 1000, height: 2100 }],
+    bays: [StockBay { length: 2500, parts: Map.of_pairs([("board", 4)]) }],
+    lifts: [StockLift { height: 2000 }],
+    ties: TieRules { across: 5000, up: 4000 },
+  })
+  for name, count in plan.parts { Console.print("{count} x {name}") }
+}
+```
+`Job.from_json` reads a job, `Layout.is_valid_for` judges a layout of your own, `parts.parts_for`
+counts its parts, and `report` puts a plan or an obstacle in words.
+
+## What's proved and what's tested
+- **Checked on every call:** a plan uses only stock sizes, covers the wall within the overhang, and
+  has its ties beside standards, in solid wall and within the spacing. It's proved that no plan is
+  returned without passing this check, which shares no code with the search.
+- **Proved of any layout that passes the check:** no tie touches an opening, and every patch of the
+  scaffold that's `across` wide and `up` high has a tie.
+- **Proved:** a plan's count of each part is the sum of what its bays, its pairs of standards and its
+  ties need, with one more pair of standards than there are bays.
+- **Only tested:** that a layout is found whenever there is one, that it's the best, and that an
+  obstacle is the true cause. These are compared with a model that tries every layout, on thousands
+  of tiny jobs. Reading the job and printing the answer are only tested too.
