@@ -76,3 +76,25 @@ test "ties too far apart, or none at all, are invalid" {
   expect not is_valid_if((_, layout) => layout.tie_lines.clear())
   expect not is_valid_if((_, layout) => layout.tie_lines[0].heights.clear())
 }
+
+test "a full spacing may lie beyond the outermost ties, at each end and at the top, and no more" {
+  // This leaves one tie, which is 4000 from both ends and from the top.
+  (across, up) = each((4000, 4000), (3999, 4000), (4000, 3999))
+  is_valid = is_valid_if((job, layout) => {
+    job.ties.across = across
+    job.ties.up = up
+    layout.tie_lines = [TieLine { standard: 2, x: 3800, heights: [2000] }]
+  })
+
+  expect is_valid == (across == 4000 and up == 4000)
+}
+
+test "a scaffold that's smaller than the spacing still needs a tie" {
+  var job = tight_job(), layout = sample()
+  job.ties.across = 9000
+  job.ties.up = 9000
+  expect layout.is_valid_for(job)
+
+  layout.tie_lines.clear()
+  expect not layout.is_valid_for(job)
+}
