@@ -1,5 +1,8 @@
+import ./job { Distance, Length }
+import ./layout { Position, TieLine }
 import ./model
 import ./obstacles { Obstacle }
+import ./samples { blank_wall, opening }
 
 fn one_of(name: Str) -> Parts { Map.of_pairs([("{name}", 1)]) }
 
@@ -33,4 +36,53 @@ test "the parts are those used in putting the scaffold up bay by bay" (seed: u64
   }
 
   expect parts.size == used.size and parts.all((name, count) => used.get(name) == count)
+}
+
+// Three bays and three lifts, with standards at 0, 2500, 5000 and 7500.
+fn front_with_window(left: Distance, width: Length) -> Job {
+  window = opening("window", left, 3600, width, 1400)
+  Job { ..blank_wall(7500, 5900, [2500], [2000]), openings: [window] }
+}
+
+// Expects this line at the standards at 2500, and these heights in the three lines that stay put.
+fn expect_lines(job: Job, x: Position, heights: List<Position>, others: List<Position> = [4000]) {
+  layout = plan(job).layout
+  expect layout.standards == [0, 2500, 5000, 7500]
+  expect layout.tie_lines == [
+    TieLine { standard: 0, x: 100, heights: others },
+    TieLine { standard: 1, x, heights },
+    TieLine { standard: 2, x: 5000, heights: others },
+    TieLine { standard: 3, x: 7400, heights: others },
+  ]
+}
+
+test "a line moves to either side of a window to tie a higher lift" {
+  expect_lines(front_with_window(2400, 1200), 2300, [4000])
+  expect_lines(front_with_window(1400, 1200), 2700, [4000])
+}
+
+test "of two spots that are as high and as near, a line takes the right-hand one" {
+  expect_lines(front_with_window(2400, 200), 2700, [4000])
+}
+
+test "a line moves as far as its reach to tie a higher lift, and no further" {
+  expect_lines(front_with_window(2300, 1200), 2200, [4000])
+  expect_lines(front_with_window(2299, 1200), 2500, [2000])
+}
+
+test "a line stays low if the higher spot is too far from the next line" {
+  var job = front_with_window(2400, 1200)
+  job.ties.across = 2600
+  job.openings.push(opening("stairs", 3900, 0, 1000, 5900))
+  expect_lines(job, 2500, [2000])
+}
+
+test "a line passes a nearer spot to tie the highest lift, and skips those it doesn't need" {
+  var job = blank_wall(7500, 9900, [2500], [2000])
+  job.ties.up = 6000
+  job.openings = [
+    opening("lower", 2400, 5600, 1200, 1400),
+    opening("upper", 2300, 7600, 1300, 1400),
+  ]
+  expect_lines(job, 2200, [6000, 8000], others: [6000, 8000])
 }
