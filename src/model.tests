@@ -2,6 +2,7 @@
 // calls none of the planner's code.
 import random
 import ./job { Job, Opening, Overhang, StockBay, StockLift, TieRules, Wall }
+import ./layout { Layout }
 
 // Lifts, bays, length and height, in the order that they count.
 pub type Rank = (Int, Int, Int, Int)
@@ -62,7 +63,7 @@ fn is_solid(job: Job, x: Int, y: Int) -> Bool {
   })
 }
 
-fn can_tie_line(job: Job, levels: [Int], x: Int) -> Bool {
+pub fn can_tie_line(job: Job, levels: [Int], x: Int) -> Bool {
   ties = levels[1..].filter(y => is_solid(job, x, y))
   supports = [0] + ties + [levels[levels.size - 1]]
   ties.size > 0 and every i in 1..supports.size { supports[i] - supports[i - 1] <= job.ties.up }
@@ -81,6 +82,28 @@ fn can_tie_run(job: Job, standards: [Int], lines: [Bool]) -> Bool {
   }
 
   reached.any(tie => standards[standards.size - 1] - tie <= across)
+}
+
+// The highest lift that meets solid wall at x, or 0 if none does.
+pub fn top_tie(job: Job, levels: [Int], x: Int) -> Int {
+  levels.filter(y => is_solid(job, x, y)).max() else 0
+}
+
+// Of the spots that one line could have while the others stay put, the one that ties the highest
+// lift, then the nearest to its standard, then the right-hand one.
+pub fn best_spot(job: Job, layout: Layout, index: Size) -> Int {
+  levels = layout.levels.map(y => Int(y))
+  standard = layout.standards[layout.tie_lines[index].standard]
+  var xs = layout.tie_lines.map(line => Int(line.x)), spots = List<Int>()
+  for x in standard - job.ties.reach..=standard + job.ties.reach {
+    xs[index] = x
+    supports = [Int(layout.left())] + xs + [Int(layout.right())]
+    is_spaced = every i in 1..supports.size { 0 < supports[i] - supports[i - 1] <= job.ties.across }
+    if is_spaced and can_tie_line(job, levels, x) { spots.push(x) }
+  }
+
+  spots.max_by(x => (top_tie(job, levels, x), -(x - standard).abs(), x))
+    else panic("the line can stay where it is")
 }
 
 // A job so small that its sizes often meet a limit exactly.
@@ -109,6 +132,31 @@ pub fn tiny_job(seed: u64) -> Job {
       clearance: 1 + rng.below(2),
     },
     overhang: Overhang { side: rng.below(4), top: rng.below(5) },
+  }
+}
+
+// A longer job, with many small windows near the top, so that lines get in each other's way. It has
+// too many frames to try them all.
+pub fn crowded_job(seed: u64) -> Job {
+  var rng = random.new(seed)
+  wall = Wall { length: 20 + rng.below(40), height: 9 }
+
+  var openings = List<Opening>()
+  for number in 0..rng.below(wall.length / 2) {
+    width = 1 + rng.below(3)
+    left = rng.below(wall.length - width + 1)
+    bottom = 3 + rng.below(6)
+    openings.push(Opening { name: "{number}", left, bottom, width, height: 9 - bottom })
+  }
+
+  bay = 3 + rng.below(6)
+  Job {
+    wall,
+    openings,
+    bays: [StockBay { length: bay, parts: Map() }],
+    lifts: [StockLift { height: 2 }],
+    ties: TieRules { across: bay + rng.below(5), up: 8, reach: 1 + rng.below(5), clearance: 1 },
+    overhang: Overhang { side: 4, top: 1 },
   }
 }
 

@@ -1,3 +1,4 @@
+import ./bays { Anchor }
 import ./model
 import ./samples { blank_wall, opening }
 
@@ -81,4 +82,39 @@ test "the search finds a valid layout of the best rank, whenever the model finds
 
   // The jobs have to be varied enough to make the search work.
   expect 1000 < solved < 3000 and changed_by_openings > 100
+}
+
+// Where the lines would stand if no lift were better to tie than another.
+fn first_anchors(job: Job, layout: Layout) -> List<Anchor> {
+  levels = layout.levels.map(y => Int(y))
+  anchorable = List
+    .filled_by(job.wall.length + 1, x => Span { first: x, last: x })
+    .filter(span => model.can_tie_line(job, levels, span.first))
+  Run { standards: layout.standards }.anchors(job.ties, anchorable) else panic("it's been tied")
+}
+
+test "no line could tie a higher lift, and a line only moves to the nearest spot that does" {
+  set_time_limit(120s)
+  var moved = 0
+  for seed in 0..3000 {
+    job = if seed % 2 == 0 { model.tiny_job(u64(seed)) } else { model.crowded_job(u64(seed)) }
+    layout = best_layout(job) else continue
+    expect layout.is_valid_for(job)
+
+    levels = layout.levels.map(y => Int(y))
+    anchors = first_anchors(job, layout)
+    expect layout.tie_lines.map(line => line.standard) == anchors.map(anchor => anchor.standard)
+    for i, line in layout.tie_lines {
+      best = model.best_spot(job, layout, i)
+      top = model.top_tie(job, levels, best)
+      expect (seed, i, Int(line.heights[line.heights.size - 1])) == (seed, i, top)
+
+      has_to_move = model.top_tie(job, levels, anchors[i].x) < top
+      expect (seed, i, Int(line.x)) == (seed, i, if has_to_move { best } else { anchors[i].x })
+      if has_to_move { moved += 1 }
+    }
+  }
+
+  // The jobs have to be varied enough to make lines move.
+  expect moved > 1000
 }
