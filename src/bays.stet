@@ -160,7 +160,7 @@ pub fn Run.anchors(self, rules: TieRules, anchorable: [Span]) -> List<Anchor>? {
 }
 
 // The anchorable spot from `low` to `high` that's nearest to `standard`. `high` has to be one.
-fn nearest(anchorable: [Span], standard: Position, low: Int, high: Position) -> Position {
+pub fn nearest(anchorable: [Span], standard: Position, low: Int, high: Position) -> Position {
   ideal = standard.clamp(low, high)
   right = first_from(anchorable, ideal) else panic("`high` is anchorable")
   left = last_up_to(anchorable, ideal) else return right

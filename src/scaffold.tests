@@ -38,10 +38,13 @@ test "the parts are those used in putting the scaffold up bay by bay" (seed: u64
   expect parts.size == used.size and parts.all((name, count) => used.get(name) == count)
 }
 
-// Three bays and three lifts, with standards at 0, 2500, 5000 and 7500.
-fn front_with_window(left: Distance, width: Length) -> Job {
-  window = opening("window", left, 3600, width, 1400)
-  Job { ..blank_wall(7500, 5900, [2500], [2000]), openings: [window] }
+// Standards at 0, 2500, 5000 and 7500, and windows across the lift at 4000, by their left and
+// width.
+fn front_with(windows: [(Distance, Length)], across: Length = 4000) -> Job {
+  var job = blank_wall(7500, 5900, [2500], [2000])
+  job.ties.across = across
+  job.openings = windows.map(((left, width)) => opening("window", left, 3600, width, 1400))
+  job
 }
 
 // Expects this line at the standards at 2500, and these heights in the three lines that stay put.
@@ -57,22 +60,21 @@ fn expect_lines(job: Job, x: Position, heights: List<Position>, others: List<Pos
 }
 
 test "a line moves to either side of a window to tie a higher lift" {
-  expect_lines(front_with_window(2400, 1200), 2300, [4000])
-  expect_lines(front_with_window(1400, 1200), 2700, [4000])
+  expect_lines(front_with([(2400, 1200)]), 2300, [4000])
+  expect_lines(front_with([(1400, 1200)]), 2700, [4000])
 }
 
 test "of two spots that are as high and as near, a line takes the right-hand one" {
-  expect_lines(front_with_window(2400, 200), 2700, [4000])
+  expect_lines(front_with([(2400, 200)]), 2700, [4000])
 }
 
 test "a line moves as far as its reach to tie a higher lift, and no further" {
-  expect_lines(front_with_window(2300, 1200), 2200, [4000])
-  expect_lines(front_with_window(2299, 1200), 2500, [2000])
+  expect_lines(front_with([(2300, 1200)]), 2200, [4000])
+  expect_lines(front_with([(2299, 1200)]), 2500, [2000])
 }
 
 test "a line stays low if the higher spot is too far from the next line" {
-  var job = front_with_window(2400, 1200)
-  job.ties.across = 2600
+  var job = front_with([(2400, 1200)], across: 2600)
   job.openings.push(opening("stairs", 3900, 0, 1000, 5900))
   expect_lines(job, 2500, [2000])
 }
@@ -85,4 +87,33 @@ test "a line passes a nearer spot to tie the highest lift, and skips those it do
     opening("upper", 2300, 7600, 1300, 1400),
   ]
   expect_lines(job, 2200, [6000, 8000], others: [6000, 8000])
+}
+
+// Where each line of a plan is, with its top tie.
+fn tops(job: Job) -> List<(Int, Int)> {
+  plan(job).layout.tie_lines.map(line => (Int(line.x), Int(line.heights[line.heights.size - 1])))
+}
+
+test "a line follows its neighbor, once that has made room for it" {
+  expect tops(front_with([(2400, 1200), (4900, 1200)], across: 2600))
+    == [(100, 4000), (2300, 4000), (4800, 4000), (7400, 4000)]
+  expect tops(front_with([(1400, 1200), (3900, 1200)], across: 2600))
+    == [(100, 4000), (2700, 4000), (5200, 4000), (7400, 4000)]
+}
+
+test "where two lines can't both be tied higher, one of them is" {
+  expect tops(front_with([(2400, 1200), (3900, 1200)], across: 2700))
+    == [(100, 4000), (2300, 4000), (5000, 2000), (7400, 4000)]
+}
+
+test "where two lines can both be tied higher, one doesn't take a nearer spot from the other" {
+  // The first could go to 2350, but that's too far from 5200.
+  expect tops(front_with([(2450, 150), (3900, 1200)], across: 2700))
+    == [(100, 4000), (2700, 4000), (5200, 4000), (7400, 4000)]
+}
+
+test "a line that has moved comes nearer to its standard, once its neighbor has made room" {
+  // At 2350 the first is too far from 5000, but not from 4800.
+  expect tops(front_with([(2450, 150), (4900, 1200)], across: 2600))
+    == [(100, 4000), (2350, 4000), (4800, 4000), (7400, 4000)]
 }

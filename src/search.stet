@@ -6,7 +6,8 @@
 import ./bays { Run, Span, best_run }
 import ./job { Job }
 import ./layout { Layout, Position, TieLine }
-import ./strips { Strip, cut_into_strips }
+import ./strips { Strip, cut_into_strips, strip_index_at }
+import ./tops { Front }
 
 // In place of a strip's latest tie, once the strip can't carry a line of ties to the top.
 const lost = -1
@@ -173,9 +174,12 @@ fn anchorable_spans(strips: [Strip], latest_ties: [Int]) -> List<Span> {
 
 fn tie_in(job: Job, strips: [Strip], stack: Stack) -> Layout {
   anchorable = anchorable_spans(strips, stack.latest_ties)
-  anchors = stack.run.anchors(job.ties, anchorable) else panic("the stack's run can be tied")
+  var anchors = stack.run.anchors(job.ties, anchorable) else panic("the stack's run can be tied")
+  front = Front { run: stack.run, rules: job.ties, strips, top_ties: stack.latest_ties }
+  front.raise_lines(edit anchors)
+
   tie_lines = anchors.map(anchor => {
-    strip = strips[strips.partition_point(strip => strip.span.last < anchor.x)]
+    strip = strips[strip_index_at(strips, anchor.x)]
     heights = strip.tie_heights(stack.levels, job.ties.up)
     TieLine { standard: anchor.standard, x: anchor.x, heights }
   })

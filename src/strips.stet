@@ -35,6 +35,11 @@ pub fn cut_into_strips(job: Job) -> List<Strip> {
   strips
 }
 
+// The strip that has x, or else the first one to its right.
+pub fn strip_index_at(strips: [Strip], x: Int) -> Int {
+  strips.partition_point(strip => strip.span.last < x)
+}
+
 // What's nearer than the clearance to an opening's extent. A tie may be exactly that far away.
 fn widened(start: Int, size: Int, job: Job) -> Span {
   Span { first: start - job.ties.clearance + 1, last: start + size + job.ties.clearance - 1 }
