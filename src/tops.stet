@@ -17,28 +17,37 @@ pub data Front {
 // higher, and then ends up at the spot nearest to its standard of those that are as high.
 pub fn Front.raise_lines(self, edit anchors: [Anchor]) {
   var has_moved = List.filled(anchors.size, false)
+  var unsettled: List<Size> = List.filled_by(anchors.size, line => line)
 
-  // One line's move can make room for another's, so this goes on until none moves. It ends because
-  // each round ties some line higher, or else only brings lines to spots that they prefer.
-  loop {
-    before = copy anchors
+  // One line's move can make room for its neighbors, so they're tried again. This ends because each
+  // round ties some line higher, or else only brings lines to spots that they prefer.
+  while not unsettled.is_empty() {
+    before = unsettled.map(line => (line, anchors[line].x))
 
     // These go as far right as they can for now, which leaves the next line the most spacing.
-    for i in 0..anchors.size {
-      if not @can_go_higher(before, i) or not @can_go_higher(anchors, i) { continue }
-      spots = @highest_spots(anchors, i)
-      anchors[i].x = spots[spots.size - 1].last
-      has_moved[i] = true
+    for line in unsettled.filter(line => @can_go_higher(anchors, line)) {
+      if not @can_go_higher(anchors, line) { continue }  // The line on its left took the room.
+      spots = @highest_spots(anchors, line)
+      anchors[line].x = spots[spots.size - 1].last
+      has_moved[line] = true
     }
 
-    for i in reverse 0..anchors.size {
-      if not has_moved[i] { continue }
-      spots = @highest_spots(anchors, i)
-      standard = @run.standards[anchors[i].standard]
-      anchors[i].x = nearest(spots, standard, spots[0].first, spots[spots.size - 1].last)
+    for line in reverse unsettled {
+      if not has_moved[line] { continue }
+      spots = @highest_spots(anchors, line)
+      standard = @run.standards[anchors[line].standard]
+      anchors[line].x = nearest(spots, standard, spots[0].first, spots[spots.size - 1].last)
     }
 
-    if anchors == before { return }
+    unsettled.clear()
+    for (line, x) in before {
+      if anchors[line].x == x { continue }
+      if line > 0 { unsettled.push(line - 1) }
+      if line + 1 < anchors.size { unsettled.push(line + 1) }
+    }
+
+    unsettled.sort()
+    unsettled.dedup()
   }
 }
 

@@ -44,3 +44,16 @@ front 300000 50 3400 0 '' | expect_answer 0 '105 bays, 77 lifts'
 # An obstacle at the top has to be found without trying every stack of lifts below it.
 atrium='{"name": "atrium", "left": 9000, "bottom": 55000, "width": 5000, "height": 4500},'
 front 60000 20 3400 1800 "$atrium" | expect_answer 1 'atrium: 9000 to 14000 across'
+
+# Each of these 20,000 lines can pass its window to the top lift only once the next line has, so the
+# second is the last to move.
+awk 'BEGIN {
+  print "{\"wall\": {\"length\": 10000000, \"height\": 5900}, \"openings\": ["
+  for (x = 500; x < 10000000; x += 500) {
+    printf "%s{\"name\": \"window\", \"left\": %d, ", comma, x - 10
+    print "\"bottom\": 3600, \"width\": 200, \"height\": 1400}"
+    comma = ","
+  }
+  print "], \"bays\": [{\"length\": 500, \"parts\": {}}], \"lifts\": [{\"height\": 2000}],"
+  print "\"ties\": {\"across\": 510, \"up\": 4000, \"reach\": 30, \"clearance\": 10}}"
+}' | expect_answer 0 ' 500      480  4000'
