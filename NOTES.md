@@ -1,7 +1,10 @@
 # Notes
 
 ## Open questions about the spec
-None.
+1. **Should the last pair of standards always be tied, if it can be?** It isn't when the pair before
+   it can reach as far along the wall, which takes a bay no longer than twice the reach. A blank
+   wall of 2000 with bays of 400 is tied at 0 and 1600, and not at 2000. The spacing is still met.
+   Tying it would change plans in which no line can be tied higher, and the owner wants those kept.
 
 ## Rules that must always hold
 1. Every bay and every lift is a size that I stock.
@@ -15,12 +18,19 @@ None.
 8. At most one full spacing lies beyond the outermost ties, at each end and at the top. The ground
    counts as a support.
 9. A scaffold always has at least one tie, however low or short it is.
+10. No line of ties could be moved by itself, within reach and keeping every other rule, to tie a
+    higher lift than it does.
 
 ## Other rules
 - Lines needn't use the same lifts, so a pattern may be staggered.
-- The outermost standards and the highest lifts that can be tied always are.
+- The outermost standards that can be tied are, except as in question 1.
 - Between the outermost ties, standards and lifts that the spacing doesn't need are left untied. The
   number of ties isn't part of the ranking, and isn't always the least possible.
+- The bays, the lifts and the standards to tie are chosen before any line moves to go higher.
+- A line only moves to tie a higher lift itself. It doesn't move just to make room for another, and
+  lines that could only go higher by moving at the same time stay where they are.
+- Where two lines can each be tied higher, but not both, either may be. A line passes up its nearest
+  spot if that would be too far from where a neighbor could otherwise be tied higher too.
 - Spacing is measured where ties meet the wall, and not between the standards that they hold.
 - The overhang is split between the two ends as evenly as the chosen lifts and their ties allow.
 - Every lift of every bay gets that bay's parts, and stock is never short.

@@ -64,6 +64,10 @@ with each tie at the top of a lift. Lines are at most `across` apart, and the ou
 that far from the scaffold's ends. In a line, ties are at most `up` from each other, the ground and
 the scaffold's top.
 
+A line moves along the wall, within its reach and the spacing, if that lets it tie a higher lift. It
+goes where its top tie is highest. Of equally high spots it takes the nearest to its standard, and
+of two equally near, the right-hand one.
+
 Every mix and order of stock sizes is considered, at every position along the wall. The best has the
 fewest lifts, then the fewest bays, then the least length, then the least height. A front of 300 m
 and 50 floors with regular windows takes about a second. The search never gives up, so one with
@@ -100,4 +104,6 @@ counts its parts, and `report` puts a plan or an obstacle in words.
   ties need, with one more pair of standards than there are bays.
 - **Only tested:** that a layout is found whenever there is one, that it's the best, and that an
   obstacle is the true cause. These are compared with a model that tries every layout, on thousands
-  of tiny jobs. Reading the job and printing the answer are only tested too.
+  of tiny jobs. That no line could be tied higher by moving it alone, and that one that moves takes
+  the nearest spot, are compared with a model that tries every spot in reach. Reading the job and
+  printing the answer are only tested too.
