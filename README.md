@@ -74,8 +74,8 @@ and 50 floors with regular windows takes about a second. The search never gives 
 hundreds of windows that don't line up, and barely enough spacing, can take minutes or more.
 
 ## The library
-`scaffold.plan` takes a `Job`, and returns a `Plan` or fails with an `Obstacle`. It does no input or
-output. From a file in src/:
+`scaffold.plan` takes a `Job`, and returns a `Plan` or fails with an `Obstacle`. It refuses a job
+with `OpeningOffWall` or `TooManyParts`, and does no input or output. From a file in src/:
 ```stet
 import ./job { Job, Opening, StockBay, StockLift, TieRules, Wall }
 import ./scaffold

@@ -67,13 +67,22 @@ fn all_differ(sizes: [Length]) -> Bool { Set.of(sizes).size == sizes.size }
 // An unknown field is refused, since a misspelled "clearance" would silently take the default.
 pub fn Job.from_json(source: [u8]) -> Job {
   job = json.decode_strict<Job>(source)
+  job.check_openings()
+  job
+}
 
-  // Such an opening has a wrong measurement, so a tie could land in the real one.
-  for opening in job.openings {
-    is_too_wide = opening.left + opening.width > job.wall.length
-    is_too_tall = opening.bottom + opening.height > job.wall.height
+// An opening that passes the wall's edge has a wrong measurement, so a tie could land in the real
+// one.
+pub fn Job.check_openings(self) {
+  for opening in @openings {
+    is_too_wide = opening.left + opening.width > @wall.length
+    is_too_tall = opening.bottom + opening.height > @wall.height
     if is_too_wide or is_too_tall { fail OpeningOffWall { name: opening.name } }
   }
+}
 
-  job
+pub spec fn Job.has_openings_on_wall(self) -> Bool {
+  every opening in @openings {
+    opening.width <= @wall.length - opening.left and opening.height <= @wall.height - opening.bottom
+  }
 }

@@ -1,6 +1,6 @@
 // The library's entry point: plans a scaffold for a straight building front.
 import json { Json }
-import ./job { Job, Parts }
+import ./job { Job, OpeningOffWall, Parts }
 import ./layout { Layout }
 import ./obstacles { find_obstacle }
 import ./parts { amount, needed, parts_for }
@@ -12,6 +12,7 @@ pub Plan is Json
 
 // Returns the best layout with its parts, or fails with the Obstacle if there's no layout.
 pub fn plan(job: Job) -> Plan {
+  claim (fails OpeningOffWall(_)) == not job.has_openings_on_wall()
   claim if succeeds { result.layout.is_valid_for(job) }
   claim if succeeds {
     every name: Text {
@@ -19,6 +20,7 @@ pub fn plan(job: Job) -> Plan {
     }
   }
 
+  job.check_openings()
   layout = best_layout(job) else fail find_obstacle(job)
 
   // People will stand on this, so the search isn't taken at its word.

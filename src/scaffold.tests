@@ -38,6 +38,23 @@ test "the parts are those used in putting the scaffold up bay by bay" (seed: u64
   expect parts.size == used.size and parts.all((name, count) => used.get(name) == count)
 }
 
+test "an opening in a job that's made in code may touch the wall's edge, but not pass it" {
+  var job = blank_wall(7500, 5900, [2500], [2000])
+  job.openings = [opening("door", 0, 0, 900, 2100), opening("corner", 7000, 5000, 500, 900)]
+  expect plan(job) succeeds
+
+  job.openings[1] = each(
+    opening("corner", 7000, 5000, 501, 900),
+    opening("corner", 7000, 5000, 500, 901),
+    opening("corner", 70000, 5000, 500, 900),
+  )
+  expect plan(job) fails OpeningOffWall { name: "corner" }
+
+  // The mistake is named even if there's no layout.
+  job.ties.up = 1
+  expect plan(job) fails OpeningOffWall { name: "corner" }
+}
+
 // Standards at 0, 2500, 5000 and 7500, and windows across the lift at 4000, by their left and
 // width.
 fn front_with(windows: [(Distance, Length)], across: Length = 4000) -> Job {
