@@ -1,7 +1,8 @@
-// A scaffold's layout, and the rules that make one valid for a job. The rules share no code with
-// the search, so that they can judge its answers.
+// A scaffold's layout, and the check that it's valid for a job. The check shares no code with the
+// search, so that it can judge its answers.
 import json { Json }
 import ./job { Job, Opening, max_millimeters }
+import ./rules { is_stock_run, is_stock_stack, keeps_rules, takes_tie, ties_run, ties_stack }
 
 // Millimeters from the wall's left end or from the ground. An overhang can lie outside the wall.
 pub type Position = Int where -max_millimeters <= it <= 2 * max_millimeters
@@ -27,6 +28,21 @@ pub fn Layout.top(self) -> Position { @levels[@levels.size - 1] }
 pub fn Layout.tie_count(self) -> Int { @tie_lines.sum(line => line.heights.size) }
 
 pub fn Layout.is_valid_for(self, job: Job) -> Bool {
+  claim result == keeps_rules(self, job)
+
+  prove (@uses_stock_sizes(job) and @fits_wall(job))
+    == (is_stock_run(job, @standards) and is_stock_stack(job, @levels))
+  prove if @ties_hold_the_frame(job) and @ties_meet_spacing(job) {
+    ties_run(job, @standards, @tie_lines)
+  }
+
+  prove if @ties_hold_the_frame(job) and @ties_meet_spacing(job) and @ties_are_in_solid_wall(job) {
+    every line in @tie_lines { ties_stack(job, @levels, line) }
+  }
+
+  prove if keeps_rules(self, job) { @ties_hold_the_frame(job) }
+  prove if keeps_rules(self, job) { @ties_are_in_solid_wall(job) }
+  prove if keeps_rules(self, job) { @ties_meet_spacing(job) }
   @uses_stock_sizes(job)
     and @fits_wall(job)
     and @ties_hold_the_frame(job)
@@ -67,6 +83,12 @@ fn Layout.ties_hold_the_frame(self, job: Job) -> Bool {
 }
 
 fn Layout.ties_are_in_solid_wall(self, job: Job) -> Bool {
+  claim if @tie_lines.all(line => line.heights.size > 0 and line.heights.all(y => y > 0)) {
+    result == every line in @tie_lines {
+      every y in line.heights { takes_tie(job, line.x, y) }
+    }
+  }
+
   clearance = job.ties.clearance
   @tie_lines.all(line => {
     clearance <= line.x <= job.wall.length - clearance and line.heights.all(y => {
@@ -94,48 +116,4 @@ fn is_spaced(ties: [Position], start: Position, end: Position, spacing: Position
     and ties[0] - start <= spacing
     and end - ties[ties.size - 1] <= spacing
     and every i in 1..ties.size { 0 < ties[i] - ties[i - 1] <= spacing }
-}
-
-// The two lemmas below say what a valid layout spares the scaffolder, in other terms than the
-// rules.
-
-// Nobody drills into a window or a door, or even into its edge.
-pub proof fn no_tie_touches_an_opening(layout: Layout, job: Job, opening: Opening) {
-  require layout.is_valid_for(job), job.openings.has(opening)
-
-  claim every line in layout.tie_lines {
-    every y in line.heights {
-      not (0 <= line.x - opening.left <= opening.width
-        and 0 <= y - opening.bottom <= opening.height)
-    }
-  }
-}
-
-// Any patch of scaffold that's one spacing wide and one spacing high has a tie, wherever its lower
-// left corner is.
-pub proof fn no_patch_is_untied(layout: Layout, job: Job, left: Int, bottom: Int) {
-  require layout.is_valid_for(job)
-  require layout.left() <= left, left + job.ties.across <= layout.right()
-  require 0 <= bottom, bottom + job.ties.up <= layout.top()
-
-  claim any line in layout.tie_lines {
-    left <= line.x <= left + job.ties.across
-      and any y in line.heights { bottom <= y <= bottom + job.ties.up }
-  }
-
-  spec xs = layout.tie_lines.map(line => line.x)
-  spec line = layout.tie_lines[next_tie(xs, left, job.ties.across, 0)]
-  prove left <= line.x <= left + job.ties.across
-  spec y = line.heights[next_tie(line.heights, bottom, job.ties.up, 0)]
-  prove bottom <= y <= bottom + job.ties.up
-}
-
-// The index of a tie that's within one spacing after `from`, found by walking on from `at`.
-spec fn next_tie(ties: [Position], from: Int, spacing: Int, at: Int) -> Int {
-  require 0 <= at < ties.size, ties[at] <= from + spacing, from <= ties[ties.size - 1]
-  require every i in 1..ties.size { ties[i] - ties[i - 1] <= spacing }
-
-  claim 0 <= result < ties.size and from <= ties[result] <= from + spacing
-
-  if ties[at] >= from { at } else { next_tie(ties, from, spacing, at + 1) }
 }

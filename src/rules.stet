@@ -1,0 +1,195 @@
+// The rules for a layout, as the proofs use them. Their numbers are those in NOTES.md.
+// `Layout.is_valid_for` is proved to agree with them. Keep the two apart, so that a slip in either
+// breaks that proof.
+import ./job { Job, Opening }
+import ./layout { Layout, Position, TieLine }
+
+pub spec fn keeps_rules(layout: Layout, job: Job) -> Bool {
+  is_stock_run(job, layout.standards)
+    and is_stock_stack(job, layout.levels)
+    and ties_run(job, layout.standards, layout.tie_lines)
+    and every line in layout.tie_lines { ties_stack(job, layout.levels, line) }
+}
+
+// Rules 1 and 2, along the wall.
+pub spec fn is_stock_run(job: Job, standards: [Position]) -> Bool {
+  standards.size >= 2
+    and standards[0] <= 0 <= standards[0] + job.overhang.side
+    and job.wall.length <= standards[standards.size - 1] <= job.wall.length + job.overhang.side
+    and every i in 1..standards.size {
+      any bay in job.bays { standards[i - 1] + bay.length == standards[i] }
+    }
+}
+
+// Rules 1 and 2, going up.
+pub spec fn is_stock_stack(job: Job, levels: [Position]) -> Bool {
+  levels.size >= 2
+    and levels[0] == 0
+    and job.wall.height <= levels[levels.size - 1] <= job.wall.height + job.overhang.top
+    and every i in 1..levels.size {
+      any lift in job.lifts { levels[i - 1] + lift.height == levels[i] }
+    }
+}
+
+// Rules 3, 4 and 7 to 9, along the wall.
+pub spec fn ties_run(job: Job, standards: [Position], lines: [TieLine]) -> Bool {
+  standards.size > 0
+    and lines.size > 0
+    and lines[0].x <= standards[0] + job.ties.across
+    and standards[standards.size - 1] <= lines[lines.size - 1].x + job.ties.across
+    and (every line in lines {
+      line.standard < standards.size
+        and line.x - job.ties.reach <= standards[line.standard] <= line.x + job.ties.reach
+    })
+    and every i in 1..lines.size {
+      lines[i - 1].standard < lines[i].standard
+        and lines[i - 1].x < lines[i].x <= lines[i - 1].x + job.ties.across
+    }
+}
+
+// Rules 3, 4 and 7 to 9, going up one line.
+pub spec fn ties_stack(job: Job, levels: [Position], line: TieLine) -> Bool {
+  heights = line.heights
+  levels.size > 0
+    and heights.size > 0
+    and heights[0] <= job.ties.up
+    and levels[levels.size - 1] <= heights[heights.size - 1] + job.ties.up
+    and (every y in heights { levels.has(y) and takes_tie(job, line.x, y) })
+    and every i in 1..heights.size { heights[i - 1] < heights[i] <= heights[i - 1] + job.ties.up }
+}
+
+// Rule 3: the spot is above the ground, and has its clearance of solid wall around it.
+pub spec fn takes_tie(job: Job, x: Int, y: Int) -> Bool {
+  y > 0
+    and min(min(x, job.wall.length - x), job.wall.height - y) >= job.ties.clearance
+    and every opening in job.openings { distance_to(opening, x, y) >= job.ties.clearance }
+}
+
+// Sideways or upright, whichever is more.
+pub spec fn distance_to(opening: Opening, x: Int, y: Int) -> Int {
+  sideways = max(opening.left - x, x - opening.left - opening.width)
+  upright = max(opening.bottom - y, y - opening.bottom - opening.height)
+  max(sideways, upright)
+}
+
+// The lemmas below say what a valid layout spares the scaffolder, in other terms than the rules.
+
+// Nobody drills into a window or a door, or even into its edge.
+pub proof fn no_tie_touches_an_opening(layout: Layout, job: Job, opening: Opening) {
+  require layout.is_valid_for(job), job.openings.has(opening)
+
+  claim every line in layout.tie_lines {
+    every y in line.heights {
+      not (0 <= line.x - opening.left <= opening.width
+        and 0 <= y - opening.bottom <= opening.height)
+    }
+  }
+}
+
+// Any point that's nearer to a tie than the clearance is inside the wall's ends and top, and is in
+// no opening.
+pub proof fn no_tie_is_near_an_edge(layout: Layout, job: Job, line: TieLine, x: Int, y: Int) {
+  require layout.is_valid_for(job), layout.tie_lines.has(line)
+  require (x - line.x).abs() < job.ties.clearance
+  require any height in line.heights { (y - height).abs() < job.ties.clearance }
+
+  claim 0 < x < job.wall.length and y < job.wall.height
+  claim every opening in job.openings {
+    not (0 <= x - opening.left <= opening.width and 0 <= y - opening.bottom <= opening.height)
+  }
+}
+
+// Any point of the wall is behind a bay and a lift, and both are in stock.
+pub proof fn no_point_is_uncovered(layout: Layout, job: Job, x: Int, y: Int) {
+  require layout.is_valid_for(job), 0 <= x <= job.wall.length, 0 <= y <= job.wall.height
+
+  claim any i in 1..layout.standards.size {
+    any bay in job.bays { layout.standards[i] - bay.length <= x <= layout.standards[i] }
+  }
+
+  claim any i in 1..layout.levels.size {
+    any lift in job.lifts { layout.levels[i] - lift.height <= y <= layout.levels[i] }
+  }
+
+  spec i = gap_at(layout.standards, x, 1)
+  prove any bay in job.bays { layout.standards[i] - bay.length <= x <= layout.standards[i] }
+  spec k = gap_at(layout.levels, y, 1)
+  prove any lift in job.lifts { layout.levels[k] - lift.height <= y <= layout.levels[k] }
+}
+
+// The index of the far side of a gap that has `point`, found by walking on from `at`.
+spec fn gap_at(sides: [Position], point: Int, at: Int) -> Int {
+  require 0 < at < sides.size, sides[at - 1] <= point <= sides[sides.size - 1]
+
+  claim 0 < result < sides.size and sides[result - 1] <= point <= sides[result]
+
+  if point <= sides[at] { at } else { gap_at(sides, point, at + 1) }
+}
+
+// No standard and no deck at all stands further out than the overhang allows.
+pub proof fn nothing_passes_the_overhang(layout: Layout, job: Job) {
+  require layout.is_valid_for(job)
+
+  claim every x in layout.standards {
+    -job.overhang.side <= x <= job.wall.length + job.overhang.side
+  }
+
+  claim every y in layout.levels { 0 <= y <= job.wall.height + job.overhang.top }
+
+  rises(layout.standards)
+  rises(layout.levels)
+}
+
+pub proof fn rises(positions: [Position]) {
+  require every i in 1..positions.size { positions[i - 1] < positions[i] }
+
+  claim every j in 0..positions.size {
+    every i in 0..j { positions[i] < positions[j] }
+  }
+}
+
+// No tie hangs in the air: each has a standard within reach, and a deck at its height.
+pub proof fn no_tie_misses_the_frame(layout: Layout, job: Job, line: TieLine) {
+  require layout.is_valid_for(job), layout.tie_lines.has(line)
+
+  claim any standard in layout.standards { (standard - line.x).abs() <= job.ties.reach }
+  claim every y in line.heights {
+    any i in 1..layout.levels.size { layout.levels[i] == y }
+  }
+}
+
+// Even a scaffold that's smaller than the spacing is tied to the wall.
+pub proof fn no_scaffold_stands_free(layout: Layout, job: Job) {
+  require layout.is_valid_for(job)
+
+  claim any line in layout.tie_lines { line.heights.size > 0 }
+}
+
+// Any patch of scaffold that's one spacing wide and one spacing high has a tie, wherever its lower
+// left corner is.
+pub proof fn no_patch_is_untied(layout: Layout, job: Job, left: Int, bottom: Int) {
+  require layout.is_valid_for(job)
+  require layout.left() <= left, left + job.ties.across <= layout.right()
+  require 0 <= bottom, bottom + job.ties.up <= layout.top()
+
+  claim any line in layout.tie_lines {
+    left <= line.x <= left + job.ties.across
+      and any y in line.heights { bottom <= y <= bottom + job.ties.up }
+  }
+
+  spec xs = layout.tie_lines.map(line => line.x)
+  spec line = layout.tie_lines[next_tie(xs, left, job.ties.across, 0)]
+  prove left <= line.x <= left + job.ties.across
+  spec y = line.heights[next_tie(line.heights, bottom, job.ties.up, 0)]
+  prove bottom <= y <= bottom + job.ties.up
+}
+
+// The index of a tie that's within one spacing after `from`, found by walking on from `at`.
+spec fn next_tie(ties: [Position], from: Int, spacing: Int, at: Int) -> Int {
+  require 0 <= at < ties.size, ties[at] <= from + spacing, from <= ties[ties.size - 1]
+  require every i in 1..ties.size { ties[i] - ties[i - 1] <= spacing }
+
+  claim 0 <= result < ties.size and from <= ties[result] <= from + spacing
+
+  if ties[at] >= from { at } else { next_tie(ties, from, spacing, at + 1) }
+}
