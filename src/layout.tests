@@ -1,5 +1,8 @@
+import random
 import ./job { Overhang }
+import ./model
 import ./samples { blank_wall, opening }
+import ./search { best_layout }
 
 // The sample layout meets every limit of this job exactly, so one millimeter more breaks a rule.
 fn tight_job() -> Job {
@@ -97,4 +100,50 @@ test "a scaffold that's smaller than the spacing still needs a tie" {
 
   layout.tie_lines.clear()
   expect not layout.is_valid_for(job)
+}
+
+// Makes one small change to the job or the layout, which may or may not break a rule.
+fn nudge(edit job: Job, edit layout: Layout, edit rng: random.Rng) {
+  step = if rng.below(2) == 0 { -1 } else { 1 }
+  line = rng.below(layout.tie_lines.size)
+  tie = rng.below(layout.tie_lines[line].heights.size)
+  match rng.below(18) {
+    0 => job.wall.length = max(job.wall.length + step, 1)
+    1 => job.wall.height += step
+    2 => job.overhang.side = max(job.overhang.side - 1, 0)
+    3 => job.overhang.top = max(job.overhang.top - 1, 0)
+    4 => job.ties.across -= 1
+    5 => job.ties.up -= 1
+    6 => job.ties.reach = max(job.ties.reach - 1, 0)
+    7 => job.ties.clearance += 1
+    8 => job.openings.push(opening("new", rng.below(20), rng.below(16), 2, 2))
+    9 => layout.standards[rng.below(layout.standards.size)] += step
+    10 => layout.standards = layout.standards.map(x => x + step)
+    11 => layout.levels[rng.below(layout.levels.size)] += step
+    12 => layout.tie_lines[line].x += step
+    13 => layout.tie_lines[line].standard = max(layout.tie_lines[line].standard + step, 0)
+    14 => layout.tie_lines.insert(line, layout.tie_lines[rng.below(layout.tie_lines.size)])
+    15 => layout.tie_lines.remove_range(line, line + 1)
+    16 => layout.tie_lines[line].heights.remove_range(tie, tie + 1)
+    else => layout.tie_lines[line].heights.insert(tie + rng.below(2), rng.below(layout.top() + 1))
+  }
+}
+
+test "the check agrees with the model on layouts that are nearly right" {
+  set_time_limit(120s)
+  var valid = 0, invalid = 0
+  for seed in 0..600 {
+    planned_job = model.tiny_job(u64(seed))
+    planned = best_layout(planned_job) else continue
+    var rng = random.new(u64(seed))
+    for _ in 0..30 {
+      var job = copy planned_job, layout = copy planned
+      nudge(edit job, edit layout, edit rng)
+      is_valid = model.is_valid(job, layout)
+      expect (job, layout, layout.is_valid_for(job)) == (job, layout, is_valid)
+      if is_valid { valid += 1 } else { invalid += 1 }
+    }
+  }
+
+  expect valid > 1000 and invalid > 1000
 }

@@ -84,6 +84,31 @@ fn can_tie_run(job: Job, standards: [Int], lines: [Bool]) -> Bool {
   reached.any(tie => standards[standards.size - 1] - tie <= across)
 }
 
+// Judges a layout by looking for its frame among all those that the stock can make.
+pub fn is_valid(job: Job, layout: Layout) -> Bool {
+  standards = layout.standards.map(x => Int(x))
+  levels = layout.levels.map(y => Int(y))
+  held = layout.tie_lines.map(line => Int(line.standard))
+  xs = layout.tie_lines.map(line => Int(line.x))
+
+  runs(job, job.overhang.side).has(standards)
+    and stacks(job, job.overhang.top).has(levels)
+    and has_gaps_within(-1, held, standards.size, Int.max_value())
+    and has_gaps_within(layout.left(), xs, layout.right(), job.ties.across)
+    and layout.tie_lines.all(line => {
+      heights = line.heights.map(y => Int(y))
+      has_gaps_within(0, heights, layout.top(), job.ties.up)
+        and (standards[line.standard] - line.x).abs() <= job.ties.reach
+        and heights.all(y => levels.has(y) and is_solid(job, line.x, y))
+    })
+}
+
+// There are marks, they're in order between the ends, and no gap is over the limit.
+fn has_gaps_within(start: Int, marks: List<Int>, end: Int, limit: Int) -> Bool {
+  all_marks = [start] + marks + [end]
+  marks.size > 0 and every i in 1..all_marks.size { 0 < all_marks[i] - all_marks[i - 1] <= limit }
+}
+
 // The highest lift that meets solid wall at x, or 0 if none does.
 pub fn top_tie(job: Job, levels: [Int], x: Int) -> Int {
   levels.filter(y => is_solid(job, x, y)).max() else 0

@@ -72,7 +72,7 @@ test "the search finds a valid layout of the best rank, whenever the model finds
     layout = best_layout(job)
     expect (seed, layout.map(found => rank_of(found))) == (seed, model.best_rank(job))
     if layout is some(found) {
-      expect found.is_valid_for(job)
+      expect found.is_valid_for(job) and model.is_valid(job, found)
       solved += 1
       if rank_of(layout_for(Job { ..job, openings: [] })) != rank_of(found) {
         changed_by_openings += 1
