@@ -5,6 +5,10 @@
    it can reach as far along the wall, which takes a bay no longer than twice the reach. A blank
    wall of 2000 with bays of 400 is tied at 0 and 1600, and not at 2000. The spacing is still met.
    Tying it would change plans in which no line can be tied higher, and the owner wants those kept.
+2. **Should a line be dropped once its neighbors have moved close enough to do without it?** It
+   isn't, since the standards to tie are chosen first, and a spare line is the safer mistake. On a
+   wall of 5000 with `across` 4400, the outer lines may move to 300 and 4700 to pass windows, and
+   the line at 2500 stays.
 
 ## Rules that must always hold
 1. Every bay and every lift is a size that I stock.
@@ -24,8 +28,9 @@
 ## Other rules
 - Lines needn't use the same lifts, so a pattern may be staggered.
 - The outermost standards that can be tied are, except as in question 1.
-- Between the outermost ties, standards and lifts that the spacing doesn't need are left untied. The
-  number of ties isn't part of the ranking, and isn't always the least possible.
+- Between the outermost ties, standards and lifts that the spacing doesn't need are left untied,
+  except as in question 2. The number of ties isn't part of the ranking, and isn't always the least
+  possible.
 - The bays, the lifts and the standards to tie are chosen before any line moves to go higher.
 - A line only moves to tie a higher lift itself. It doesn't move just to make room for another, and
   lines that could only go higher by moving at the same time stay where they are.

@@ -11,7 +11,7 @@ pub fn best_rank(job: Job) -> Rank? {
   all_runs = runs(job, job.overhang.side)
   var ranks = List<Rank>()
   for levels in stacks(job, job.overhang.top) {
-    lines = List.filled_by(job.wall.length + 1, x => can_tie_line(job, levels, x))
+    lines = possible_lines(job, levels)
     for run in all_runs {
       if can_tie_run(job, run, lines) {
         ranks.push(
@@ -69,8 +69,12 @@ pub fn can_tie_line(job: Job, levels: [Int], x: Int) -> Bool {
   ties.size > 0 and every i in 1..supports.size { supports[i] - supports[i - 1] <= job.ties.up }
 }
 
-// `lines` says for each x whether a line of ties can go there.
-fn can_tie_run(job: Job, standards: [Int], lines: [Bool]) -> Bool {
+// For each x, whether a line of ties can go there.
+pub fn possible_lines(job: Job, levels: [Int]) -> List<Bool> {
+  List.filled_by(job.wall.length + 1, x => can_tie_line(job, levels, x))
+}
+
+pub fn can_tie_run(job: Job, standards: [Int], lines: [Bool]) -> Bool {
   across = job.ties.across
   var reached = List<Int>()
   for standard in standards {
@@ -183,6 +187,15 @@ pub fn crowded_job(seed: u64) -> Job {
     ties: TieRules { across: bay + rng.below(5), up: 8, reach: 1 + rng.below(5), clearance: 1 },
     overhang: Overhang { side: 4, top: 1 },
   }
+}
+
+// A job with a few openings from the ground to the top, so that the bays have to slide along.
+pub fn slotted_job(seed: u64) -> Job {
+  var job = crowded_job(seed)
+  job.openings.truncate(3)
+  for edit opening in job.openings { opening = Opening { ..opening, bottom: 0, height: 9 } }
+  job.ties.reach = Int(seed % 2)
+  job
 }
 
 fn some_sizes(edit rng: random.Rng) -> List<Int> {

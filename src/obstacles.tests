@@ -51,6 +51,14 @@ fn is_blank_possible(job: Job, across: Length, up: Length) -> Bool {
   })
 }
 
+table place_in_order(obstacle: Obstacle) -> Int {
+  :bays_do_not_fit(_)                             => 0
+  :lifts_do_not_fit(_)                            => 1
+  :spacing_across_too_tight(_) or :no_standard_meets_wall => 2
+  :spacing_up_too_tight(_) or :no_lift_meets_wall => 3
+  :blocked_by(_)                                  => 4
+}
+
 test "the model confirms each obstacle" {
   set_time_limit(120s)
   wide = 99
@@ -63,7 +71,18 @@ test "the model confirms each obstacle" {
     var flat = Job { ..job, lifts: [StockLift { height: 3 }] }
     flat.wall.height = 6
 
-    match find_obstacle(job) {
+    // The earliest cause is the one that's reported.
+    obstacle = find_obstacle(job)
+    is_cause = [
+      model.runs(job, job.overhang.side).is_empty(),
+      model.stacks(job, job.overhang.top).is_empty(),
+      not is_blank_possible(flat, job.ties.across, wide),
+      not is_blank_possible(job, job.ties.across, job.ties.up),
+      true,
+    ]
+    expect (seed, is_cause.find(true)) == (seed, some(place_in_order(obstacle)))
+
+    match obstacle {
       :bays_do_not_fit(side) => {
         expect side > job.overhang.side
         expect model.runs(job, side - 1).is_empty() and not model.runs(job, side).is_empty()

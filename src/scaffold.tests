@@ -134,3 +134,14 @@ test "a line that has moved comes nearer to its standard, once its neighbor has 
   expect tops(front_with([(2450, 150), (4900, 1200)], across: 2600))
     == [(100, 4000), (2350, 4000), (4800, 4000), (7400, 4000)]
 }
+
+test "a line stays when its neighbors move close enough to do without it" {
+  var job = blank_wall(5000, 5900, [2500], [2000])
+  job.ties.across = 4400
+  job.openings = [opening("left", 0, 3600, 200, 1400), opening("right", 4800, 3600, 200, 1400)]
+  expect tops(job) == [(300, 4000), (2500, 4000), (4700, 4000)]
+}
+
+test "the last standard is left untied when the one before it can reach as far" {
+  expect tops(blank_wall(2000, 5900, [400], [2000])) == [(100, 4000), (1600, 4000)]
+}

@@ -118,3 +118,92 @@ test "no line could tie a higher lift, and a line only moves to the nearest spot
   // The jobs have to be varied enough to make lines move.
   expect moved > 1000
 }
+
+// Checks the layouts of each kind of job in turn, with where the model says that lines can go.
+fn for_drawn_layouts(check: fn(Job, Layout, [Bool])) {
+  for seed in 0..3600 {
+    job = match seed % 3 {
+      0 => model.tiny_job(u64(seed))
+      1 => model.crowded_job(u64(seed))
+      else => model.slotted_job(u64(seed))
+    }
+
+    layout = best_layout(job) else continue
+    check(job, layout, model.possible_lines(job, layout.levels.map(y => Int(y))))
+  }
+}
+
+test "the outermost standards that can be tied are, unless an earlier one reaches as far" {
+  set_time_limit(120s)
+  var stood_in = 0, out_of_reach = 0
+  for_drawn_layouts((job, layout, lines) => {
+    reach = job.ties.reach
+    furthest = layout.standards.map(standard => {
+      List.filled_by(2 * reach + 1, i => standard - reach + i).last_where(x => lines.get(x) == true)
+    })
+
+    first = layout.tie_lines[0].standard
+    last = layout.tie_lines[layout.tie_lines.size - 1].standard
+    expect (job, furthest.find_where(x => x is not none)) == (job, some(first))
+    expect (job, furthest[last..].all(x => x is none or x == furthest[last])) == (job, true)
+    if furthest[last + 1..].any(x => x is not none) { stood_in += 1 }
+    if first > 0 { out_of_reach += 1 }
+  })
+
+  expect stood_in > 20 and out_of_reach > 20
+}
+
+test "below a line's top tie, no tie can be left out" {
+  set_time_limit(120s)
+  var lower_ties = 0
+  for_drawn_layouts((job, layout, _) => {
+    for line in layout.tie_lines {
+      supports = [0] + line.heights.map(y => Int(y))
+      for i in 2..supports.size {
+        expect (job, supports[i] - supports[i - 2] > job.ties.up) == (job, true)
+        lower_ties += 1
+      }
+    }
+  })
+
+  expect lower_ties > 500
+}
+
+test "between the outermost lines, no line can be left out, unless a neighbor has moved" {
+  set_time_limit(120s)
+  var inner_lines = 0
+  for_drawn_layouts((job, layout, _) => {
+    xs = layout.tie_lines.map(line => line.x)
+    first_xs = first_anchors(job, layout).map(anchor => anchor.x)
+    for i in 2..xs.size {
+      expect (job, first_xs[i] - first_xs[i - 2] > job.ties.across) == (job, true)
+      has_moved = xs[i] != first_xs[i] or xs[i - 2] != first_xs[i - 2]
+      expect (job, has_moved or xs[i] - xs[i - 2] > job.ties.across) == (job, true)
+      inner_lines += 1
+    }
+  })
+
+  expect inner_lines > 500
+}
+
+fn unevenness(job: Job, standards: [Int]) -> Int {
+  (-standards[0] - (standards[standards.size - 1] - job.wall.length)).abs()
+}
+
+test "no run that ranks as well splits the overhang more evenly" {
+  set_time_limit(120s)
+  var forced_aside = 0
+  for_drawn_layouts((job, layout, lines) => {
+    chosen = layout.standards.map(x => Int(x))
+    equals = model.runs(job, job.overhang.side).filter(run => {
+      run.size == chosen.size and run[run.size - 1] - run[0] == layout.right() - layout.left()
+    })
+
+    least =
+      equals.filter(run => model.can_tie_run(job, run, lines)).map(run => unevenness(job, run))
+    expect (job, least.min()) == (job, some(unevenness(job, chosen)))
+    if unevenness(job, chosen) > 1 { forced_aside += 1 }
+  })
+
+  expect forced_aside > 20
+}
