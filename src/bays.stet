@@ -8,6 +8,13 @@ pub data Span { first: Int, last: Int }
 
 pub fn Span.has(self, position: Int) -> Bool { @first <= position <= @last }
 
+// From left to right, with none empty and no overlaps.
+pub spec fn are_in_order(spans: [Span]) -> Bool {
+  every j in 0..spans.size {
+    spans[j].first <= spans[j].last and every i in 0..j { spans[i].last < spans[j].first }
+  }
+}
+
 // A row of bays, given by where its standards are.
 pub data Run { standards: List<Position> } where standards.size >= 2
 

@@ -1,8 +1,9 @@
 // The wall, cut into upright strips at the sides of its openings. A tie can go at the same heights
 // anywhere across one strip, so the search only has to follow each strip, and not each millimeter.
-import ./bays { Span }
+import ./bays { Span, are_in_order }
 import ./job { Job }
 import ./layout { Position }
+import ./rules { takes_tie }
 
 pub type Strip {
   pub readonly span: Span,
@@ -10,29 +11,105 @@ pub type Strip {
   blocked: List<Span>,  // the heights that are in an opening, or within its clearance
 }
 
+// The strips are in order, have every spot that a tie may, and agree with the rules about each.
+pub spec fn are_strips_of(job: Job, strips: [Strip]) -> Bool {
+  are_in_order(strips.map(strip => strip.span))
+    and (every x in job.ties.clearance..=job.wall.length - job.ties.clearance {
+      any strip in strips { strip.span.has(x) }
+    })
+    and every strip in strips { strip.is_true_to(job) }
+}
+
+pub spec fn Strip.is_true_to(self, job: Job) -> Bool {
+  every x in @span.first..=@span.last {
+    every y: Int { @takes_tie_at(y) == takes_tie(job, x, y) }
+  }
+}
+
+// Where one opening rules out ties.
+type KeepOut { across: Span, up: Span }
+
 // From left to right. They leave out the clearance at the wall's ends.
 pub fn cut_into_strips(job: Job) -> List<Strip> {
+  claim are_strips_of(job, result)
+
   clearance = job.ties.clearance
-  end = job.wall.length - clearance + 1
-  keep_outs = job.openings.map(opening => {
-    across = widened(opening.left, opening.width, job)
-    (across, widened(opening.bottom, opening.height, job))
+  keep_outs = job.openings.map(opening => KeepOut {
+    across: widened(opening.left, opening.width, job),
+    up: widened(opening.bottom, opening.height, job),
   })
 
-  var cuts: List<Int> = [clearance, end]
-  for (across, _) in keep_outs { cuts.extend([across.first, across.last + 1]) }
-  cuts.retain(x => clearance <= x <= end)
-  cuts.sort()
-  cuts.dedup()
-
+  cuts = cuts_between(clearance, job.wall.length - clearance + 1, keep_outs)
   var strips = List<Strip>()
   for i in 1..cuts.size {
+    invariant every k, strip in strips {
+      strip.span.first == cuts[k] and strip.span.last == cuts[k + 1] - 1
+    }
+
+    invariant if cuts.size > 0 {
+      every x in clearance..cuts[i - 1] {
+        any strip in strips { strip.span.has(x) }
+      }
+    }
+
     span = Span { first: cuts[i - 1], last: cuts[i] - 1 }
-    blocked = keep_outs.filter(((across, _)) => across.has(span.first)).map(((_, up)) => up)
-    strips.push(Strip { span, highest_tie: job.wall.height - clearance, blocked })
+    strip = Strip {
+      span,
+      highest_tie: job.wall.height - clearance,
+      blocked: blocked_at(span.first, keep_outs),
+    }
+
+    prove strip.is_true_to(job)
+    strips.push(strip)
   }
 
   strips
+}
+
+// Where each strip starts, and then `end`.
+fn cuts_between(start: Int, end: Int, keep_outs: [KeepOut]) -> List<Int> {
+  claim every j in 0..result.size {
+    start <= result[j] <= end and every i in 0..j { result[i] < result[j] }
+  }
+
+  claim if start <= end {
+    result.size > 0 and result[0] == start and result[result.size - 1] == end
+  }
+
+  claim every keep_out in keep_outs {
+    if start <= keep_out.across.first <= end { result.has(keep_out.across.first) }
+  }
+
+  claim every keep_out in keep_outs {
+    if start <= keep_out.across.last + 1 <= end { result.has(keep_out.across.last + 1) }
+  }
+
+  var cuts: List<Int> = [start, end]
+  for at, keep_out in keep_outs {
+    invariant every k in 0..at {
+      cuts.has(keep_outs[k].across.first) and cuts.has(keep_outs[k].across.last + 1)
+    }
+
+    cuts.extend([keep_out.across.first, keep_out.across.last + 1])
+  }
+
+  cuts.retain(x => start <= x <= end)
+  cuts.sort()
+  cuts.dedup()
+  prove if start <= end { cuts.has(start) and cuts.has(end) }
+  cuts
+}
+
+fn blocked_at(x: Int, keep_outs: [KeepOut]) -> List<Span> {
+  claim every keep_out in keep_outs {
+    if keep_out.across.has(x) { result.has(keep_out.up) }
+  }
+
+  claim every up in result {
+    any keep_out in keep_outs { keep_out.across.has(x) and keep_out.up == up }
+  }
+
+  keep_outs.filter(keep_out => keep_out.across.has(x)).map(keep_out => keep_out.up)
 }
 
 // The strip that has x, or else the first one to its right.
