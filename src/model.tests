@@ -53,7 +53,7 @@ fn sequences(so_far: List<Int>, steps: [Int], goal: Int, excess: Int) -> List<Li
   found
 }
 
-fn is_solid(job: Job, x: Int, y: Int) -> Bool {
+pub fn is_solid(job: Job, x: Int, y: Int) -> Bool {
   margin = job.ties.clearance
   if x < margin or job.wall.length - x < margin or job.wall.height - y < margin { return false }
   job.openings.all(opening => {

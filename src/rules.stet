@@ -72,6 +72,32 @@ pub spec fn distance_to(opening: Opening, x: Int, y: Int) -> Int {
   max(sideways, upright)
 }
 
+// Rule 10.
+pub spec fn has_highest_ties(layout: Layout, job: Job) -> Bool {
+  every index in 0..layout.tie_lines.size { is_highest(layout, job, index) }
+}
+
+pub spec fn is_highest(layout: Layout, job: Job, index: Int) -> Bool {
+  require 0 <= index < layout.tie_lines.size
+
+  every moved: TieLine {
+    if could_replace(layout, job, index, moved) {
+      every y in moved.heights { layout.tie_lines[index].heights.any(tie => tie >= y) }
+    }
+  }
+}
+
+// The layout would keep the other rules if one of its standards had this line in place of its own.
+pub spec fn could_replace(layout: Layout, job: Job, index: Int, moved: TieLine) -> Bool {
+  require 0 <= index < layout.tie_lines.size
+
+  moved.standard == layout.tie_lines[index].standard
+    and keeps_rules(
+      Layout { ..layout, tie_lines: layout.tie_lines.with_item_at(index, moved) },
+      job,
+    )
+}
+
 // The lemmas below say what a valid layout spares the scaffolder, in other terms than the rules.
 
 // Nobody drills into a window or a door, or even into its edge.

@@ -4,6 +4,7 @@ import ./job { Job, OpeningOffWall, Parts }
 import ./layout { Layout }
 import ./obstacles { find_obstacle }
 import ./parts { amount, needed, parts_for }
+import ./rules { has_highest_ties }
 import ./search { best_layout }
 
 pub data Plan { layout: Layout, parts: Parts }
@@ -13,7 +14,10 @@ pub Plan is Json
 // Returns the best layout with its parts, or fails with the Obstacle if there's no layout.
 pub fn plan(job: Job) -> Plan {
   claim (fails OpeningOffWall(_)) == not job.has_openings_on_wall()
-  claim if succeeds { result.layout.is_valid_for(job) }
+  claim if succeeds {
+    result.layout.is_valid_for(job) and has_highest_ties(result.layout, job)
+  }
+
   claim if succeeds {
     every name: Text {
       amount(result.parts, name) == needed(job, result.layout, name)

@@ -6,7 +6,9 @@
 import ./bays { Run, Span, best_run }
 import ./job { Job }
 import ./layout { Layout, Position, TieLine }
-import ./strips { Strip, cut_into_strips, strip_index_at }
+import ./highest { ties_highest_lifts }
+import ./rules { has_highest_ties }
+import ./strips { Strip, are_strips_of, cut_into_strips, strip_index_at }
 import ./tops { Front }
 
 // In place of a strip's latest tie, once the strip can't carry a line of ties to the top.
@@ -102,6 +104,8 @@ fn reachable_heights(job: Job) -> List<Int> {
 // Returns the valid layout with the fewest lifts, then the fewest bays, then the least length, then
 // the least height. Returns none only if no layout is valid.
 pub fn best_layout(job: Job) -> Layout? {
+  claim if result is some(layout) { has_highest_ties(layout, job) }
+
   strips = cut_into_strips(job)
   outlooks = outlooks_by_height(job, strips)
   from_ground = try outlooks.get(0)
@@ -173,6 +177,9 @@ fn anchorable_spans(strips: [Strip], latest_ties: [Int]) -> List<Span> {
 }
 
 fn tie_in(job: Job, strips: [Strip], stack: Stack) -> Layout {
+  proved require are_strips_of(job, strips)
+  claim has_highest_ties(result, job)
+
   anchorable = anchorable_spans(strips, stack.latest_ties)
   var anchors = stack.run.anchors(job.ties, anchorable) else panic("the stack's run can be tied")
   front = Front { run: stack.run, rules: job.ties, strips, top_ties: stack.latest_ties }
@@ -184,5 +191,7 @@ fn tie_in(job: Job, strips: [Strip], stack: Stack) -> Layout {
     TieLine { standard: anchor.standard, x: anchor.x, heights }
   })
 
-  Layout { standards: stack.run.standards, levels: stack.levels, tie_lines }
+  layout = Layout { standards: stack.run.standards, levels: stack.levels, tie_lines }
+  if not ties_highest_lifts(layout, job, strips) { panic("a line of ties could be tied higher") }
+  layout
 }

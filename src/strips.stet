@@ -42,10 +42,6 @@ pub fn cut_into_strips(job: Job) -> List<Strip> {
   cuts = cuts_between(clearance, job.wall.length - clearance + 1, keep_outs)
   var strips = List<Strip>()
   for i in 1..cuts.size {
-    invariant every k, strip in strips {
-      strip.span.first == cuts[k] and strip.span.last == cuts[k + 1] - 1
-    }
-
     invariant if cuts.size > 0 {
       every x in clearance..cuts[i - 1] {
         any strip in strips { strip.span.has(x) }

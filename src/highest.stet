@@ -1,0 +1,90 @@
+// The check that no line of ties could be moved by itself to tie a higher lift. It shares only the
+// strips with the code that moves lines, and those are proved to agree with the rules.
+import ./bays { Span }
+import ./climb { climb_to, latest_tie }
+import ./job { Job }
+import ./layout { Layout, Position, TieLine }
+import ./rules { could_replace, has_highest_ties, is_highest, is_stock_stack, rises, ties_stack }
+import ./strips { Strip, are_strips_of, strip_index_at }
+
+pub fn ties_highest_lifts(layout: Layout, job: Job, strips: [Strip]) -> Bool {
+  proved require are_strips_of(job, strips)
+  claim if result { has_highest_ties(layout, job) }
+
+  for index in 0..layout.tie_lines.size {
+    if not line_is_highest(layout, job, strips, index) { return false }
+  }
+
+  true
+}
+
+fn line_is_highest(layout: Layout, job: Job, strips: [Strip], index: Size) -> Bool {
+  require index < layout.tie_lines.size
+  proved require are_strips_of(job, strips)
+  claim if result { is_highest(layout, job, index) }
+
+  top = layout.tie_lines[index].heights.last() else return false
+  room = room_for(layout, job, index)
+  for at in strip_index_at(strips, room.first)..strips.size {
+    invariant every moved: TieLine {
+      if could_replace(layout, job, index, moved) and moved.heights.any(y => y > top) {
+        any i in at..strips.size { strips[i].span.has(moved.x) }
+      }
+    }
+
+    if max(strips[at].span.first, room.first) > room.last { break }
+    if top_tie(job, layout.levels, strips[at]) > top { return false }
+  }
+
+  true
+}
+
+// Where a line is within reach, and in order and within the spacing of what's on each side of it.
+fn room_for(layout: Layout, job: Job, index: Size) -> Span {
+  require index < layout.tie_lines.size
+  claim every moved: TieLine {
+    if could_replace(layout, job, index, moved) { result.has(moved.x) }
+  }
+
+  lines = layout.tie_lines
+  standard = layout.standards[lines[index].standard]
+  before = if index == 0 { layout.left() } else { lines[index - 1].x }
+  after = if index == lines.size - 1 { layout.right() } else { lines[index + 1].x }
+  Span {
+    first: max(max(before + 1, after - job.ties.across), standard - job.ties.reach),
+    last: min(min(after - 1, before + job.ties.across), standard + job.ties.reach),
+  }
+}
+
+// The highest tie that a line in this strip can have, or 0 if there can't be a line.
+fn top_tie(job: Job, levels: [Position], strip: Strip) -> Int {
+  proved require strip.is_true_to(job)
+  claim every line: TieLine {
+    if is_stock_stack(job, levels) and ties_stack(job, levels, line) and strip.span.has(line.x) {
+      every y in line.heights { y <= result }
+    }
+  }
+
+  var latest = 0
+  for k in 1..levels.size {
+    invariant every line: TieLine {
+      if is_stock_stack(job, levels) and ties_stack(job, levels, line) and strip.span.has(line.x) {
+        latest_tie(line.heights, levels[k - 1]) <= latest
+      }
+    }
+
+    prove every line: TieLine {
+      if is_stock_stack(job, levels) and ties_stack(job, levels, line) and strip.span.has(line.x) {
+        levels[k] - latest <= job.ties.up
+          and (strip.takes_tie_at(levels[k]) or latest_tie(line.heights, levels[k]) <= latest)
+      }
+    } by {
+      climb_to(job, levels, line, k)
+    }
+
+    if levels[k] - latest > job.ties.up { return 0 }
+    if strip.takes_tie_at(levels[k]) { latest = levels[k] }
+  }
+
+  latest
+}
