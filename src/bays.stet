@@ -1,18 +1,33 @@
 // The search along the wall: which bays to use, and which standards to tie. It's told where a line
 // of ties can go, as `anchorable`, a list of spans from left to right that don't overlap.
-import ./job { Job, TieRules }
-import ./layout { Position }
+part proofs/bays
+
+import ./job { Job, TieRules, max_millimeters }
+import ./layout { Layout, Position, TieLine }
+import ./rules { is_stock_run, rises, ties_run }
 
 // A stretch of wall that includes both of its ends.
 pub data Span { first: Int, last: Int }
 
 pub fn Span.has(self, position: Int) -> Bool { @first <= position <= @last }
 
-// From left to right, with none empty and no overlaps.
+// From left to right along a wall, with none empty and no overlaps.
 pub spec fn are_in_order(spans: [Span]) -> Bool {
   every j in 0..spans.size {
-    spans[j].first <= spans[j].last and every i in 0..j { spans[i].last < spans[j].first }
+    0 < spans[j].first <= spans[j].last <= max_millimeters
+      and every i in 0..j { spans[i].last < spans[j].first }
   }
+}
+
+pub spec fn covers(spans: [Span], x: Int) -> Bool {
+  any span in spans { span.has(x) }
+}
+
+// The layout keeps the rules along the wall, and has its lines where they can go.
+pub spec fn is_anchorable(job: Job, anchorable: [Span], layout: Layout) -> Bool {
+  is_stock_run(job, layout.standards)
+    and ties_run(job, layout.standards, layout.tie_lines)
+    and every line in layout.tie_lines { covers(anchorable, line.x) }
 }
 
 // A row of bays, given by where its standards are.
@@ -45,44 +60,99 @@ fn Partial.rank(self, job: Job) -> (Int, Int, Int) {
 // Of all the runs that cover the wall and can be tied, returns the one with the fewest bays, then
 // the least overhang, then the most even overhang.
 pub fn best_run(job: Job, anchorable: [Span]) -> Run? {
+  claim if are_in_order(anchorable) {
+    every layout: Layout {
+      if is_anchorable(job, anchorable, layout) { result is not none }
+    }
+  }
+
   side = job.overhang.side
 
   // The partial runs that end at x are partials[starts[x + side]..starts[x + side + 1]].
   var partials = List<Partial>(), starts: List<Size> = [0], here = List<Partial>()
-  for standard in -side..=job.wall.length + side {
-    here.clear()
-    if standard <= 0 {
-      support = furthest_tie(job.ties, anchorable, standard, standard)
-      here.push(Partial { standard, left_end: standard, bay_count: 0, support, previous: none })
+  proof start(job, anchorable)
+  for standard in -side..job.wall.length + side + 1 {
+    invariant starts.size == standard + side + 1 and starts[starts.size - 1] == partials.size
+    invariant every j in 0..starts.size {
+      every i in 0..j { starts[i] <= starts[j] }
     }
 
-    for bay in job.bays {
-      row = standard - bay.length + side
-      if row < 0 { continue }
-      for at in starts[row]..starts[row + 1] {
-        before = partials[at]
-        if standard - job.ties.reach - before.support > job.ties.across { continue }
-        keep_if_useful(edit here, Partial {
-          standard,
-          left_end: before.left_end,
-          bay_count: before.bay_count + 1,
-          support: furthest_tie(job.ties, anchorable, standard, before.support),
-          previous: at,
-        })
-      }
-    }
+    invariant keeps_pace(job, anchorable, partials, starts)
 
+    find_partials(job, anchorable, partials, starts, standard, edit here)
+    spec old_partials = partials
+    spec old_starts = starts
     partials.extend(here)
     starts.push(partials.size)
+    prove every layout: Layout {
+      if are_in_order(anchorable) and is_anchorable(job, anchorable, layout) {
+        keeps_pace_with(job, partials, starts, layout)
+      }
+    } by {
+      keep_pace_with(job, anchorable, old_partials, old_starts, standard, here, layout, starts)
+    }
   }
 
   complete = partials[starts[job.wall.length + side]..].filter(
     partial => can_end_at(job.ties, partial.standard, partial.support)
   )
+
   trace_back(partials, try complete.min_by(partial => partial.rank(job)))
 }
 
+// Fills `here` with the partial runs that end at this standard, and are worth going on with.
+inline fn find_partials(
+  job: Job,
+  anchorable: [Span],
+  partials: [Partial],
+  starts: [Size],
+  standard: Position,
+  edit here: List<Partial>,
+) {
+  proved require starts.size == standard + job.overhang.side + 1
+  claim is_full_row(job, anchorable, partials, starts, standard, here)
+
+  here.clear()
+  if standard <= 0 {
+    support = furthest_tie(job.ties, anchorable, standard, standard)
+    here.push(Partial { standard, left_end: standard, bay_count: 0, support, previous: none })
+  }
+
+  for bay in job.bays {
+    row = standard - bay.length + job.overhang.side
+    if row < 0 { continue }
+    spec earlier = here
+    for at in starts[row]..starts[row + 1] {
+      invariant every partial in here { partial.standard == standard }
+      invariant every support: Int {
+        if has_support(earlier, support) { has_support(here, support) }
+      }
+
+      invariant every i in starts[row]..at {
+        i < partials.size and goes_on_from(job, anchorable, here, standard, partials[i].support)
+      }
+
+      before = partials[at]
+      if standard - job.ties.reach - before.support > job.ties.across { continue }
+      keep_if_useful(edit here, Partial {
+        standard,
+        left_end: before.left_end,
+        bay_count: before.bay_count + 1,
+        support: furthest_tie(job.ties, anchorable, standard, before.support),
+        previous: at,
+      })
+    }
+  }
+}
+
 fn keep_if_useful(edit kept: List<Partial>, partial: Partial) {
+  claim has_support(kept, partial.support)
+  claim every support: Int {
+    if has_support(old kept, support) { has_support(kept, support) }
+  }
+
+  claim every other in kept { other == partial or (old kept).has(other) }
+
   if kept.any(other => other.is_as_good_as(partial)) { return }
   kept.retain(other => not partial.is_as_good_as(other))
   kept.push(partial)
@@ -110,12 +180,25 @@ fn furthest_tie(
   standard: Position,
   support: Position,
 ) -> Position {
+  claim result >= support
+  claim if are_in_order(anchorable) {
+    every x in standard - rules.reach..=min(standard + rules.reach, support + rules.across) {
+      if covers(anchorable, x) { x <= result }
+    }
+  }
+
   limit = min(standard + rules.reach, support + rules.across)
   x = last_up_to(anchorable, limit) else return support
   if x >= standard - rules.reach and x > support { x } else { support }
 }
 
 fn last_up_to(spans: [Span], limit: Int) -> Position? {
+  claim if are_in_order(spans) {
+    every span in spans {
+      if span.first <= limit { result is some(x) and min(span.last, limit) <= x }
+    }
+  }
+
   span = try spans.get(spans.partition_point(span => span.first <= limit) - 1)
   min(span.last, limit)
 }

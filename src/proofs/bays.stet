@@ -1,0 +1,186 @@
+// Why `best_run` misses no run. At each standard of any layout that could be anchored, it has a
+// partial run whose ties reach at least as far as the layout's do.
+part of bays
+
+spec fn has_support(partials: [Partial], support: Int) -> Bool {
+  any partial in partials { partial.support >= support }
+}
+
+// The row has what a run with this support becomes at this standard, unless that's too far away.
+spec fn goes_on_from(
+  job: Job,
+  anchorable: [Span],
+  row: [Partial],
+  standard: Position,
+  support: Position,
+) -> Bool {
+  standard - job.ties.reach - support > job.ties.across
+    or has_support(row, furthest_tie(job.ties, anchorable, standard, support))
+}
+
+// The row goes on from each partial run that ends one such bay before it.
+spec fn adds_bay(
+  job: Job,
+  anchorable: [Span],
+  partials: [Partial],
+  starts: [Size],
+  standard: Position,
+  here: [Partial],
+  bay: Int,
+) -> Bool {
+  row = standard - bay + job.overhang.side
+  if 0 <= row < starts.size - 1 {
+    every at in starts[row]..starts[row + 1] {
+      at < partials.size and goes_on_from(job, anchorable, here, standard, partials[at].support)
+    }
+  } else {
+    true
+  }
+}
+
+spec fn is_full_row(
+  job: Job,
+  anchorable: [Span],
+  partials: [Partial],
+  starts: [Size],
+  standard: Position,
+  here: [Partial],
+) -> Bool {
+  (every partial in here { partial.standard == standard })
+    and (standard > 0 or goes_on_from(job, anchorable, here, standard, standard))
+    and every bay in job.bays {
+      adds_bay(job, anchorable, partials, starts, standard, here, bay.length)
+    }
+}
+
+// How many of the lines hold standards before the j-th.
+spec fn lines_before(lines: [TieLine], j: Int) -> Int {
+  opaque
+
+  claim 0 <= result <= lines.size
+  claim result == 0 or lines[result - 1].standard < j
+  claim every i in result..lines.size { lines[i].standard >= j }
+
+  last = lines.last() else return 0
+  if last.standard < j { lines.size } else { lines_before(lines[..lines.size - 1], j) }
+}
+
+// The last tie before the j-th standard, or else the left end.
+spec fn support_before(layout: Layout, j: Int) -> Int {
+  count = lines_before(layout.tie_lines, j)
+  if count == 0 { layout.standards[0] } else { layout.tie_lines[count - 1].x }
+}
+
+spec fn row_has(
+  job: Job,
+  partials: [Partial],
+  starts: [Size],
+  standard: Int,
+  support: Int,
+) -> Bool {
+  row = standard + job.overhang.side
+  0 <= row < starts.size - 1 and any at in starts[row]..starts[row + 1] {
+    at < partials.size and partials[at].standard == standard and partials[at].support >= support
+  }
+}
+
+spec fn keeps_pace_with(job: Job, partials: [Partial], starts: [Size], layout: Layout) -> Bool {
+  opaque
+
+  every j, standard in layout.standards {
+    if standard + job.overhang.side < starts.size - 1 {
+      row_has(job, partials, starts, standard, support_before(layout, j + 1))
+    }
+  }
+}
+
+spec fn keeps_pace(job: Job, anchorable: [Span], partials: [Partial], starts: [Size]) -> Bool {
+  every layout: Layout {
+    if are_in_order(anchorable) and is_anchorable(job, anchorable, layout) {
+      keeps_pace_with(job, partials, starts, layout)
+    }
+  }
+}
+
+proof fn start(job: Job, anchorable: [Span]) {
+  claim keeps_pace(job, anchorable, [], [0])
+
+  prove every layout: Layout {
+    if is_anchorable(job, anchorable, layout) { keeps_pace_with(job, [], [0], layout) }
+  } by {
+    rises(layout.standards)
+  }
+}
+
+// A run that's level with the layout before a standard is level with it after.
+proof fn pass_standard(job: Job, anchorable: [Span], layout: Layout, j: Int, support: Position) {
+  require are_in_order(anchorable), is_anchorable(job, anchorable, layout)
+  require 0 <= j < layout.standards.size, support >= support_before(layout, j)
+
+  spec standard = layout.standards[j]
+
+  claim standard - job.ties.reach - support <= job.ties.across
+  claim furthest_tie(job.ties, anchorable, standard, support) >= support_before(layout, j + 1)
+
+  rises(layout.standards)
+}
+
+proof fn reach_standard(
+  job: Job,
+  anchorable: [Span],
+  partials: [Partial],
+  starts: [Size],
+  here: [Partial],
+  layout: Layout,
+  j: Int,
+) {
+  require are_in_order(anchorable), is_anchorable(job, anchorable, layout)
+  require 0 <= j < layout.standards.size, starts.size == layout.standards[j] + job.overhang.side + 1
+  require keeps_pace_with(job, partials, starts, layout)
+  require is_full_row(job, anchorable, partials, starts, layout.standards[j], here)
+
+  claim has_support(here, support_before(layout, j + 1))
+
+  if j > 0 {
+    spec previous = layout.standards[j - 1]
+    spec row = previous + job.overhang.side
+    prove every at in starts[row]..starts[row + 1] {
+      if partials[at].support >= support_before(layout, j) {
+        has_support(here, support_before(layout, j + 1))
+      }
+    } by {
+      pass_standard(job, anchorable, layout, j, partials[at].support)
+    }
+  }
+}
+
+proof fn keep_pace_with(
+  job: Job,
+  anchorable: [Span],
+  partials: [Partial],
+  starts: [Size],
+  standard: Position,
+  here: [Partial],
+  layout: Layout,
+  more_starts: [Size],
+) {
+  require are_in_order(anchorable), is_anchorable(job, anchorable, layout)
+  require starts.size == standard + job.overhang.side + 1,
+    starts.size > 0,
+    starts[starts.size - 1] == partials.size
+  require more_starts.size == starts.size + 1,
+    more_starts[..starts.size] == starts,
+    more_starts[starts.size] == partials.size + here.size
+  require keeps_pace_with(job, partials, starts, layout)
+  require is_full_row(job, anchorable, partials, starts, standard, here)
+
+  claim keeps_pace_with(job, partials + here, more_starts, layout)
+
+  prove every j in 0..layout.standards.size {
+    if layout.standards[j] == standard {
+      row_has(job, partials + here, more_starts, standard, support_before(layout, j + 1))
+    }
+  } by {
+    reach_standard(job, anchorable, partials, starts, here, layout, j)
+  }
+}
