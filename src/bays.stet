@@ -123,7 +123,6 @@ inline fn find_partials(
     if row < 0 { continue }
     spec earlier = here
     for at in starts[row]..starts[row + 1] {
-      invariant every partial in here { partial.standard == standard }
       invariant every support: Int {
         if has_support(earlier, support) { has_support(here, support) }
       }

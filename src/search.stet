@@ -7,15 +7,13 @@ import ./bays { Run, Span, best_run }
 import ./job { Job }
 import ./layout { Layout, Position, TieLine }
 import ./highest { ties_highest_lifts }
+import ./outlooks { Outlook, outlooks_by_height }
 import ./rules { has_highest_ties }
 import ./strips { Strip, are_strips_of, cut_into_strips, strip_index_at }
 import ./tops { Front }
 
 // In place of a strip's latest tie, once the strip can't carry a line of ties to the top.
 const lost = -1
-
-// In place of a strip's lowest tie, where no tie is high enough.
-const hopeless = Int.max_value()
 
 type Stack {
   levels: List<Position>,
@@ -41,64 +39,6 @@ fn is_ranked_before(a: Stack, b: Stack) -> Bool { a.rank() < b.rank() }
 fn Stack.is_as_good_as(self, other: Stack) -> Bool {
   @levels.size <= other.levels.size
     and every i in 0..@latest_ties.size { @latest_ties[i] >= other.latest_ties[i] }
-}
-
-// The best that the lifts above some height could do.
-type Outlook {
-  lifts_left: Int,
-  top: Int,
-  // For each strip, the lowest that its latest tie may be, if some lifts are to carry its line on
-  // to the top. Without this, an obstacle high up would be found anew by every stack below it.
-  lowest_ties: List<Int>,
-}
-
-// Has each height that stock lifts can both reach and finish from.
-fn outlooks_by_height(job: Job, strips: [Strip]) -> Map<Int, Outlook> {
-  var outlooks = Map<Int, Outlook>()
-  for height in reverse reachable_heights(job) {
-    if height >= job.wall.height {
-      // Any tie will do, but a line has to have one.
-      lowest_ties = List.filled(strips.size, 1)
-      outlooks[height] = Outlook { lifts_left: 0, top: height, lowest_ties }
-      continue
-    }
-
-    next_levels = job.lifts.map(lift => height + lift.height).filter(next => outlooks.has(next))
-    (lifts_left, top) = next_levels
-        .map(next => (outlooks[next].lifts_left + 1, outlooks[next].top))
-        .min()
-      else continue
-
-    var lowest_ties = List.filled(strips.size, hopeless)
-    for next in next_levels {
-      for i, lowest_there in outlooks[next].lowest_ties {
-        in_range = max(next - job.ties.up, 0)
-        is_tied_there = lowest_there <= next and strips[i].takes_tie_at(next)
-        lowest = if is_tied_there { in_range } else { max(in_range, lowest_there) }
-        lowest_ties[i] = min(lowest_ties[i], lowest)
-      }
-    }
-
-    outlooks[height] = Outlook { lifts_left, top, lowest_ties }
-  }
-
-  outlooks
-}
-
-// From the ground up. Nothing is stacked on a lift that has reached the top of the wall.
-fn reachable_heights(job: Job) -> List<Int> {
-  var heights: List<Int> = [0], seen = Set<Int>(), done = 0
-  while done < heights.size {
-    below = heights[done]
-    done += 1
-    if below >= job.wall.height { continue }
-    for lift in job.lifts {
-      height = below + lift.height
-      if height <= job.wall.height + job.overhang.top and seen.add(height) { heights.push(height) }
-    }
-  }
-
-  heights.sorted()
 }
 
 // Returns the valid layout with the fewest lifts, then the fewest bays, then the least length, then
