@@ -121,12 +121,7 @@ inline fn find_partials(
   for bay in job.bays {
     row = standard - bay.length + job.overhang.side
     if row < 0 { continue }
-    spec earlier = here
     for at in starts[row]..starts[row + 1] {
-      invariant every support: Int {
-        if has_support(earlier, support) { has_support(here, support) }
-      }
-
       invariant every i in starts[row]..at {
         i < partials.size and goes_on_from(job, anchorable, here, standard, partials[i].support)
       }

@@ -41,6 +41,7 @@ pub spec fn is_hopeful_at(job: Job, strips: [Strip], outlook: Outlook?, height: 
 pub fn outlooks_by_height(job: Job, strips: [Strip]) -> Map<Int, Outlook> {
   proved require are_strips_of(job, strips)
   claim every height: Int { is_hopeful_at(job, strips, result.get(height), height) }
+  claim every _, outlook in result { outlook.lowest_ties.size == strips.size }
 
   var outlooks = Map<Int, Outlook>()
   heights = reachable_heights(job)
@@ -62,6 +63,7 @@ fn outlook_at(job: Job, strips: [Strip], outlooks: Map<Int, Outlook>, height: In
   }
 
   claim is_hopeful_at(job, strips, result, height)
+  claim if result is some(found) { found.lowest_ties.size == strips.size }
 
   if height >= job.wall.height {
     // Any tie will do, but a line has to have one.
@@ -85,7 +87,6 @@ fn outlook_at(job: Job, strips: [Strip], outlooks: Map<Int, Outlook>, height: In
     }
 
     outlook.allow_for(job, strips, next, outlooks[next])
-    prove is_hopeful_at(job, strips, outlooks.get(next), next)
     prove every layout: Layout {
       if passes(layout, job, height) and next == next_level(layout, job, height) {
         outlook.allows(strips, layout, height)

@@ -72,6 +72,11 @@ pub spec fn distance_to(opening: Opening, x: Int, y: Int) -> Int {
   max(sideways, upright)
 }
 
+// Rule 6.
+pub spec fn has_no_layout(job: Job) -> Bool {
+  every layout: Layout { not keeps_rules(layout, job) }
+}
+
 // Rule 10.
 pub spec fn has_highest_ties(layout: Layout, job: Job) -> Bool {
   every index in 0..layout.tie_lines.size { is_highest(layout, job, index) }

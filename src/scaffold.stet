@@ -2,9 +2,9 @@
 import json { Json }
 import ./job { Job, OpeningOffWall, Parts }
 import ./layout { Layout }
-import ./obstacles { find_obstacle }
+import ./obstacles { Obstacle, find_obstacle }
 import ./parts { amount, needed, parts_for }
-import ./rules { has_highest_ties }
+import ./rules { has_highest_ties, has_no_layout }
 import ./search { best_layout }
 
 pub data Plan { layout: Layout, parts: Parts }
@@ -14,6 +14,7 @@ pub Plan is Json
 // Returns the best layout with its parts, or fails with the Obstacle if there's no layout.
 pub fn plan(job: Job) -> Plan {
   claim (fails OpeningOffWall(_)) == not job.has_openings_on_wall()
+  claim if fails Obstacle(_) { has_no_layout(job) }
   claim if succeeds {
     result.layout.is_valid_for(job) and has_highest_ties(result.layout, job)
   }

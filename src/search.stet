@@ -3,12 +3,15 @@
 //
 // Losing a strip never makes a better run of bays possible, so a stack's rank can only get worse as
 // it grows. The best-ranked stack is always extended first, so the first to reach the top is best.
-import ./bays { Run, Span, best_run }
+part proofs/search
+
+import ./bays { Run, Span, are_in_order, best_run, covers, is_anchorable }
+import ./climb { latest_tie, next_level, passes }
 import ./job { Job }
 import ./layout { Layout, Position, TieLine }
 import ./highest { ties_highest_lifts }
-import ./outlooks { Outlook, outlooks_by_height }
-import ./rules { has_highest_ties }
+import ./outlooks { Outlook, is_hopeful_at, outlooks_by_height }
+import ./rules { has_highest_ties, has_no_layout, keeps_rules }
 import ./strips { Strip, are_strips_of, cut_into_strips, strip_index_at }
 import ./tops { Front }
 
@@ -24,7 +27,7 @@ type Stack {
   // The least that a finished stack could have.
   lift_count: Int,
   top: Int,
-}
+} where levels.size > 0
 
 fn Stack.height(self) -> Position { @levels[@levels.size - 1] }
 
@@ -44,52 +47,118 @@ fn Stack.is_as_good_as(self, other: Stack) -> Bool {
 // Returns the valid layout with the fewest lifts, then the fewest bays, then the least length, then
 // the least height. Returns none only if no layout is valid.
 pub fn best_layout(job: Job) -> Layout? {
+  claim if result is none { has_no_layout(job) }
   claim if result is some(layout) { has_highest_ties(layout, job) }
 
   strips = cut_into_strips(job)
   outlooks = outlooks_by_height(job, strips)
-  from_ground = try outlooks.get(0)
-  untied = from_ground.lowest_ties.map(lowest => if lowest > 0 { lost } else { 0 })
-
-  var queue = Heap.of(
-    [
-      Stack {
-        levels: [0],
-        latest_ties: untied,
-        run: try best_run(job, anchorable_spans(strips, untied)),
-        lift_count: from_ground.lifts_left,
-        top: from_ground.top,
-      },
-    ],
-    is_ranked_before,
-  )
+  prove is_hopeful_at(job, strips, outlooks.get(0), 0)
+  ground = try bare_ground(job, strips, try outlooks.get(0))
+  var queue = Heap.of([ground], is_ranked_before)
   var extended = Map<Int, List<Stack>>(), best_runs = Map<List<Span>, Run?>()
 
   loop {
-    stack = try queue.pop(is_ranked_before)
-    edit rivals = extended.get_or_insert(stack.height(), [])
-    if rivals.any(rival => rival.is_as_good_as(stack)) { continue }
+    invariant every stack in queue.items() { stack.latest_ties.size == strips.size }
+    invariant every spans, run in best_runs { run is not none or rules_out(job, spans) }
 
+    // This is why the queue can only run empty if there's no layout.
+    invariant is_on_track(job, strips, queue.items(), extended)
+
+    spec waiting = queue.items()
+    spec earlier = extended
+    stack = try queue.pop(is_ranked_before)
+    spec popped = stack
+    if is_beaten(extended, stack) {
+      proof drop_beaten(job, strips, waiting, queue.items(), stack, extended)
+      continue
+    }
+
+    spec rest = queue.items()
     anchorable = anchorable_spans(strips, stack.latest_ties)
     if not stack.run.can_be_tied(job.ties, anchorable) {
-      run = best_runs.get_or_insert_by(anchorable, () => best_run(job, anchorable)) else continue
+      run = best_runs.get_or_insert_by(anchorable, () => best_run(job, anchorable)) else {
+        proof drop_unanchored(job, strips, waiting, rest, stack, extended, anchorable)
+        continue
+      }
+
+      spec again = Stack { ..stack, run }
       queue.push(Stack { ..stack, run }, is_ranked_before)
+      proof requeue(job, strips, waiting, queue.items(), popped, again, extended)
       continue
     }
 
     if stack.height() >= job.wall.height { return tie_in(job, strips, stack) }
 
-    for lift in job.lifts {
-      height = stack.height() + lift.height
-      outlook = outlooks.get(height) else continue
-      queue.push(stack.raised_to(height, outlook, strips, job), is_ranked_before)
+    stack.queue_next_lifts(job, strips, outlooks, edit queue)
+    extended.get_or_insert(stack.height(), []).push(stack)
+    proof extend(job, strips, waiting, queue.items(), popped, earlier, extended)
+  }
+}
+
+// The stack with no lifts yet, unless no run could be tied to any stack.
+fn bare_ground(job: Job, strips: [Strip], outlook: Outlook) -> Stack? {
+  proved require are_strips_of(job, strips), is_hopeful_at(job, strips, outlook, 0)
+  claim if result is some(stack) { stack.latest_ties.size == outlook.lowest_ties.size }
+  claim every layout: Layout {
+    if keeps_rules(layout, job) { result is some(stack) and stack.follows(job, strips, layout) }
+  }
+
+  untied = outlook.lowest_ties.map(lowest => if lowest > 0 { lost } else { 0 })
+  anchorable = anchorable_spans(strips, untied)
+  run = try best_run(job, anchorable)
+  Stack { levels: [0], latest_ties: untied, run, lift_count: outlook.lifts_left, top: outlook.top }
+}
+
+// Whether a stack that's as high, and does as well, has already been extended.
+fn is_beaten(extended: Map<Int, List<Stack>>, stack: Stack) -> Bool {
+  rivals = extended.get(stack.height()) else return false
+  rivals.any(rival => rival.is_as_good_as(stack))
+}
+
+fn Stack.queue_next_lifts(
+  self,
+  job: Job,
+  strips: [Strip],
+  outlooks: Map<Int, Outlook>,
+  edit queue: Heap<Stack>,
+) {
+  proved require are_strips_of(job, strips), @height() < job.wall.height
+  proved require every height: Int { is_hopeful_at(job, strips, outlooks.get(height), height) }
+  claim every stack in (old queue).items() { queue.items().has(stack) }
+  claim every stack in queue.items() {
+    (old queue).items().has(stack) or stack.latest_ties.size == strips.size
+  }
+
+  claim every layout: Layout {
+    if @follows(job, strips, layout) { is_ahead(job, strips, queue.items(), layout, @height()) }
+  }
+
+  for done, lift in job.lifts {
+    invariant every layout: Layout {
+      if @follows(job, strips, layout)
+          and job.lifts[..done].any(
+            tried => @height() + tried.height == next_level(layout, job, @height())
+          ) {
+        is_ahead(job, strips, queue.items(), layout, @height())
+      }
     }
 
-    rivals.push(stack)
+    height = @height() + lift.height
+    outlook = outlooks.get(height) else continue
+    queue.push(@raised_to(height, outlook, strips, job), is_ranked_before)
   }
 }
 
 fn Stack.raised_to(self, height: Position, outlook: Outlook, strips: [Strip], job: Job) -> Stack {
+  proved require are_strips_of(job, strips), @height() < job.wall.height
+  proved require is_hopeful_at(job, strips, outlook, height)
+  claim result.height() == height and result.latest_ties.size == strips.size
+  claim every layout: Layout {
+    if @follows(job, strips, layout) and height == next_level(layout, job, @height()) {
+      result.follows(job, strips, layout)
+    }
+  }
+
   latest_ties = List.filled_by(strips.size, i => {
     below = @latest_ties[i]
     if below == lost or height - below > job.ties.up { return lost }
@@ -97,14 +166,27 @@ fn Stack.raised_to(self, height: Position, outlook: Outlook, strips: [Strip], jo
     if latest < outlook.lowest_ties[i] { lost } else { latest }
   })
 
+  prove every layout: Layout {
+    if @follows(job, strips, layout) and height == next_level(layout, job, @height()) {
+      keeps_up(strips, latest_ties, layout, height)
+    }
+  }
+
   lift_count = @levels.size + outlook.lifts_left
   Stack { levels: @levels + [height], latest_ties, run: @run, lift_count, top: outlook.top }
 }
 
 // The strips that aren't lost, with neighbors joined.
 fn anchorable_spans(strips: [Strip], latest_ties: [Int]) -> List<Span> {
+  claim if are_in_order(strips.map(strip => strip.span)) { joins(strips, latest_ties, result) }
+
   var spans = List<Span>()
   for i, strip in strips {
+    invariant if are_in_order(strips.map(each => each.span)) {
+      are_in_order(spans)
+        and (spans.size == 0 or (i > 0 and spans[spans.size - 1].last <= strips[i - 1].span.last))
+    }
+
     if latest_ties[i] == lost { continue }
     if i > 0 and latest_ties[i - 1] != lost {
       spans[spans.size - 1].last = strip.span.last
