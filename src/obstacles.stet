@@ -3,6 +3,7 @@
 import json { Json }
 import ./bays { best_run }
 import ./job { Job, Length, Opening, TieRules, max_millimeters }
+import ./rules { has_no_layout }
 import ./search { best_layout }
 import ./strips { cut_into_strips }
 
@@ -21,8 +22,16 @@ pub type Obstacle =
 
 pub Obstacle is Json
 
-// The job has to have no layout.
+// These are some of the job's openings, and there would be no layout even without the others.
+pub spec fn are_to_blame(job: Job, openings: List<Opening>) -> Bool {
+  (every opening in openings { job.openings.has(opening) })
+    and has_no_layout(Job { ..job, openings })
+}
+
 pub fn find_obstacle(job: Job) -> Obstacle {
+  proved require has_no_layout(job)
+  claim if result is :blocked_by(openings) { are_to_blame(job, openings) }
+
   side = least_excess(job.bays.map(bay => bay.length), job.wall.length).ceil_div(2)
   if side > job.overhang.side { return :bays_do_not_fit(side) }
 
@@ -84,6 +93,9 @@ fn least_spacing(allowed: Length, works: fn(Length) -> Bool) -> Length? {
 // Drops each opening that isn't needed to block every layout. It tries large batches first, since a
 // front may have hundreds of openings, of which only a few are to blame.
 fn blocking_openings(job: Job) -> List<Opening> {
+  proved require has_no_layout(job)
+  claim are_to_blame(job, result)
+
   var trial = copy job, suspects = copy job.openings, batch = job.openings.size
   loop {
     batch = batch.ceil_div(2)

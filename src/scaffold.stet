@@ -2,7 +2,7 @@
 import json { Json }
 import ./job { Job, OpeningOffWall, Parts }
 import ./layout { Layout }
-import ./obstacles { Obstacle, find_obstacle }
+import ./obstacles { Obstacle, are_to_blame, find_obstacle }
 import ./parts { amount, needed, parts_for }
 import ./rules { has_highest_ties, has_no_layout }
 import ./search { best_layout }
@@ -15,6 +15,7 @@ pub Plan is Json
 pub fn plan(job: Job) -> Plan {
   claim (fails OpeningOffWall(_)) == not job.has_openings_on_wall()
   claim if fails Obstacle(_) { has_no_layout(job) }
+  claim if fails Obstacle(:blocked_by(openings)) { are_to_blame(job, openings) }
   claim if succeeds {
     result.layout.is_valid_for(job) and has_highest_ties(result.layout, job)
   }

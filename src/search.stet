@@ -52,7 +52,6 @@ pub fn best_layout(job: Job) -> Layout? {
 
   strips = cut_into_strips(job)
   outlooks = outlooks_by_height(job, strips)
-  prove is_hopeful_at(job, strips, outlooks.get(0), 0)
   ground = try bare_ground(job, strips, try outlooks.get(0))
   var queue = Heap.of([ground], is_ranked_before)
   var extended = Map<Int, List<Stack>>(), best_runs = Map<List<Span>, Run?>()
