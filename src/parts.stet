@@ -10,6 +10,10 @@ TooManyParts is Shown {
 
 pub spec fn amount(parts: Parts, name: Text) -> Int { parts.get(name) else 0 }
 
+pub spec fn lists_no_zero(parts: Parts) -> Bool {
+  every _, count in parts { count > 0 }
+}
+
 // How many of the bays or the lifts between these positions have this size.
 spec fn of_size(positions: [Position], size: Int) -> Int {
   range_list(1, positions.size).count(i => positions[i] - positions[i - 1] == size)
@@ -36,6 +40,9 @@ pub fn parts_for(job: Job, layout: Layout) -> Parts {
   claim if succeeds {
     every name: Text { amount(result, name) == needed(job, layout, name) }
   }
+
+  claim if succeeds { lists_no_zero(result) }
+  claim if fails TooManyParts(problem) { needed(job, layout, problem.name) > Int.max_value() }
 
   // Neighboring bays share their standards, so whatever goes with a pair is counted by pairs.
   pairs = layout.standards.size
@@ -91,6 +98,11 @@ fn add_all(edit totals: Parts, parts: Parts, times: Quantity) {
     }
   }
 
+  claim if lists_no_zero(old totals) { lists_no_zero(totals) }
+  claim if fails TooManyParts(problem) {
+    amount(old totals, problem.name) + amount(parts, problem.name) * times > Int.max_value()
+  }
+
   for name, quantity in parts { add(edit totals, name, quantity, times) }
 }
 
@@ -100,6 +112,11 @@ fn add(edit totals: Parts, name: Str, quantity: Quantity, times: Quantity) {
       amount(totals, other)
         == amount(old totals, other) + if other == name { quantity * times } else { 0 }
     }
+  }
+
+  claim if lists_no_zero(old totals) { lists_no_zero(totals) }
+  claim if fails TooManyParts(problem) {
+    problem.name == name and amount(old totals, problem.name) + quantity * times > Int.max_value()
   }
 
   more = quantity.checked_mul(times) else fail TooManyParts { name }

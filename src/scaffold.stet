@@ -3,7 +3,7 @@ import json { Json }
 import ./job { Job, OpeningOffWall, Parts }
 import ./layout { Layout }
 import ./obstacles { Obstacle, are_to_blame, find_obstacle }
-import ./parts { amount, needed, parts_for }
+import ./parts { TooManyParts, amount, lists_no_zero, needed, parts_for }
 import ./rules { has_highest_ties, has_no_layout }
 import ./search { best_layout }
 
@@ -23,6 +23,13 @@ pub fn plan(job: Job) -> Plan {
   claim if succeeds {
     every name: Text {
       amount(result.parts, name) == needed(job, result.layout, name)
+    }
+  }
+
+  claim if succeeds { lists_no_zero(result.parts) }
+  claim if fails TooManyParts(problem) {
+    any layout: Layout {
+      layout.is_valid_for(job) and needed(job, layout, problem.name) > Int.max_value()
     }
   }
 
