@@ -95,15 +95,37 @@ fn main() {
 counts its parts, and `report` puts a plan or an obstacle in words.
 
 ## What's proved and what's tested
-- **Checked on every call:** a plan uses only stock sizes, covers the wall within the overhang, and
-  has its ties beside standards, in solid wall and within the spacing. It's proved that no plan is
-  returned without passing this check, which shares no code with the search.
-- **Proved of any layout that passes the check:** no tie touches an opening, and every patch of the
-  scaffold that's `across` wide and `up` high has a tie.
-- **Proved:** a plan's count of each part is the sum of what its bays, its pairs of standards and its
-  ties need, with one more pair of standards than there are bays.
-- **Only tested:** that a layout is found whenever there is one, that it's the best, and that an
-  obstacle is the true cause. These are compared with a model that tries every layout, on thousands
-  of tiny jobs. That no line could be tied higher by moving it alone, and that one that moves takes
-  the nearest spot, are compared with a model that tries every spot in reach. Reading the job and
-  printing the answer are only tested too.
+The rules for a layout are stated for the proofs in src/rules.stet, and the claims about a plan are
+at the top of `scaffold.plan`.
+
+**Proved**
+- You're told that no layout works only when none keeps the rules. If openings are blamed, they're
+  among yours, and they'd leave no layout even without the others.
+- A plan's count of each part is the sum of what its bays, its pairs of standards and its ties need,
+  with one more pair of standards than there are bays. No part is listed with 0, and a total is
+  refused only if it doesn't fit in 64 bits.
+- `plan` refuses a job for its openings exactly when one passes the wall's edge.
+- `Layout.is_valid_for` accepts exactly the layouts that keep the rules on stock, cover, overhang
+  and ties. In those, every point of the wall is behind a bay and a lift, and nothing passes the
+  overhang. Every tie has a standard in reach and a deck at its height, and is at least its
+  clearance away from each opening and from the wall's ends and top. There's at least one tie, and
+  every patch of the scaffold that's `across` wide and `up` high has one.
+
+**Checked on every call**
+- A plan passes `is_valid_for`.
+- No line of ties could be tied higher by moving it alone.
+
+It's proved that no plan skips these checks, and that one that passes them keeps those rules. If a
+check failed, the program would panic and give no plan. The proofs only cover calls that end in an
+answer, so it isn't proved that the search ends, or that it never panics.
+
+**Only tested**
+- That a job with a layout gets a plan, and that it's the best. Thousands of tiny jobs are compared
+  with a model that tries every layout, and has its own test of what's valid. Another thousand, of a
+  real size, are each built around a layout that the plan has to match or beat.
+- Which obstacle is reported, the overhang or spacing that it says is needed, and that none of the
+  blamed openings could be left out. The model confirms these on tiny jobs.
+- That a line that moves takes the nearest spot, that the outermost standards are tied, that
+  needless ties are left out, and that the overhang is split evenly. These are tried on thousands of
+  small jobs. NOTES.md gives two exceptions.
+- Reading the job, the names given to standards, and printing the answer.
