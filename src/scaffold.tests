@@ -38,6 +38,14 @@ test "the parts are those used in putting the scaffold up bay by bay" (seed: u64
   expect parts.size == used.size and parts.all((name, count) => used.get(name) == count)
 }
 
+test "a bay that lists its own standards is refused, since they'd be counted twice" {
+  var job = blank_wall(7500, 5900, [2500], [2000])
+  expect plan(job).parts.get("standard 2000") == 24
+
+  job.bays[0].parts = Map.of_pairs([("standard 2000", 4)])
+  expect plan(job) fails _
+}
+
 test "an opening in a job that's made in code may touch the wall's edge, but not pass it" {
   var job = blank_wall(7500, 5900, [2500], [2000])
   job.openings = [opening("door", 0, 0, 900, 2100), opening("corner", 7000, 5000, 500, 900)]
