@@ -19,16 +19,33 @@ spec fn of_size(positions: [Position], size: Int) -> Int {
   range_list(1, positions.size).count(i => positions[i] - positions[i - 1] == size)
 }
 
-// A row of bays stands on one more pair of standards than it has bays.
 pub spec fn needed(job: Job, layout: Layout, name: Text) -> Int {
+  for_pairs(job, layout, name) + for_bays(job, layout, name) + for_ties(job, layout, name)
+}
+
+// Bays share their standards, so the total of a standard owes nothing to a count by the bay.
+pub spec fn counts_standards_once(job: Job, layout: Layout, parts: Parts) -> Bool {
+  every lift in job.lifts {
+    name = standard_name(lift)
+    amount(parts, name) == for_pairs(job, layout, name) + for_ties(job, layout, name)
+  }
+}
+
+// A row of bays stands on one more pair of standards than it has bays.
+spec fn for_pairs(job: Job, layout: Layout, name: Text) -> Int {
   bays = layout.standards.size - 1
-  lifts = layout.levels.size - 1
   job.lifts.sum(
     lift => for_one_pair(lift, name) * ((bays + 1) * of_size(layout.levels, lift.height))
-  )
-    + job.bays.sum(bay => amount(bay.parts, name) * (lifts * of_size(layout.standards, bay.length)))
-    + amount(job.base_parts, name) * (bays + 1)
-    + amount(job.ties.parts, name) * layout.tie_lines.sum(line => line.heights.size)
+  ) + amount(job.base_parts, name) * (bays + 1)
+}
+
+spec fn for_bays(job: Job, layout: Layout, name: Text) -> Int {
+  lifts = layout.levels.size - 1
+  job.bays.sum(bay => amount(bay.parts, name) * (lifts * of_size(layout.standards, bay.length)))
+}
+
+spec fn for_ties(job: Job, layout: Layout, name: Text) -> Int {
+  amount(job.ties.parts, name) * layout.tie_lines.sum(line => line.heights.size)
 }
 
 spec fn for_one_pair(lift: StockLift, name: Text) -> Int {
@@ -41,6 +58,7 @@ pub fn parts_for(job: Job, layout: Layout) -> Parts {
     every name: Text { amount(result, name) == needed(job, layout, name) }
   }
 
+  claim if succeeds { counts_standards_once(job, layout, result) }
   claim if succeeds { lists_no_zero(result) }
   claim if fails TooManyParts(problem) { needed(job, layout, problem.name) > Int.max_value() }
 

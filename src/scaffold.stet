@@ -3,7 +3,7 @@ import json { Json }
 import ./job { Job, OpeningOffWall, Parts }
 import ./layout { Layout }
 import ./obstacles { Obstacle, are_to_blame, find_obstacle }
-import ./parts { TooManyParts, amount, lists_no_zero, needed, parts_for }
+import ./parts { TooManyParts, amount, counts_standards_once, lists_no_zero, needed, parts_for }
 import ./rules { has_highest_ties, has_no_layout }
 import ./search { best_layout }
 
@@ -26,6 +26,7 @@ pub fn plan(job: Job) -> Plan {
     }
   }
 
+  claim if succeeds { counts_standards_once(job, result.layout, result.parts) }
   claim if succeeds { lists_no_zero(result.parts) }
   claim if fails TooManyParts(problem) {
     any layout: Layout {
