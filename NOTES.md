@@ -40,6 +40,7 @@
 - The overhang is split between the two ends as evenly as the chosen lifts and their ties allow.
 - Every lift of every bay gets that bay's parts, and stock is never short.
 - Parts with the same name are added together, and a part with a total of 0 isn't listed.
+- Extra standards may be listed for a pair, a base or a tie, and are added to the count.
 - A job is refused if it has an unknown field, a stock size listed twice, an opening that passes the
   wall's edge, or a total too large for 64 bits. Openings may overlap.
 - One obstacle is reported: the first of bay sizes, lift sizes, spacing across, spacing up, and

@@ -56,7 +56,8 @@ A job is JSON, like [examples/house.json](examples/house.json). Sizes are whole 
 | `overhang.side`, `overhang.top` | how far the scaffold may pass each end, and the top | 1500, 2000 |
 
 **Don't list standards among a bay's parts.** They're counted for you, as `standard 2000` and so on,
-once for each pair. Put anything else that neighboring bays share in `pair_parts` or `base_parts`.
+once for each pair, and a bay that lists one of those names is refused. Under any other name they'd
+be counted again. Put anything else that neighboring bays share in `pair_parts` or `base_parts`.
 
 ## Which layout you get
 The scaffold covers the whole wall. Ties stand in plumb lines, each beside one pair of standards,
@@ -75,7 +76,8 @@ hundreds of windows that don't line up, and barely enough spacing, can take minu
 
 ## The library
 `scaffold.plan` takes a `Job`, and returns a `Plan` or fails with an `Obstacle`. It refuses a job
-with `OpeningOffWall` or `TooManyParts`, and does no input or output. From a file in src/:
+with `OpeningOffWall`, `StandardInBay` or `TooManyParts`, and does no input or output. From a file
+in src/:
 ```stet
 import ./job { Job, Opening, StockBay, StockLift, TieRules, Wall }
 import ./scaffold
@@ -104,6 +106,8 @@ at the top of `scaffold.plan`.
 - A plan's count of each part is the sum of what its bays, its pairs of standards and its ties need,
   with one more pair of standards than there are bays. No part is listed with 0, and a total is
   refused only if it doesn't fit in 64 bits.
+- A bay's parts never add to the count of `standard 2000` and the like, and a job is refused for
+  that only if a bay lists one.
 - `plan` refuses a job for its openings exactly when one passes the wall's edge.
 - `Layout.is_valid_for` accepts exactly the layouts that keep the rules on stock, cover, overhang
   and ties. In those, every point of the wall is behind a bay and a lift, and nothing passes the

@@ -77,6 +77,17 @@ test "a total that's too large to count exits with 2" with scenarios {
   })
 }
 
+test "a bay that lists its standards exits with 2" with scenarios {
+  doubled = house.utf8_lossy().replace(`"board 2500": 4`, `"standard 2000": 4`)
+  with_tool(() => {
+    expect run_command("-", input: doubled) == CommandResult {
+      exit_code: 2,
+      stderr: "scaffold: leave \"standard 2000\" out of each bay's parts, "
+        + "since standards are counted for you\n",
+    }
+  })
+}
+
 test "--json prints the plan or the obstacle on one line" with scenarios {
   small = `{"wall": {"length": 2000, "height": 3000}, "openings": [], "lifts": [{"height": 2000}],`
     + `"bays": [{"length": 2000, "parts": {"board": 4}}], "ties": {"across": 4000, "up": 4000}}`

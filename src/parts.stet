@@ -8,6 +8,14 @@ TooManyParts is Shown {
   fn text(self) -> Text { "the total for \"{@name}\" is too large to count" }
 }
 
+pub data StandardInBay { name: Text }
+
+StandardInBay is Shown {
+  fn text(self) -> Text {
+    "leave \"{@name}\" out of each bay's parts, since standards are counted for you"
+  }
+}
+
 pub spec fn amount(parts: Parts, name: Text) -> Int { parts.get(name) else 0 }
 
 pub spec fn lists_no_zero(parts: Parts) -> Bool {
@@ -62,6 +70,8 @@ pub fn parts_for(job: Job, layout: Layout) -> Parts {
   claim if succeeds { lists_no_zero(result) }
   claim if fails TooManyParts(problem) { needed(job, layout, problem.name) > Int.max_value() }
 
+  check_bay_parts(job)
+
   // Neighboring bays share their standards, so whatever goes with a pair is counted by pairs.
   pairs = layout.standards.size
   lifts = layout.levels.size - 1
@@ -94,6 +104,22 @@ pub fn parts_for(job: Job, layout: Layout) -> Parts {
   add_all(edit totals, job.base_parts, pairs)
   add_all(edit totals, job.ties.parts, layout.tie_count())
   totals
+}
+
+pub spec fn has_standard_in_bay(job: Job) -> Bool {
+  any lift in job.lifts {
+    job.bays.any(bay => amount(bay.parts, standard_name(lift)) > 0)
+  }
+}
+
+// A bay's own standards would be added to those counted by pairs, where nobody would see them.
+pub fn check_bay_parts(job: Job) {
+  claim fails == has_standard_in_bay(job)
+
+  for lift in job.lifts {
+    name = standard_name(lift)
+    if job.bays.any(bay => (bay.parts.get(name) else 0) > 0) { fail StandardInBay { name } }
+  }
 }
 
 fn standard_name(lift: StockLift) -> Text { "standard {lift.height}" }

@@ -45,6 +45,18 @@ test "a second bay adds one pair of standards, and not two" {
   expect parts_for(job, layout) == Map.of_pairs([("standard 2000", 6)])
 }
 
+test "standards may be added to a pair, a base or a tie, but not to a bay" {
+  var job = stocked_job()
+  job.bays[0].parts["standard 1500"] = 0
+  job.lifts[1].pair_parts["standard 1500"] = 1
+  job.base_parts["standard 1500"] = 2
+  job.ties.parts["standard 1500"] = 1
+  expect parts_for(job, sample()).get("standard 1500") == 8 + 4 + 8 + 3
+
+  job.bays[1].parts["standard 1500"] = 1
+  expect parts_for(job, sample()) fails StandardInBay { name: "standard 1500" }
+}
+
 test "a total that's too large is refused" {
   var job = stocked_job()
   job.base_parts["clip"] = each(Int.max_value(), Int.max_value() / 4)

@@ -3,7 +3,10 @@ import json { Json }
 import ./job { Job, OpeningOffWall, Parts }
 import ./layout { Layout }
 import ./obstacles { Obstacle, are_to_blame, find_obstacle }
-import ./parts { TooManyParts, amount, counts_standards_once, lists_no_zero, needed, parts_for }
+import ./parts {
+  StandardInBay, TooManyParts, amount, check_bay_parts, counts_standards_once, has_standard_in_bay,
+  lists_no_zero, needed, parts_for,
+}
 import ./rules { has_highest_ties, has_no_layout }
 import ./search { best_layout }
 
@@ -14,6 +17,7 @@ pub Plan is Json
 // Returns the best layout with its parts, or fails with the Obstacle if there's no layout.
 pub fn plan(job: Job) -> Plan {
   claim (fails OpeningOffWall(_)) == not job.has_openings_on_wall()
+  claim if fails StandardInBay(_) { has_standard_in_bay(job) }
   claim if fails Obstacle(_) { has_no_layout(job) }
   claim if fails Obstacle(:blocked_by(openings)) { are_to_blame(job, openings) }
   claim if succeeds {
@@ -35,6 +39,7 @@ pub fn plan(job: Job) -> Plan {
   }
 
   job.check_openings()
+  check_bay_parts(job)
   layout = best_layout(job) else fail find_obstacle(job)
 
   // People will stand on this, so the search isn't taken at its word.

@@ -43,7 +43,11 @@ test "a bay that lists its own standards is refused, since they'd be counted twi
   expect plan(job).parts.get("standard 2000") == 24
 
   job.bays[0].parts = Map.of_pairs([("standard 2000", 4)])
-  expect plan(job) fails _
+  expect plan(job) fails StandardInBay { name: "standard 2000" }
+
+  // The mistake is named even if there's no layout.
+  job.ties.up = 1
+  expect plan(job) fails StandardInBay { name: "standard 2000" }
 }
 
 test "an opening in a job that's made in code may touch the wall's edge, but not pass it" {
