@@ -62,3 +62,11 @@ test "a total that's too large is refused" {
   job.base_parts["clip"] = each(Int.max_value(), Int.max_value() / 4)
   expect parts_for(job, sample()) fails TooManyParts { name: "clip" }
 }
+
+test "a layout with a bay or a lift that isn't in stock is refused, and not counted short" {
+  layout = each(
+    Layout { ..sample(), standards: [0, 2500, 4300, 6800] },
+    Layout { ..sample(), levels: [0, 2000, 4000, 5800] },
+  )
+  expect parts_for(stocked_job(), layout) fails _
+}
