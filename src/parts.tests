@@ -1,3 +1,4 @@
+import ./job { Length }
 import ./layout { TieLine }
 import ./samples { blank_wall }
 
@@ -69,4 +70,35 @@ test "a layout with a bay or a lift that isn't in stock is refused, and not coun
     Layout { ..sample(), levels: [0, 2000, 4000, 5800] },
   )
   expect parts_for(stocked_job(), layout) fails _
+}
+
+// In steps of 500 mm, so that a size is often in stock and often isn't.
+type Steps = Int where 1 <= it <= 5
+
+fn positions_from(first: Steps, rest: [Steps]) -> List<Position> {
+  var positions: List<Position> = [0, 500 * first]
+  for steps in rest.first_items(3) { positions.push(positions[positions.size - 1] + 500 * steps) }
+  positions
+}
+
+test "a list has a deck for every bay and standards for every lift, whatever the layout" (
+  bay: Steps,
+  bays: List<Steps>,
+  lift: Steps,
+  lifts: List<Steps>,
+) {
+  stock: List<Length> = [500, 1000, 1500, 2000]
+  var job = blank_wall(7000, 5500, stock, stock)
+  for edit stocked in job.bays { stocked.parts = Map.of_pairs([("deck", 1)]) }
+  standards = positions_from(bay, bays)
+  levels = positions_from(lift, lifts)
+
+  parts = parts_for(job, Layout { standards, levels, tie_lines: [] }) catch _ {
+    expect bay == 5 or lift == 5 or bays.first_items(3).has(5) or lifts.first_items(3).has(5)
+    return
+  }
+
+  expect parts.get("deck") == (standards.size - 1) * (levels.size - 1)
+  expect stock.sum(size => parts.get("standard {size}") else 0)
+    == 2 * standards.size * (levels.size - 1)
 }
