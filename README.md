@@ -94,7 +94,8 @@ fn main() {
 }
 ```
 `Job.from_json` reads a job, `Layout.is_valid_for` judges a layout of your own, `parts.parts_for`
-counts its parts, and `report` puts a plan or an obstacle in words.
+counts its parts, or fails with `NotInStock` if it has a size that the job doesn't, and `report` puts
+a plan or an obstacle in words.
 
 ## What's proved and what's tested
 The rules for a layout are stated for the proofs in src/rules.stet, and the claims about a plan are

@@ -50,7 +50,7 @@ pub fn Layout.is_valid_for(self, job: Job) -> Bool {
     and @ties_meet_spacing(job)
 }
 
-fn Layout.uses_stock_sizes(self, job: Job) -> Bool {
+pub fn Layout.uses_stock_sizes(self, job: Job) -> Bool {
   has_stock_bays = every i in 1..@standards.size {
     job.bays.any(bay => bay.length == @standards[i] - @standards[i - 1])
   }

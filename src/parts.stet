@@ -16,6 +16,12 @@ StandardInBay is Shown {
   }
 }
 
+pub data NotInStock {}
+
+NotInStock is Shown {
+  fn text(self) -> Text { "the layout has a bay or a lift that isn't in stock" }
+}
+
 pub spec fn amount(parts: Parts, name: Text) -> Int { parts.get(name) else 0 }
 
 pub spec fn lists_no_zero(parts: Parts) -> Bool {
@@ -71,6 +77,7 @@ pub fn parts_for(job: Job, layout: Layout) -> Parts {
   claim if fails TooManyParts(problem) { needed(job, layout, problem.name) > Int.max_value() }
 
   check_bay_parts(job)
+  if not layout.uses_stock_sizes(job) { fail NotInStock {} }
 
   // Neighboring bays share their standards, so whatever goes with a pair is counted by pairs.
   pairs = layout.standards.size

@@ -69,7 +69,7 @@ test "a layout with a bay or a lift that isn't in stock is refused, and not coun
     Layout { ..sample(), standards: [0, 2500, 4300, 6800] },
     Layout { ..sample(), levels: [0, 2000, 4000, 5800] },
   )
-  expect parts_for(stocked_job(), layout) fails _
+  expect parts_for(stocked_job(), layout) fails NotInStock {}
 }
 
 // In steps of 500 mm, so that a size is often in stock and often isn't.
@@ -93,7 +93,7 @@ test "a list has a deck for every bay and standards for every lift, whatever the
   standards = positions_from(bay, bays)
   levels = positions_from(lift, lifts)
 
-  parts = parts_for(job, Layout { standards, levels, tie_lines: [] }) catch _ {
+  parts = parts_for(job, Layout { standards, levels, tie_lines: [] }) catch NotInStock(_) {
     expect bay == 5 or lift == 5 or bays.first_items(3).has(5) or lifts.first_items(3).has(5)
     return
   }

@@ -4,8 +4,8 @@ import ./job { Job, OpeningOffWall, Parts }
 import ./layout { Layout }
 import ./obstacles { Obstacle, are_to_blame, find_obstacle }
 import ./parts {
-  StandardInBay, TooManyParts, amount, check_bay_parts, counts_standards_once, has_standard_in_bay,
-  lists_no_zero, needed, parts_for,
+  NotInStock, StandardInBay, TooManyParts, amount, check_bay_parts, counts_standards_once,
+  has_standard_in_bay, lists_no_zero, needed, parts_for,
 }
 import ./rules { has_highest_ties, has_no_layout }
 import ./search { best_layout }
@@ -44,6 +44,6 @@ pub fn plan(job: Job) -> Plan {
 
   // People will stand on this, so the search isn't taken at its word.
   if not layout.is_valid_for(job) { panic("the search found a layout that breaks a rule") }
-  parts = parts_for(job, layout)
+  parts = parts_for(job, layout) catch NotInStock(_) { panic("a valid layout is of stock sizes") }
   Plan { layout, parts }
 }
