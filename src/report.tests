@@ -34,3 +34,19 @@ test "an opening's name can't break the lines of the report" {
   expect described(:blocked_by(openings))[2..]
     == ["  a\u{FFFD}b: 1 to 31 across, 2 to 42 up", "  c: 5 to 75 across, 6 to 86 up"]
 }
+
+fn obstacle_of(job: Job) -> Obstacle? {
+  _ = scaffold.plan(job) catch Obstacle(obstacle) { return obstacle }
+  none
+}
+
+test "the overhang is named when it's what rules out the lifts that could be tied" {
+  (height, up) = each((2000, 4000), (4000, 1500))
+  var job = blank_wall(5000, height, [2500], [2000, 1500])
+  job.ties.up = up
+  expect obstacle_of(job) is none
+
+  job.overhang.top = 499
+  obstacle = obstacle_of(job) else panic("only lifts of 2000 fit")
+  expect describe_obstacle(job, obstacle).contains("at most 499 mm over")
+}
