@@ -1,3 +1,4 @@
+import ./model
 import ./samples { blank_wall, opening }
 
 fn described(obstacle: Obstacle) -> List<Text> {
@@ -49,4 +50,39 @@ test "the overhang is named when it's what rules out the lifts that could be tie
   job.overhang.top = 499
   obstacle = obstacle_of(job) else panic("only lifts of 2000 fit")
   expect describe_obstacle(job, obstacle).contains("at most 499 mm over")
+}
+
+type Limit = side | top | across | up | reach | clearance
+
+// A tiny job, with one limit too loose to be in the way.
+fn eased(take job: Job, limit: Limit) -> Job {
+  match limit {
+    :side => job.overhang.side += 20
+    :top => job.overhang.top += 20
+    :across => job.ties.across += 99
+    :up => job.ties.up += 99
+    :reach => job.ties.reach += 20
+    :clearance => job.ties.clearance = 1
+  }
+
+  job
+}
+
+test "an explanation stays true, however far the limits that it doesn't give are eased" {
+  set_time_limit(120s)
+  var explained = 0, untrue = List<(Int, Text)>()
+  for seed in 0..1500 {
+    var job = model.tiny_job(u64(seed))
+    obstacle = obstacle_of(job) else continue
+    words = describe_obstacle(job, obstacle)
+    for limit in Limit.all {
+      if describe_obstacle(eased(job, limit), obstacle) == words { job = eased(job, limit) }
+    }
+
+    if obstacle_of(job) is none { untrue.push((seed, words)) }
+    explained += 1
+  }
+
+  expect untrue == []
+  expect explained > 500
 }
