@@ -34,6 +34,8 @@ $ sed 's/"across": 4000, "up": 4000/"across": 3000, "up": 2000/' examples/house.
 No layout works. However the bays and lifts are arranged, ties can't be at most
 3000 mm apart across and 2000 mm up, and stay 100 mm clear of this opening:
   shop window: 2900 to 6000 across, 600 to 2400 up
+A tie has to be within 300 mm of its standard.
+The scaffold may be at most 600 mm over at each end, and at most 1000 mm over on top.
 ```
 `--json` prints `{"plan": …}` or `{"obstacle": …}` instead. The exit code is 0 for a plan, 1 if no
 layout works, 2 for a mistake in the job or the command line, and 3 if the output was lost.
@@ -130,6 +132,8 @@ answer, so it isn't proved that the search ends, or that it never panics.
   real size, are each built around a layout that the plan has to match or beat.
 - Which obstacle is reported, the overhang or spacing that it says is needed, and that none of the
   blamed openings could be left out. The model confirms these on tiny jobs.
+- That an explanation gives every limit that it rests on. On tiny jobs, easing the others never
+  makes a layout possible.
 - That a line that moves takes the nearest spot, that the outermost standards are tied, that
   needless ties are left out, and that the overhang is split evenly. These are tried on thousands of
   small jobs. NOTES.md gives two exceptions.

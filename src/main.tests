@@ -60,6 +60,8 @@ test "a job with no layout exits with 1, and says what's in the way" with scenar
     No layout works. However the bays and lifts are arranged, ties can't be at most
     3000 mm apart across and 2000 mm up, and stay 100 mm clear of this opening:
       shop window: 2900 to 6000 across, 600 to 2400 up
+    A tie has to be within 300 mm of its standard.
+    The scaffold may be at most 600 mm over at each end, and at most 1000 mm over on top.
 
     """
   with_tool(() => {

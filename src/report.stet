@@ -44,26 +44,52 @@ fn gaps(positions: [Position]) -> Text {
   List.filled_by(positions.size - 1, i => "{positions[i + 1] - positions[i]}").join(" ")
 }
 
+// Gives every limit that the obstacle rests on, since easing any of them may be enough.
 pub fn describe_obstacle(job: Job, obstacle: Obstacle) -> Text {
   rules = job.ties
-  reason = match obstacle {
-    :bays_do_not_fit(side) => "No run of stock bays covers {job.wall.length} mm with at most "
-      + "{job.overhang.side} mm over at each end.\nThe closest fit needs {side} mm."
-    :lifts_do_not_fit(top) => "No stack of stock lifts reaches {job.wall.height} mm with at most "
-      + "{job.overhang.top} mm over.\nThe closest fit needs {top} mm."
-    :spacing_across_too_tight(across) => "No run of stock bays can be tied every {rules.across} mm "
-      + "across.\nEven with no openings, the spacing would have to be {across} mm."
-    :spacing_up_too_tight(up) => "No stack of stock lifts can be tied every {rules.up} mm up.\n"
-      + "Even with no openings, the spacing would have to be {up} mm."
-    :no_standard_meets_wall => "No standard can be tied to the wall.\nA tie has to be within "
-      + "{rules.reach} mm of its standard, and at least {rules.clearance} mm from the wall's ends."
-    :no_lift_meets_wall =>
-      "No lift can be tied to the wall.\nA tie has to be at the top of a lift, "
-        + "and at least {rules.clearance} mm below the top of the wall."
-    :blocked_by(openings) => describe_blockage(job, openings)
+  side_limit = "at most {job.overhang.side} mm over at each end"
+  top_limit = "at most {job.overhang.top} mm over"
+  rule_across = "A tie has to be within {rules.reach} mm of its standard, "
+    + "and at least {rules.clearance} mm from the wall's ends."
+  rule_up = "A tie has to be at the top of a lift, "
+    + "and at least {rules.clearance} mm below the top of the wall."
+
+  lines: List<Text> = match obstacle {
+    :bays_do_not_fit(side) => [
+      "No run of stock bays covers {job.wall.length} mm with {side_limit}.",
+      "The closest fit needs {side} mm.",
+    ]
+    :lifts_do_not_fit(top) => [
+      "No stack of stock lifts reaches {job.wall.height} mm with {top_limit}.",
+      "The closest fit needs {top} mm.",
+    ]
+    :spacing_across_too_tight(across) => [
+      "No run of stock bays with {side_limit}",
+      "can be tied every {rules.across} mm across.",
+      "Even with no openings, the spacing would have to be {across} mm.",
+      rule_across,
+    ]
+    :spacing_up_too_tight(up) => [
+      "No stack of stock lifts with {top_limit} can be tied every {rules.up} mm up.",
+      "Even with no openings, the spacing would have to be {up} mm.",
+      rule_up,
+    ]
+    :no_standard_meets_wall => [
+      "No run of stock bays with {side_limit} can be tied to the wall.",
+      rule_across,
+    ]
+    :no_lift_meets_wall => [
+      "No stack of stock lifts with {top_limit} can be tied to the wall.",
+      rule_up,
+    ]
+    :blocked_by(openings) => [
+      describe_blockage(job, openings),
+      "A tie has to be within {rules.reach} mm of its standard.",
+      "The scaffold may be {side_limit}, and {top_limit} on top.",
+    ]
   }
 
-  "No layout works. {reason}\n"
+  "No layout works. {lines.join("\n")}\n"
 }
 
 fn describe_blockage(job: Job, openings: [Opening]) -> Text {

@@ -17,23 +17,36 @@ test "each obstacle gives the limit that wasn't met, and what would be needed" {
     "The closest fit needs 2100 mm.",
   ]
   expect described(:spacing_across_too_tight(4100)) == [
-    "No layout works. No run of stock bays can be tied every 4000 mm across.",
+    "No layout works. No run of stock bays with at most 1500 mm over at each end",
+    "can be tied every 4000 mm across.",
     "Even with no openings, the spacing would have to be 4100 mm.",
+    "A tie has to be within 300 mm of its standard, and at least 100 mm from the wall's ends.",
   ]
   expect described(:spacing_up_too_tight(3100)) == [
-    "No layout works. No stack of stock lifts can be tied every 3000 mm up.",
+    "No layout works. No stack of stock lifts with at most 2000 mm over "
+      + "can be tied every 3000 mm up.",
     "Even with no openings, the spacing would have to be 3100 mm.",
+    "A tie has to be at the top of a lift, and at least 100 mm below the top of the wall.",
   ]
-  expect described(:no_standard_meets_wall)[1]
-    == "A tie has to be within 300 mm of its standard, and at least 100 mm from the wall's ends."
-  expect described(:no_lift_meets_wall)[1]
-    == "A tie has to be at the top of a lift, and at least 100 mm below the top of the wall."
+  expect described(:no_standard_meets_wall) == [
+    "No layout works. No run of stock bays with at most 1500 mm over at each end "
+      + "can be tied to the wall.",
+    "A tie has to be within 300 mm of its standard, and at least 100 mm from the wall's ends.",
+  ]
+  expect described(:no_lift_meets_wall) == [
+    "No layout works. No stack of stock lifts with at most 2000 mm over can be tied to the wall.",
+    "A tie has to be at the top of a lift, and at least 100 mm below the top of the wall.",
+  ]
 }
 
 test "an opening's name can't break the lines of the report" {
   openings = [opening("a\nb", 1, 2, 30, 40), opening("c", 5, 6, 70, 80)]
-  expect described(:blocked_by(openings))[2..]
-    == ["  a\u{FFFD}b: 1 to 31 across, 2 to 42 up", "  c: 5 to 75 across, 6 to 86 up"]
+  expect described(:blocked_by(openings))[2..] == [
+    "  a\u{FFFD}b: 1 to 31 across, 2 to 42 up",
+    "  c: 5 to 75 across, 6 to 86 up",
+    "A tie has to be within 300 mm of its standard.",
+    "The scaffold may be at most 1500 mm over at each end, and at most 2000 mm over on top.",
+  ]
 }
 
 fn obstacle_of(job: Job) -> Obstacle? {
