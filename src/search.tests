@@ -1,3 +1,4 @@
+import tasks
 import ./bays { Anchor }
 import ./model
 import ./samples { blank_wall, opening }
@@ -206,4 +207,13 @@ test "no run that ranks as well splits the overhang more evenly" {
   })
 
   expect forced_aside > 20
+}
+
+fn layout_within(memory: Int, job: Job) -> Layout {
+  tasks.isolated(limits: tasks.Limits { memory }, () => best_layout(job))
+    else panic("the job has a layout")
+}
+
+test "a lift that's given in meters doesn't fill the memory" {
+  expect layout_within(64 << 20, blank_wall(9600, 30000, [2500], [2])).levels.size == 15001
 }
