@@ -1,5 +1,6 @@
 import tasks
 import ./bays { Anchor }
+import ./job { Length }
 import ./model
 import ./samples { blank_wall, opening }
 
@@ -216,4 +217,12 @@ fn layout_within(memory: Int, job: Job) -> Layout {
 
 test "a lift that's given in meters doesn't fill the memory" {
   expect layout_within(64 << 20, blank_wall(9600, 30000, [2500], [2])).levels.size == 15001
+}
+
+test "a blank wall takes memory in step with its sides, however many bays and lifts it has" {
+  set_time_limit(120s)
+  stocks: List<List<Length>> = [[2000, 1500], [25, 20], [2, 1], [1]]
+  (length, height) = each((3000, 3000), (12000, 3000), (3000, 12000))
+  job = blank_wall(length, height, stocks[each(0..4)], stocks[each(0..4)])
+  expect layout_within(1000 * (length + height), job).is_valid_for(job)
 }
