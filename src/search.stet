@@ -18,29 +18,33 @@ import ./tops { Front }
 // In place of a strip's latest tie, once the strip can't carry a line of ties to the top.
 const lost = -1
 
+// Where a stack is kept, among those that have been extended.
+data Place { height: Position, index: Size }
+
+// The search keeps many stacks, so they share their runs and their lower lifts.
 type Stack {
-  levels: List<Position>,
+  height: Position,
+  lifts_so_far: Int,
+  grew_from: Place?,
   // For each strip, the highest level so far that can be tied, which is 0 at first, or `lost`.
   latest_ties: List<Int>,
   // The best run for this stack, or for one that it grew from. That one may no longer fit.
-  run: Run,
+  run: Frozen<Run>,
   // The least that a finished stack could have.
   lift_count: Int,
   top: Int,
-} where levels.size > 0
-
-fn Stack.height(self) -> Position { @levels[@levels.size - 1] }
+}
 
 // Among equals the taller stack goes first, so that the search finishes one before it starts more.
 fn Stack.rank(self) -> (Int, Int, Int, Int, Int) {
-  (@lift_count, @run.bay_count(), @run.length(), @top, -@height())
+  (@lift_count, @run.bay_count(), @run.length(), @top, -@height)
 }
 
 fn is_ranked_before(a: Stack, b: Stack) -> Bool { a.rank() < b.rank() }
 
 // Whether this does as well as `other`, which is as high, whatever lifts are added to both.
 fn Stack.is_as_good_as(self, other: Stack) -> Bool {
-  @levels.size <= other.levels.size
+  @lifts_so_far <= other.lifts_so_far
     and every i in 0..@latest_ties.size { @latest_ties[i] >= other.latest_ties[i] }
 }
 
@@ -54,7 +58,7 @@ pub fn best_layout(job: Job) -> Layout? {
   outlooks = outlooks_by_height(job, strips)
   ground = try bare_ground(job, strips, try outlooks.get(0))
   var queue = Heap.of([ground], is_ranked_before)
-  var extended = Map<Int, List<Stack>>(), best_runs = Map<List<Span>, Run?>()
+  var extended = Map<Int, List<Stack>>(), best_runs = Map<List<Span>, Frozen<Run>?>()
 
   loop {
     invariant every stack in queue.items() { stack.latest_ties.size == strips.size }
@@ -75,7 +79,10 @@ pub fn best_layout(job: Job) -> Layout? {
     spec rest = queue.items()
     anchorable = anchorable_spans(strips, stack.latest_ties)
     if not stack.run.can_be_tied(job.ties, anchorable) {
-      run = best_runs.get_or_insert_by(anchorable, () => best_run(job, anchorable)) else {
+      run = best_runs.get_or_insert_by(
+        anchorable,
+        () => Frozen.of(try best_run(job, anchorable)),
+      ) else {
         proof drop_unanchored(job, strips, waiting, rest, stack, extended, anchorable)
         continue
       }
@@ -86,10 +93,11 @@ pub fn best_layout(job: Job) -> Layout? {
       continue
     }
 
-    if stack.height() >= job.wall.height { return tie_in(job, strips, stack) }
+    if stack.height >= job.wall.height { return tie_in(job, strips, stack, stack.levels(extended)) }
 
-    stack.queue_next_lifts(job, strips, outlooks, edit queue)
-    extended.get_or_insert(stack.height(), []).push(stack)
+    place = Place { height: stack.height, index: extended.get(stack.height)?.size else 0 }
+    stack.queue_next_lifts(place, job, strips, outlooks, edit queue)
+    extended.get_or_insert(stack.height, []).push(stack)
     proof extend(job, strips, waiting, queue.items(), popped, earlier, extended)
   }
 }
@@ -104,24 +112,32 @@ fn bare_ground(job: Job, strips: [Strip], outlook: Outlook) -> Stack? {
 
   untied = outlook.lowest_ties.map(lowest => if lowest > 0 { lost } else { 0 })
   anchorable = anchorable_spans(strips, untied)
-  run = try best_run(job, anchorable)
-  Stack { levels: [0], latest_ties: untied, run, lift_count: outlook.lifts_left, top: outlook.top }
+  Stack {
+    height: 0,
+    lifts_so_far: 0,
+    grew_from: none,
+    latest_ties: untied,
+    run: Frozen.of(try best_run(job, anchorable)),
+    lift_count: outlook.lifts_left,
+    top: outlook.top,
+  }
 }
 
 // Whether a stack that's as high, and does as well, has already been extended.
 fn is_beaten(extended: Map<Int, List<Stack>>, stack: Stack) -> Bool {
-  rivals = extended.get(stack.height()) else return false
+  rivals = extended.get(stack.height) else return false
   rivals.any(rival => rival.is_as_good_as(stack))
 }
 
 fn Stack.queue_next_lifts(
   self,
+  place: Place,
   job: Job,
   strips: [Strip],
   outlooks: Map<Int, Outlook>,
   edit queue: Heap<Stack>,
 ) {
-  proved require are_strips_of(job, strips), @height() < job.wall.height
+  proved require are_strips_of(job, strips), @height < job.wall.height
   proved require every height: Int { is_hopeful_at(job, strips, outlooks.get(height), height) }
   claim every stack in (old queue).items() { queue.items().has(stack) }
   claim every stack in queue.items() {
@@ -129,31 +145,38 @@ fn Stack.queue_next_lifts(
   }
 
   claim every layout: Layout {
-    if @follows(job, strips, layout) { is_ahead(job, strips, queue.items(), layout, @height()) }
+    if @follows(job, strips, layout) { is_ahead(job, strips, queue.items(), layout, @height) }
   }
 
   for done, lift in job.lifts {
     invariant every layout: Layout {
       if @follows(job, strips, layout)
           and job.lifts[..done].any(
-            tried => @height() + tried.height == next_level(layout, job, @height())
+            tried => @height + tried.height == next_level(layout, job, @height)
           ) {
-        is_ahead(job, strips, queue.items(), layout, @height())
+        is_ahead(job, strips, queue.items(), layout, @height)
       }
     }
 
-    height = @height() + lift.height
+    height = @height + lift.height
     outlook = outlooks.get(height) else continue
-    queue.push(@raised_to(height, outlook, strips, job), is_ranked_before)
+    queue.push(@raised_to(place, height, outlook, strips, job), is_ranked_before)
   }
 }
 
-fn Stack.raised_to(self, height: Position, outlook: Outlook, strips: [Strip], job: Job) -> Stack {
-  proved require are_strips_of(job, strips), @height() < job.wall.height
+fn Stack.raised_to(
+  self,
+  place: Place,
+  height: Position,
+  outlook: Outlook,
+  strips: [Strip],
+  job: Job,
+) -> Stack {
+  proved require are_strips_of(job, strips), @height < job.wall.height
   proved require is_hopeful_at(job, strips, outlook, height)
-  claim result.height() == height and result.latest_ties.size == strips.size
+  claim result.height == height and result.latest_ties.size == strips.size
   claim every layout: Layout {
-    if @follows(job, strips, layout) and height == next_level(layout, job, @height()) {
+    if @follows(job, strips, layout) and height == next_level(layout, job, @height) {
       result.follows(job, strips, layout)
     }
   }
@@ -166,13 +189,32 @@ fn Stack.raised_to(self, height: Position, outlook: Outlook, strips: [Strip], jo
   })
 
   prove every layout: Layout {
-    if @follows(job, strips, layout) and height == next_level(layout, job, @height()) {
+    if @follows(job, strips, layout) and height == next_level(layout, job, @height) {
       keeps_up(strips, latest_ties, layout, height)
     }
   }
 
-  lift_count = @levels.size + outlook.lifts_left
-  Stack { levels: @levels + [height], latest_ties, run: @run, lift_count, top: outlook.top }
+  lifts_so_far = @lifts_so_far + 1
+  Stack {
+    height,
+    lifts_so_far,
+    grew_from: place,
+    latest_ties,
+    run: @run,
+    lift_count: lifts_so_far + outlook.lifts_left,
+    top: outlook.top,
+  }
+}
+
+// The ground, and then the top of each lift.
+fn Stack.levels(self, extended: Map<Int, List<Stack>>) -> List<Position> {
+  var levels: List<Position> = [@height], below = @grew_from
+  while below is some(place) {
+    levels.push(place.height)
+    below = extended[place.height][place.index].grew_from
+  }
+
+  levels.reversed()
 }
 
 // The strips that aren't lost, with neighbors joined.
@@ -197,22 +239,22 @@ fn anchorable_spans(strips: [Strip], latest_ties: [Int]) -> List<Span> {
   spans
 }
 
-fn tie_in(job: Job, strips: [Strip], stack: Stack) -> Layout {
+fn tie_in(job: Job, strips: [Strip], stack: Stack, levels: [Position]) -> Layout {
   proved require are_strips_of(job, strips)
   claim has_highest_ties(result, job)
 
   anchorable = anchorable_spans(strips, stack.latest_ties)
   var anchors = stack.run.anchors(job.ties, anchorable) else panic("the stack's run can be tied")
-  front = Front { run: stack.run, rules: job.ties, strips, top_ties: stack.latest_ties }
+  front = Front { run: stack.run.value, rules: job.ties, strips, top_ties: stack.latest_ties }
   front.raise_lines(edit anchors)
 
   tie_lines = anchors.map(anchor => {
     strip = strips[strip_index_at(strips, anchor.x)]
-    heights = strip.tie_heights(stack.levels, job.ties.up)
+    heights = strip.tie_heights(levels, job.ties.up)
     TieLine { standard: anchor.standard, x: anchor.x, heights }
   })
 
-  layout = Layout { standards: stack.run.standards, levels: stack.levels, tie_lines }
+  layout = Layout { standards: stack.run.standards, levels, tie_lines }
   if not ties_highest_lifts(layout, job, strips) { panic("a line of ties could be tied higher") }
   layout
 }

@@ -16,14 +16,12 @@ spec fn keeps_up(strips: [Strip], latest_ties: [Int], layout: Layout, height: In
 
 // The stack could be finished with the rest of this valid layout's lifts.
 spec fn Stack.follows(self, job: Job, strips: [Strip], layout: Layout) -> Bool {
-  passes(layout, job, @height()) and keeps_up(strips, @latest_ties, layout, @height())
+  passes(layout, job, @height) and keeps_up(strips, @latest_ties, layout, @height)
 }
 
 // One of the stacks follows the layout, and is above this height.
 spec fn is_ahead(job: Job, strips: [Strip], stacks: [Stack], layout: Layout, height: Int) -> Bool {
-  any stack in stacks {
-    stack.height() > height and stack.follows(job, strips, layout)
-  }
+  any stack in stacks { stack.height > height and stack.follows(job, strips, layout) }
 }
 
 // A stack that followed the layout to this height has been extended.
@@ -107,7 +105,7 @@ proof fn drop_beaten(
 
   prove every layout: Layout {
     if stack.follows(job, strips, layout) {
-      was_followed(job, strips, extended, layout, stack.height())
+      was_followed(job, strips, extended, layout, stack.height)
     }
   }
 }
@@ -128,7 +126,7 @@ proof fn drop_unanchored(
   claim is_on_track(job, strips, after, extended)
 
   prove every layout: Layout { not stack.follows(job, strips, layout) } by {
-    anchor(job, strips, stack.latest_ties, spans, layout, stack.height())
+    anchor(job, strips, stack.latest_ties, spans, layout, stack.height)
   }
 }
 
@@ -143,7 +141,7 @@ proof fn requeue(
 ) {
   require is_on_track(job, strips, before, extended)
   require every other in before { other == stack or after.has(other) }
-  require after.has(again), again.levels == stack.levels, again.latest_ties == stack.latest_ties
+  require after.has(again), again.height == stack.height, again.latest_ties == stack.latest_ties
 
   claim is_on_track(job, strips, after, extended)
 }
@@ -161,13 +159,13 @@ proof fn extend(
   require every other in before { other == stack or after.has(other) }
   require every height, rivals in extended {
     every rival in rivals {
-      (rival == stack and height == stack.height())
+      (rival == stack and height == stack.height)
         or (earlier.get(height) is some(olds) and olds.has(rival))
     }
   }
 
   require every layout: Layout {
-    if stack.follows(job, strips, layout) { is_ahead(job, strips, after, layout, stack.height()) }
+    if stack.follows(job, strips, layout) { is_ahead(job, strips, after, layout, stack.height) }
   }
 
   claim is_on_track(job, strips, after, extended)
