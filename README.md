@@ -111,6 +111,8 @@ at the top of `scaffold.plan`.
   refused only if it doesn't fit in 64 bits.
 - A bay's parts never add to the count of `standard 2000` and the like, and a job is refused for
   that only if a bay lists one.
+- `parts_for` never counts a layout with a bay or a lift that isn't in stock, and fails with
+  `NotInStock` for no other.
 - `plan` refuses a job for its openings exactly when one passes the wall's edge.
 - `Layout.is_valid_for` accepts exactly the layouts that keep the rules on stock, cover, overhang
   and ties. In those, every point of the wall is behind a bay and a lift, and nothing passes the

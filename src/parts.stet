@@ -1,5 +1,5 @@
 // The parts list for a layout.
-import ./job { Job, Parts, Quantity, StockLift }
+import ./job { Job, Length, Parts, Quantity, StockLift }
 import ./layout { Layout, Position }
 
 pub data TooManyParts { name: Text }
@@ -66,6 +66,17 @@ spec fn for_one_pair(lift: StockLift, name: Text) -> Int {
   amount(lift.pair_parts, name) + if name == standard_name(lift) { 2 } else { 0 }
 }
 
+spec fn has_size_outside(positions: [Position], stock: [Length]) -> Bool {
+  any i in 1..positions.size {
+    every size in stock { positions[i - 1] + size != positions[i] }
+  }
+}
+
+spec fn has_unstocked_size(job: Job, layout: Layout) -> Bool {
+  has_size_outside(layout.standards, job.bays.map(bay => bay.length))
+    or has_size_outside(layout.levels, job.lifts.map(lift => lift.height))
+}
+
 // Leaves out the parts that the layout needs none of. Parts with the same name are added together.
 pub fn parts_for(job: Job, layout: Layout) -> Parts {
   claim if succeeds {
@@ -75,6 +86,8 @@ pub fn parts_for(job: Job, layout: Layout) -> Parts {
   claim if succeeds { counts_standards_once(job, layout, result) }
   claim if succeeds { lists_no_zero(result) }
   claim if fails TooManyParts(problem) { needed(job, layout, problem.name) > Int.max_value() }
+  claim (fails StandardInBay(_)) == has_standard_in_bay(job)
+  claim if not has_standard_in_bay(job) { (fails NotInStock(_)) == has_unstocked_size(job, layout) }
 
   check_bay_parts(job)
   if not layout.uses_stock_sizes(job) { fail NotInStock {} }
@@ -92,6 +105,10 @@ pub fn parts_for(job: Job, layout: Layout) -> Parts {
     }
 
     pair_lifts = pairs * count_gaps(layout.levels, lift.height)
+    prove every name: Text {
+      amount(totals, name) + for_one_pair(lift, name) * pair_lifts <= needed(job, layout, name)
+    }
+
     add(edit totals, standard_name(lift), 2, pair_lifts)
     add_all(edit totals, lift.pair_parts, pair_lifts)
   }
