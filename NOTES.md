@@ -9,6 +9,17 @@
    isn't, since the standards to tie are chosen first, and a spare line is the safer mistake. On a
    wall of 5000 with `across` 4400, the outer lines may move to 300 and 4700 to pass windows, and
    the line at 2500 stays.
+3. **Should every line be as near its standard as it can be?** A line is first put past any spot
+   where an earlier standard could be tied, which only matters with a bay no longer than twice the
+   reach. On a blank wall of 10000 with bays of 2500 and a reach of 4000, the standards at 2500 are
+   tied at 5001. Reach and spacing are still met. As in question 1, bringing it nearer would change
+   plans that the owner wants kept.
+4. **Should the search give up after a while?** It never does, so that rule 6 and the ranking hold,
+   and some tall fronts take minutes and gigabytes (README.md has figures). A limit would need a
+   third answer, "none found in time", or a plan that may not be the best.
+5. **Should a bay's part be refused if its name only looks like a standard's?** Only the exact names
+   that are counted, such as `standard 2000`, are refused. `standard` or `Standard 2000` gets a line
+   of its own, counted by the bay. A looser match would also refuse a `standard board`.
 
 ## Rules that must always hold
 1. Every bay and every lift is a size that I stock.
@@ -38,6 +49,7 @@
   spot if that would be too far from where a neighbor could otherwise be tied higher too.
 - Spacing is measured where ties meet the wall, and not between the standards that they hold.
 - The overhang is split between the two ends as evenly as the chosen lifts and their ties allow.
+- Among layouts that rank equally, the order in which the stock is listed may decide.
 - Every lift of every bay gets that bay's parts, and stock is never short.
 - Parts with the same name are added together, and a part with a total of 0 isn't listed.
 - Extra standards may be listed for a pair, a base or a tie, and are added to the count.

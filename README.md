@@ -72,9 +72,15 @@ goes where its top tie is highest. Of equally high spots it takes the nearest to
 of two equally near, the right-hand one.
 
 Every mix and order of stock sizes is considered, at every position along the wall. The best has the
-fewest lifts, then the fewest bays, then the least length, then the least height. A front of 300 m
-and 50 floors with regular windows takes about a second. The search never gives up, so one with
-hundreds of windows that don't line up, and barely enough spacing, can take minutes or more.
+fewest lifts, then the fewest bays, then the least length, then the least height.
+
+A front of 300 m and 50 floors takes about a second if its windows line up exactly. The search never
+gives up, and these can take minutes or more:
+- A tall front whose windows are scattered. One of 20 m and 30 floors, with 150 windows, took 47 s.
+- A very large front whose windows are slightly out of line, if the lifts aren't round sizes. With
+  windows up to 30 mm out, the front of 300 m took 53 s and 2.4 GB for lifts of 1981, 1524 and 991,
+  and under a second for lifts in steps of 500.
+- A large front with both its bays and its lifts given in meters by mistake.
 
 ## The library
 `scaffold.plan` takes a `Job`, and returns a `Plan` or fails with an `Obstacle`. It refuses a job

@@ -222,7 +222,8 @@ pub fn Run.can_be_tied(self, rules: TieRules, anchorable: [Span]) -> Bool {
 }
 
 // Ties the outermost standards that can be tied, and skips those between them that the spacing
-// doesn't need. Each tie is as near its standard as the wall and the tie on its right allow.
+// doesn't need. Each tie is as near its standard as the wall and the tie on its right allow, among
+// the spots that are past the furthest tie of any earlier standard (NOTES.md, question 3).
 pub fn Run.anchors(self, rules: TieRules, anchorable: [Span]) -> List<Anchor>? {
   furthest = try @furthest_anchors(rules, anchorable)
 

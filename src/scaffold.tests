@@ -157,3 +157,9 @@ test "a line stays when its neighbors move close enough to do without it" {
 test "the last standard is left untied when the one before it can reach as far" {
   expect tops(blank_wall(2000, 5900, [400], [2000])) == [(100, 4000), (1600, 4000)]
 }
+
+test "a line stands away from its standard when the one before it could reach past that" {
+  var job = blank_wall(10000, 5900, [2500], [2000])
+  job.ties.reach = 4000
+  expect plan(job).layout.tie_lines[1] == TieLine { standard: 1, x: 5001, heights: [4000] }
+}
