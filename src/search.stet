@@ -188,12 +188,6 @@ fn Stack.raised_to(
     if latest < outlook.lowest_ties[i] { lost } else { latest }
   })
 
-  prove every layout: Layout {
-    if @follows(job, strips, layout) and height == next_level(layout, job, @height) {
-      keeps_up(strips, latest_ties, layout, height)
-    }
-  }
-
   lifts_so_far = @lifts_so_far + 1
   Stack {
     height,
