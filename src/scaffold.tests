@@ -154,8 +154,50 @@ test "a line stays when its neighbors move close enough to do without it" {
   expect tops(job) == [(300, 4000), (2500, 4000), (4700, 4000)]
 }
 
-test "the last standard is left untied when the one before it can reach as far" {
-  expect tops(blank_wall(2000, 5900, [400], [2000])) == [(100, 4000), (1600, 4000)]
+// For each line of a plan, where its standards are and where they're tied. Each has to have just
+// one tie, at a height of 4000.
+fn held(job: Job) -> List<(Int, Int)> {
+  layout = plan(job).layout
+  expect layout.tie_lines.all(line => line.heights == [4000])
+  layout.tie_lines.map(line => (Int(layout.standards[line.standard]), Int(line.x)))
+}
+
+test "the last pair is tied, even if the one before it can reach as far" {
+  expect held(blank_wall(2000, 5900, [400], [2000])) == [(0, 100), (2000, 1900)]
+
+  var short_end = blank_wall(5390, 5900, [390, 2500], [2000])
+  short_end.overhang.side = 0
+  expect plan(short_end).layout.standards == [0, 2500, 5000, 5390]
+  expect held(short_end) == [(0, 100), (2500, 2500), (5390, 5290)]
+
+  var long_reach = blank_wall(2800, 5900, [400], [2000])
+  long_reach.ties.reach = 450
+  expect held(long_reach) == [(0, 100), (2800, 2700)]
+}
+
+test "if the end pair can't be tied, the last that can be is" {
+  var job = blank_wall(2000, 5900, [400], [2000])
+  job.openings = [opening("gate", 1500, 0, 500, 5900)]
+  expect held(job) == [(0, 100), (1600, 1400)]
+}
+
+test "the first pair has the only spot, and the last is tied as soon as there's a second" {
+  var job = blank_wall(400, 5900, [400], [2000])
+  job.ties.clearance = 200
+  expect held(job) == [(0, 200)]
+
+  job.wall.length = 401
+  job.bays[0].length = 401
+  expect held(job) == [(0, 200), (401, 201)]
+}
+
+test "tying the last pair adds a line only if the spacing needs one" {
+  var job = blank_wall(4400, 5900, [400], [2000])
+  job.ties.across = 3800
+  expect held(job) == [(0, 300), (4400, 4100)]
+
+  job.ties.across = 3799
+  expect held(job).size == 3
 }
 
 test "a line stands away from its standard when the one before it could reach past that" {
