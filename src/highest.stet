@@ -24,19 +24,37 @@ fn line_is_highest(layout: Layout, job: Job, strips: [Strip], index: Size) -> Bo
   claim if result { is_highest(layout, job, index) }
 
   top = layout.tie_lines[index].heights.last() else return false
-  room = room_for(layout, job, index)
-  for at in strip_index_at(strips, room.first)..strips.size {
-    invariant every moved: TieLine {
-      if could_replace(layout, job, index, moved) and moved.heights.any(y => y > top) {
-        any i in at..strips.size { strips[i].span.has(moved.x) }
+  not can_tie_above(job, layout.levels, strips, room_for(layout, job, index), top)
+}
+
+// Whether a line at any of these spots could have a tie above this height.
+pub fn can_tie_above(
+  job: Job,
+  levels: [Position],
+  strips: [Strip],
+  spots: Span,
+  height: Int,
+) -> Bool {
+  proved require are_strips_of(job, strips)
+  claim every line: TieLine {
+    if is_stock_stack(job, levels) and ties_stack(job, levels, line) and spots.has(line.x) {
+      result or every y in line.heights { y <= height }
+    }
+  }
+
+  for at in strip_index_at(strips, spots.first)..strips.size {
+    invariant every line: TieLine {
+      if is_stock_stack(job, levels) and ties_stack(job, levels, line) and spots.has(line.x) {
+        (every y in line.heights { y <= height })
+          or any i in at..strips.size { strips[i].span.has(line.x) }
       }
     }
 
-    if max(strips[at].span.first, room.first) > room.last { break }
-    if top_tie(job, layout.levels, strips[at]) > top { return false }
+    if max(strips[at].span.first, spots.first) > spots.last { break }
+    if top_tie(job, levels, strips[at]) > height { return true }
   }
 
-  true
+  false
 }
 
 // Where a line is within reach, and in order and within the spacing of what's on each side of it.

@@ -103,6 +103,33 @@ pub spec fn could_replace(layout: Layout, job: Job, index: Int, moved: TieLine) 
     )
 }
 
+// Rule 11.
+pub spec fn has_tied_ends(layout: Layout, job: Job) -> Bool {
+  lines = layout.tie_lines
+  lines.size > 0 and every line: TieLine {
+    if could_hold(layout, job, line) {
+      lines[0].standard <= line.standard
+        and (line.standard <= lines[lines.size - 1].standard or has_one_spot(layout, job))
+    }
+  }
+}
+
+pub spec fn has_one_spot(layout: Layout, job: Job) -> Bool {
+  every one: TieLine {
+    every other: TieLine {
+      if could_hold(layout, job, one) and could_hold(layout, job, other) { one.x == other.x }
+    }
+  }
+}
+
+// With the layout's bays and lifts, this line could hold its pair, wherever the other lines are.
+pub spec fn could_hold(layout: Layout, job: Job, line: TieLine) -> Bool {
+  line.standard < layout.standards.size
+    and line.x - job.ties.reach <= layout.standards[line.standard] <= line.x + job.ties.reach
+    and is_stock_stack(job, layout.levels)
+    and ties_stack(job, layout.levels, line)
+}
+
 // The lemmas below say what a valid layout spares the scaffolder, in other terms than the rules.
 
 // Nobody drills into a window or a door, or even into its edge.

@@ -135,24 +135,30 @@ fn for_drawn_layouts(check: fn(Job, Layout, [Bool])) {
   }
 }
 
-test "the outermost standards that can be tied are, unless an earlier one reaches as far" {
+test "the first and the last pair that can be tied both are, unless there's only one spot" {
   set_time_limit(120s)
-  var stood_in = 0, out_of_reach = 0
+  var shared_spot = 0, one_spot = 0, out_of_reach = 0
   for_drawn_layouts((job, layout, lines) => {
     reach = job.ties.reach
-    furthest = layout.standards.map(standard => {
-      List.filled_by(2 * reach + 1, i => standard - reach + i).last_where(x => lines.get(x) == true)
+    spots = layout.standards.map(standard => {
+      List.filled_by(2 * reach + 1, i => standard - reach + i).filter(x => lines.get(x) == true)
     })
 
-    first = layout.tie_lines[0].standard
-    last = layout.tie_lines[layout.tie_lines.size - 1].standard
-    expect (job, furthest.find_where(x => x is not none)) == (job, some(first))
-    expect (job, furthest[last..].all(x => x is none or x == furthest[last])) == (job, true)
-    if furthest[last + 1..].any(x => x is not none) { stood_in += 1 }
+    first = spots.find_where(xs => not xs.is_empty()) else panic("a pair is tied")
+    last = spots.find_last_where(xs => not xs.is_empty()) else panic("a pair is tied")
+    held = layout.tie_lines.map(line => Int(line.standard))
+    if spots.all(xs => xs.all(x => x == spots[first][0])) {
+      expect (job, held) == (job, [first])
+      if last > first { one_spot += 1 }
+    } else {
+      expect (job, held[0], held[held.size - 1]) == (job, first, last)
+      if last > first and spots[last - 1].last() == spots[last].last() { shared_spot += 1 }
+    }
+
     if first > 0 { out_of_reach += 1 }
   })
 
-  expect stood_in > 20 and out_of_reach > 20
+  expect shared_spot > 20 and one_spot > 5 and out_of_reach > 20
 }
 
 test "below a line's top tie, no tie can be left out" {
