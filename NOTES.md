@@ -1,10 +1,6 @@
 # Notes
 
 ## Open questions about the spec
-1. **Should the last pair of standards always be tied, if it can be?** It isn't when the pair before
-   it can reach as far along the wall, which takes a bay no longer than twice the reach. A blank
-   wall of 2000 with bays of 400 is tied at 0 and 1600, and not at 2000. The spacing is still met.
-   Tying it would change plans in which no line can be tied higher, and the owner wants those kept.
 2. **Should a line be dropped once its neighbors have moved close enough to do without it?** It
    isn't, since the standards to tie are chosen first, and a spare line is the safer mistake. On a
    wall of 5000 with `across` 4400, the outer lines may move to 300 and 4700 to pass windows, and
@@ -12,8 +8,7 @@
 3. **Should every line be as near its standard as it can be?** A line is first put past any spot
    where an earlier standard could be tied, which only matters with a bay no longer than twice the
    reach. On a blank wall of 10000 with bays of 2500 and a reach of 4000, the standards at 2500 are
-   tied at 5001. Reach and spacing are still met. As in question 1, bringing it nearer would change
-   plans that the owner wants kept.
+   tied at 5900. Reach and spacing are still met.
 4. **Should the search give up after a while?** It never does, so that rule 6 and the ranking hold,
    and some tall fronts take minutes and gigabytes (README.md has figures). A limit would need a
    third answer, "none found in time", or a plan that may not be the best.
@@ -35,10 +30,14 @@
 9. A scaffold always has at least one tie, however low or short it is.
 10. No line of ties could be moved by itself, within reach and keeping every other rule, to tie a
     higher lift than it does.
+11. The first and the last pair of standards that can be tied are both tied. A pair can be tied if,
+    with the chosen bays and lifts, some spot within its reach could carry a line. If the whole
+    scaffold has just one such spot, the first pair that reaches it has it.
 
 ## Other rules
 - Lines needn't use the same lifts, so a pattern may be staggered.
-- The outermost standards that can be tied are, except as in question 1.
+- Where the pair before the last can reach as far along the wall, the last line may stand away from
+  its standards, within reach, if that spares a line.
 - Between the outermost ties, standards and lifts that the spacing doesn't need are left untied,
   except as in question 2. The number of ties isn't part of the ranking, and isn't always the least
   possible.

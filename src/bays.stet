@@ -221,12 +221,43 @@ pub fn Run.can_be_tied(self, rules: TieRules, anchorable: [Span]) -> Bool {
   @furthest_anchors(rules, anchorable) is not none
 }
 
-// Ties the outermost standards that can be tied, and skips those between them that the spacing
-// doesn't need. Each tie is as near its standard as the wall and the tie on its right allow, among
-// the spots that are past the furthest tie of any earlier standard (NOTES.md, question 3).
+// Ties the first and the last pair that can be tied, and skips those between them that the spacing
+// doesn't need. If there's only one spot, the first pair has it.
 pub fn Run.anchors(self, rules: TieRules, anchorable: [Span]) -> List<Anchor>? {
-  furthest = try @furthest_anchors(rules, anchorable)
+  var furthest = try @furthest_anchors(rules, anchorable)
+  anchors = @needed_anchors(rules, anchorable, furthest)
+  end = furthest[furthest.size - 1]
+  last_pair = @standards.partition_point(standard => standard - rules.reach <= end.x) - 1
+  if last_pair == end.standard { return anchors }
 
+  // An earlier pair has taken the furthest spot of all, so its line is handed to the last pair. If
+  // that was the first pair's line, it needs another.
+  if furthest.size == 1 {
+    x = last_up_to(anchorable, end.x - 1) else return anchors
+    if x < @standards[end.standard] - rules.reach { return anchors }
+    furthest.insert(0, Anchor { ..end, x })
+  }
+
+  furthest[furthest.size - 1].standard = last_pair
+  handed_on = @needed_anchors(rules, anchorable, furthest)
+  if anchors.size == 1 or handed_on.size == anchors.size { return handed_on }
+
+  // That took another line, which may be spared if the last moves only as far as its reach needs.
+  low = max(anchors[anchors.size - 1].x, @standards[last_pair] - rules.reach)
+  furthest[furthest.size - 1].x = first_from(anchorable, low) else panic("`end` is anchorable")
+  held_back = @needed_anchors(rules, anchorable, furthest)
+  if held_back.size < handed_on.size { held_back } else { handed_on }
+}
+
+// The first and the last of `furthest`, and those between that the spacing needs. Each tie is as
+// near its standard as the wall and the tie on its right allow, among the spots that are past the
+// furthest tie of any earlier standard.
+fn Run.needed_anchors(
+  self,
+  rules: TieRules,
+  anchorable: [Span],
+  furthest: [Anchor],
+) -> List<Anchor> {
   // Going from right to left, any spot up to a standard's furthest can be reached from its left.
   var anchors = List<Anchor>(), held_from: Int = @standards[@bay_count()]
   for i, anchor in reverse furthest {

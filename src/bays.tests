@@ -1,3 +1,4 @@
+import random
 import ./job { Length }
 import ./samples { blank_wall }
 
@@ -68,4 +69,34 @@ test "spacing is measured between the ties, and not between their standards" {
 test "the neighbors of a blocked standard are tied in its place" {
   expect ties_of(4000, [(100, 3000), (5000, 7900)]) == [(0, 100), (1, 2000), (3, 6000), (4, 7900)]
   expect ties_of(3399, [(100, 3000), (5000, 7900)]) is none
+}
+
+test "the last pair takes over a line without adding one, if it can do so by itself" {
+  var taken_over = 0
+  for seed in 0..5000 {
+    var rng = random.new(u64(seed))
+    bay = 1 + rng.below(5)
+    run = Run { standards: List.filled_by(2 + rng.below(12), i => i * bay) }
+    rules = TieRules { across: 2 + rng.below(12), up: 1, reach: rng.below(8) }
+    spots = List.filled_by(run.length() - 1, i => i + 1).filter(_ => rng.below(4) > 0)
+    anchorable = spots.map(x => Span { first: x, last: x })
+    furthest = run.furthest_anchors(rules, anchorable) else continue
+    before = run.needed_anchors(rules, anchorable, furthest)
+    after = run.anchors(rules, anchorable) else panic("the run can be tied")
+    expect (seed, after.size >= before.size) == (seed, true)
+
+    last_pair = after[after.size - 1].standard
+    if last_pair == before[before.size - 1].standard { continue }
+    neighbor = before.get(before.size - 2) else continue
+    is_free = spots.any(x => {
+      0 < x - neighbor.x <= rules.across and (x - run.standards[last_pair]).abs() <= rules.reach
+    })
+
+    if is_free {
+      expect (seed, after.size) == (seed, before.size)
+      taken_over += 1
+    }
+  }
+
+  expect taken_over > 500
 }

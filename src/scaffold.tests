@@ -203,5 +203,5 @@ test "tying the last pair adds a line only if the spacing needs one" {
 test "a line stands away from its standard when the one before it could reach past that" {
   var job = blank_wall(10000, 5900, [2500], [2000])
   job.ties.reach = 4000
-  expect plan(job).layout.tie_lines[1] == TieLine { standard: 1, x: 5001, heights: [4000] }
+  expect plan(job).layout.tie_lines[1] == TieLine { standard: 1, x: 5900, heights: [4000] }
 }
