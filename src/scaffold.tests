@@ -200,8 +200,34 @@ test "tying the last pair adds a line only if the spacing needs one" {
   expect held(job).size == 3
 }
 
-test "a line stands away from its standard when the one before it could reach past that" {
+test "a line comes back to its standards once its neighbor has made room" {
+  var job = blank_wall(8600, 5900, [2500, 1800], [2000])
+  job.openings = [opening("window", 5900, 3600, 1200, 1400)]
+  expect plan(job).layout.standards == [0, 1800, 3600, 6100, 8600]
+  expect held(job) == [(0, 100), (1800, 1800), (6100, 5800), (8600, 8500)]
+}
+
+test "a line doesn't come back to its standards if it would tie a lower lift there" {
+  expect held(front_with([(2400, 1200)])) == [(0, 100), (2500, 2300), (5000, 5000), (7500, 7400)]
+}
+
+test "a line between the outer two holds the nearest pair, and then stands at it" {
+  var job = blank_wall(5000, 5900, [500], [2000])
+  job.openings = [opening("stairs", 500, 0, 1200, 5900)]
+  expect held(job) == [(0, 100), (2000, 2000), (5000, 4900)]
+}
+
+test "a line keeps its pair if another is just as near" {
+  var job = blank_wall(5000, 5900, [500], [2000])
+  job.openings = [opening("stairs", 500, 0, 1150, 5900), opening("lift", 1850, 0, 500, 5900)]
+  expect held(job) == [(0, 100), (1500, 1750), (5000, 4900)]
+}
+
+test "a long reach doesn't put a line further from its standards than the spacing needs" {
   var job = blank_wall(10000, 5900, [2500], [2000])
   job.ties.reach = 4000
-  expect plan(job).layout.tie_lines[1] == TieLine { standard: 1, x: 5900, heights: [4000] }
+  expect held(job) == [(0, 1900), (5000, 5900), (10000, 9900)]
+
+  job.ties.across = 5000
+  expect held(job) == [(0, 100), (5000, 5000), (10000, 9900)]
 }
