@@ -1,10 +1,14 @@
-// The check that no line of ties could be moved by itself to tie a higher lift. It shares only the
-// strips with the code that moves lines, and those are proved to agree with the rules.
+// The checks that no line of ties could be moved by itself to tie a higher lift, or to tie as high
+// from nearer its standards. They share only the strips with the code that moves lines, and those
+// are proved to agree with the rules.
 import ./bays { Span }
 import ./climb { climb_to, latest_tie }
 import ./job { Job }
 import ./layout { Layout, Position, TieLine }
-import ./rules { could_replace, has_highest_ties, is_highest, is_stock_stack, rises, ties_stack }
+import ./rules {
+  could_replace, has_highest_ties, has_nearest_ties, is_highest, is_nearest, is_stock_stack, rises,
+  ties_stack,
+}
 import ./strips { Strip, are_strips_of, strip_index_at }
 
 pub fn ties_highest_lifts(layout: Layout, job: Job, strips: [Strip]) -> Bool {
@@ -25,6 +29,35 @@ fn line_is_highest(layout: Layout, job: Job, strips: [Strip], index: Size) -> Bo
 
   top = layout.tie_lines[index].heights.last() else return false
   not can_tie_above(job, layout.levels, strips, room_for(layout, job, index), top)
+}
+
+pub fn ties_nearest_spots(layout: Layout, job: Job, strips: [Strip]) -> Bool {
+  proved require are_strips_of(job, strips)
+  claim if result { has_nearest_ties(layout, job) }
+
+  for index in 0..layout.tie_lines.size {
+    if not line_is_nearest(layout, job, strips, index) { return false }
+  }
+
+  true
+}
+
+fn line_is_nearest(layout: Layout, job: Job, strips: [Strip], index: Size) -> Bool {
+  require index < layout.tie_lines.size
+  proved require are_strips_of(job, strips)
+  claim if result { is_nearest(layout, job, index) }
+
+  line = layout.tie_lines[index]
+  top = line.heights.last() else return false
+  standard = layout.standards[line.standard]
+  offset = (line.x - standard).abs()
+  room = room_for(layout, job, index)
+  nearer = Span {
+    first: max(room.first, standard - offset + 1),
+    last: min(room.last, standard + offset - 1),
+  }
+
+  not can_tie_above(job, layout.levels, strips, nearer, top - 1)
 }
 
 // Whether a line at any of these spots could have a tie above this height.

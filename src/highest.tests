@@ -22,9 +22,9 @@ test "a low line is refused if solid wall is in reach at the next lift, and not 
   expect passes(layout, job) == is_highest
 }
 
-test "the check agrees with the model on plans that have one line put somewhere else" {
+test "the checks agree with the model on plans that have one line put somewhere else" {
   set_time_limit(120s)
-  var passed = 0, refused = 0
+  var passed = 0, refused = 0, only_too_far = 0
   for seed in 0..1500 {
     job = if seed % 2 == 0 { model.tiny_job(u64(seed)) } else { model.crowded_job(u64(seed)) }
     var layout = best_layout(job) else continue
@@ -43,7 +43,11 @@ test "the check agrees with the model on plans that have one line put somewhere 
 
     expect (seed, passes(layout, job)) == (seed, are_highest)
     if are_highest { passed += 1 } else { refused += 1 }
+
+    are_nearest = every i in 0..layout.tie_lines.size { not model.can_come_nearer(job, layout, i) }
+    expect (seed, ties_nearest_spots(layout, job, cut_into_strips(job))) == (seed, are_nearest)
+    if are_highest and not are_nearest { only_too_far += 1 }
   }
 
-  expect passed > 100 and refused > 50
+  expect passed > 100 and refused > 50 and 50 < only_too_far < passed - 50
 }

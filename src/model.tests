@@ -118,9 +118,8 @@ pub fn top_tie(job: Job, levels: [Int], x: Int) -> Int {
   levels.filter(y => is_solid(job, x, y)).max() else 0
 }
 
-// Of the spots that one line could have while the others stay put, the one that ties the highest
-// lift, then the nearest to its standard, then the right-hand one.
-pub fn best_spot(job: Job, layout: Layout, index: Size) -> Int {
+// The spots that one line could have while the others stay put.
+fn free_spots(job: Job, layout: Layout, index: Size) -> List<Int> {
   levels = layout.levels.map(y => Int(y))
   standard = layout.standards[layout.tie_lines[index].standard]
   var xs = layout.tie_lines.map(line => Int(line.x)), spots = List<Int>()
@@ -131,8 +130,37 @@ pub fn best_spot(job: Job, layout: Layout, index: Size) -> Int {
     if is_spaced and can_tie_line(job, levels, x) { spots.push(x) }
   }
 
-  spots.max_by(x => (top_tie(job, levels, x), -(x - standard).abs(), x))
+  spots
+}
+
+// Of a line's free spots, the one that ties the highest lift, then the nearest to its standard,
+// then the right-hand one.
+pub fn best_spot(job: Job, layout: Layout, index: Size) -> Int {
+  levels = layout.levels.map(y => Int(y))
+  standard = layout.standards[layout.tie_lines[index].standard]
+  free_spots(job, layout, index).max_by(x => (top_tie(job, levels, x), -(x - standard).abs(), x))
     else panic("the line can stay where it is")
+}
+
+// Whether a line has a free spot that's nearer its standard, where its top tie is at least as high.
+pub fn can_come_nearer(job: Job, layout: Layout, index: Size) -> Bool {
+  levels = layout.levels.map(y => Int(y))
+  line = layout.tie_lines[index]
+  standard = layout.standards[line.standard]
+  free_spots(job, layout, index).any(x => {
+    (x - standard).abs() < (line.x - standard).abs()
+      and top_tie(job, levels, x) >= top_tie(job, levels, line.x)
+  })
+}
+
+// Whether a line has two neighbors, and a pair between theirs that's nearer to it than its own.
+pub fn has_nearer_pair(layout: Layout, index: Size) -> Bool {
+  lines = layout.tie_lines
+  offsets = layout.standards.map(standard => (standard - lines[index].x).abs())
+  0 < index < lines.size - 1 and any pair, offset in offsets {
+    lines[index - 1].standard < pair < lines[index + 1].standard
+      and offset < offsets[lines[index].standard]
+  }
 }
 
 // A job so small that its sizes often meet a limit exactly.
@@ -195,6 +223,14 @@ pub fn slotted_job(seed: u64) -> Job {
   job.openings.truncate(3)
   for edit opening in job.openings { opening = Opening { ..opening, bottom: 0, height: 9 } }
   job.ties.reach = Int(seed % 2)
+  job
+}
+
+// A job whose bays are short beside its reach and spacing, so that a line has a choice of pairs.
+pub fn close_set_job(seed: u64) -> Job {
+  var job = crowded_job(seed)
+  job.bays[0].length = 1 + Int(seed % 5)
+  job.ties.reach += Int(seed % 7)
   job
 }
 

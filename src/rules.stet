@@ -130,6 +130,25 @@ pub spec fn could_hold(layout: Layout, job: Job, line: TieLine) -> Bool {
     and ties_stack(job, layout.levels, line)
 }
 
+// Rule 12.
+pub spec fn has_nearest_ties(layout: Layout, job: Job) -> Bool {
+  every index in 0..layout.tie_lines.size { is_nearest(layout, job, index) }
+}
+
+// Any line that could take this one's place, and is nearer its standards, has a lower top tie.
+pub spec fn is_nearest(layout: Layout, job: Job, index: Int) -> Bool {
+  require 0 <= index < layout.tie_lines.size
+
+  line = layout.tie_lines[index]
+  line.standard < layout.standards.size and every moved: TieLine {
+    standard = layout.standards[line.standard]
+    is_nearer = (moved.x - standard).abs() < (line.x - standard).abs()
+    if could_replace(layout, job, index, moved) and is_nearer {
+      every y in moved.heights { line.heights.any(tie => tie > y) }
+    }
+  }
+}
+
 // The lemmas below say what a valid layout spares the scaffolder, in other terms than the rules.
 
 // Nobody drills into a window or a door, or even into its edge.

@@ -7,7 +7,7 @@ import ./parts {
   NotInStock, StandardInBay, TooManyParts, amount, check_bay_parts, counts_standards_once,
   has_standard_in_bay, lists_no_zero, needed, parts_for,
 }
-import ./rules { has_highest_ties, has_no_layout, has_tied_ends }
+import ./rules { has_highest_ties, has_nearest_ties, has_no_layout, has_tied_ends }
 import ./search { best_layout }
 
 pub data Plan { layout: Layout, parts: Parts }
@@ -24,7 +24,10 @@ pub fn plan(job: Job) -> Plan {
     result.layout.is_valid_for(job) and has_highest_ties(result.layout, job)
   }
 
-  claim if succeeds { has_tied_ends(result.layout, job) }
+  claim if succeeds {
+    has_nearest_ties(result.layout, job) and has_tied_ends(result.layout, job)
+  }
+
   claim if succeeds {
     every name: Text {
       amount(result.parts, name) == needed(job, result.layout, name)

@@ -10,9 +10,9 @@ import ./climb { latest_tie, next_level, passes }
 import ./ends { ties_both_ends }
 import ./job { Job }
 import ./layout { Layout, Position, TieLine }
-import ./highest { ties_highest_lifts }
+import ./highest { ties_highest_lifts, ties_nearest_spots }
 import ./outlooks { Outlook, is_hopeful_at, outlooks_by_height }
-import ./rules { has_highest_ties, has_no_layout, has_tied_ends, keeps_rules }
+import ./rules { has_highest_ties, has_nearest_ties, has_no_layout, has_tied_ends, keeps_rules }
 import ./strips { Strip, are_strips_of, cut_into_strips, strip_index_at }
 import ./tops { Front }
 
@@ -53,7 +53,11 @@ fn Stack.is_as_good_as(self, other: Stack) -> Bool {
 // the least height. Returns none only if no layout is valid.
 pub fn best_layout(job: Job) -> Layout? {
   claim if result is none { has_no_layout(job) }
-  claim if result is some(layout) { has_highest_ties(layout, job) and has_tied_ends(layout, job) }
+  claim if result is some(layout) {
+    has_highest_ties(layout, job) and has_nearest_ties(layout, job)
+  }
+
+  claim if result is some(layout) { has_tied_ends(layout, job) }
 
   strips = cut_into_strips(job)
   outlooks = outlooks_by_height(job, strips)
@@ -236,7 +240,9 @@ fn anchorable_spans(strips: [Strip], latest_ties: [Int]) -> List<Span> {
 
 fn tie_in(job: Job, strips: [Strip], stack: Stack, levels: [Position]) -> Layout {
   proved require are_strips_of(job, strips)
-  claim has_highest_ties(result, job) and has_tied_ends(result, job)
+  claim has_highest_ties(result, job)
+    and has_nearest_ties(result, job)
+    and has_tied_ends(result, job)
 
   anchorable = anchorable_spans(strips, stack.latest_ties)
   var anchors = stack.run.anchors(job.ties, anchorable) else panic("the stack's run can be tied")
@@ -251,6 +257,7 @@ fn tie_in(job: Job, strips: [Strip], stack: Stack, levels: [Position]) -> Layout
 
   layout = Layout { standards: stack.run.standards, levels, tie_lines }
   if not ties_highest_lifts(layout, job, strips) { panic("a line of ties could be tied higher") }
+  if not ties_nearest_spots(layout, job, strips) { panic("a line of ties could stand nearer") }
   if not ties_both_ends(layout, job, strips) { panic("an end pair of standards could be tied") }
   layout
 }

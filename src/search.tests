@@ -95,12 +95,32 @@ fn first_anchors(job: Job, layout: Layout) -> List<Anchor> {
   Run { standards: layout.standards }.anchors(job.ties, anchorable) else panic("it's been tied")
 }
 
-test "no line could tie a higher lift, and a line only moves to the nearest spot that does" {
+// The layout as it was once its lines had moved to go higher, and before any came nearer.
+fn once_raised(job: Job, layout: Layout) -> Layout {
+  levels = layout.levels.map(y => Int(y))
+  strips = cut_into_strips(job)
+  top_ties = strips.map(strip => {
+    x = strip.span.first
+    if model.can_tie_line(job, levels, x) { model.top_tie(job, levels, x) } else { lost }
+  })
+
+  var anchors = first_anchors(job, layout)
+  front = Front { run: Run { standards: layout.standards }, rules: job.ties, strips, top_ties }
+  front.raise_lines(edit anchors)
+  tie_lines = anchors.map(anchor => {
+    heights = strips[strip_index_at(strips, anchor.x)].tie_heights(layout.levels, job.ties.up)
+    TieLine { standard: anchor.standard, x: anchor.x, heights }
+  })
+
+  Layout { ..layout, tie_lines }
+}
+
+test "at first a line only moves to tie a higher lift, and to the nearest spot that does" {
   set_time_limit(120s)
   var moved = 0
   for seed in 0..3000 {
     job = if seed % 2 == 0 { model.tiny_job(u64(seed)) } else { model.crowded_job(u64(seed)) }
-    layout = best_layout(job) else continue
+    layout = once_raised(job, best_layout(job) else continue)
     expect layout.is_valid_for(job)
 
     levels = layout.levels.map(y => Int(y))
@@ -123,16 +143,57 @@ test "no line could tie a higher lift, and a line only moves to the nearest spot
 
 // Checks the layouts of each kind of job in turn, with where the model says that lines can go.
 fn for_drawn_layouts(check: fn(Job, Layout, [Bool])) {
-  for seed in 0..3600 {
-    job = match seed % 3 {
-      0 => model.tiny_job(u64(seed))
-      1 => model.crowded_job(u64(seed))
-      else => model.slotted_job(u64(seed))
-    }
+  jobs = List.filled_by(3600, seed => match seed % 3 {
+    0 => model.tiny_job(u64(seed))
+    1 => model.crowded_job(u64(seed))
+    else => model.slotted_job(u64(seed))
+  })
 
+  for job in jobs + List.filled_by(700, seed => model.close_set_job(u64(seed))) {
     layout = best_layout(job) else continue
     check(job, layout, model.possible_lines(job, layout.levels.map(y => Int(y))))
   }
+}
+
+test "every line ends up at its highest and then nearest spot, and holds the nearest pair" {
+  set_time_limit(120s)
+  var standing_aside = 0
+  for_drawn_layouts((job, layout, _) => {
+    expect layout.is_valid_for(job)
+    levels = layout.levels.map(y => Int(y))
+    for i, line in layout.tie_lines {
+      expect (job, i, Int(line.x)) == (job, i, model.best_spot(job, layout, i))
+      expect (job, i, line.heights.last()) == (job, i, some(model.top_tie(job, levels, line.x)))
+      expect (job, i, model.has_nearer_pair(layout, i)) == (job, i, false)
+      if line.x != layout.standards[line.standard] { standing_aside += 1 }
+    }
+  })
+
+  expect standing_aside > 1000
+}
+
+test "coming nearer drops no line, lowers no top tie, and leaves a plan alone if none has to" {
+  set_time_limit(120s)
+  var kept = 0, came_nearer = 0, changed_pair = 0
+  for_drawn_layouts((job, layout, _) => {
+    before = once_raised(job, layout)
+    expect (job, layout.tie_lines.size) == (job, before.tie_lines.size)
+    for i, line in before.tie_lines {
+      top = line.heights[line.heights.size - 1]
+      expect (job, i, layout.tie_lines[i].heights.any(y => y >= top)) == (job, i, true)
+    }
+
+    if any i in 0..before.tie_lines.size { model.has_nearer_pair(before, i) } {
+      changed_pair += 1
+    } else if any i in 0..before.tie_lines.size { model.can_come_nearer(job, before, i) } {
+      came_nearer += 1
+    } else {
+      expect (job, layout) == (job, before)
+      kept += 1
+    }
+  })
+
+  expect kept > 500 and came_nearer > 100 and changed_pair > 100
 }
 
 test "the first and the last pair that can be tied both are, unless there's only one spot" {
