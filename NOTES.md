@@ -5,10 +5,6 @@
    isn't, since the standards to tie are chosen first, and a spare line is the safer mistake. On a
    wall of 5000 with `across` 4400, the outer lines may move to 300 and 4700 to pass windows, and
    the line at 2500 stays.
-3. **Should every line be as near its standard as it can be?** A line is first put past any spot
-   where an earlier standard could be tied, which only matters with a bay no longer than twice the
-   reach. On a blank wall of 10000 with bays of 2500 and a reach of 4000, the standards at 2500 are
-   tied at 5900. Reach and spacing are still met.
 4. **Should the search give up after a while?** It never does, so that rule 6 and the ranking hold,
    and some tall fronts take minutes and gigabytes (README.md has figures). A limit would need a
    third answer, "none found in time", or a plan that may not be the best.
@@ -33,6 +29,8 @@
 11. The first and the last pair of standards that can be tied are both tied. A pair can be tied if,
     with the chosen bays and lifts, some spot within its reach could carry a line. If the whole
     scaffold has just one such spot, the first pair that reaches it has it.
+12. No line of ties could be brought nearer its standards by itself, without breaking a rule or
+    lowering its top tie.
 
 ## Other rules
 - Lines needn't use the same lifts, so a pattern may be staggered.
@@ -41,9 +39,11 @@
 - Between the outermost ties, standards and lifts that the spacing doesn't need are left untied,
   except as in question 2. The number of ties isn't part of the ranking, and isn't always the least
   possible.
-- The bays, the lifts and the standards to tie are chosen before any line moves to go higher.
-- A line only moves to tie a higher lift itself. It doesn't move just to make room for another, and
-  lines that could only go higher by moving at the same time stay where they are.
+- The bays, the lifts and the number of lines are chosen first. Then lines move to go higher, and
+  only then to come nearer their standards.
+- A line only moves for its own sake, and not just to make room for another. Lines that could only
+  go higher or come nearer by moving at the same time stay where they are.
+- A line keeps its pair of standards if another is just as near.
 - Where two lines can each be tied higher, but not both, either may be. A line passes up its nearest
   spot if that would be too far from where a neighbor could otherwise be tied higher too.
 - Spacing is measured where ties meet the wall, and not between the standards that they hold.

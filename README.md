@@ -67,9 +67,13 @@ with each tie at the top of a lift. Lines are at most `across` apart, and the ou
 that far from the scaffold's ends. In a line, ties are at most `up` from each other, the ground and
 the scaffold's top.
 
-A line moves along the wall, within its reach and the spacing, if that lets it tie a higher lift. It
-goes where its top tie is highest. Of equally high spots it takes the nearest to its standard, and
-of two equally near, the right-hand one.
+The first and the last pair of standards that can be tied both are. If the whole scaffold has just
+one spot for a line, the first pair that reaches it has it. Each line between the outer two holds
+the pair nearest to it, of those between its neighbors' pairs.
+
+Within its reach and the spacing from its neighbors, each line stands where its top tie is highest.
+Of equally high spots it takes the nearest to its standard, and of two equally near, the right-hand
+one.
 
 Every mix and order of stock sizes is considered, at every position along the wall. The best has the
 fewest lifts, then the fewest bays, then the least length, then the least height.

@@ -183,11 +183,11 @@ test "coming nearer drops no line, lowers no top tie, and leaves a plan alone if
       expect (job, i, layout.tie_lines[i].heights.any(y => y >= top)) == (job, i, true)
     }
 
-    if any i in 0..before.tie_lines.size { model.has_nearer_pair(before, i) } {
-      changed_pair += 1
-    } else if any i in 0..before.tie_lines.size { model.can_come_nearer(job, before, i) } {
-      came_nearer += 1
-    } else {
+    has_far_pair = any i in 0..before.tie_lines.size { model.has_nearer_pair(before, i) }
+    has_far_spot = any i in 0..before.tie_lines.size { model.can_come_nearer(job, before, i) }
+    if has_far_pair { changed_pair += 1 }
+    if has_far_spot { came_nearer += 1 }
+    if not has_far_pair and not has_far_spot {
       expect (job, layout) == (job, before)
       kept += 1
     }

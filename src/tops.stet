@@ -1,5 +1,5 @@
 // Moves lines of ties along the wall, within their reach, so that they hold the highest lifts that
-// they can. Which standards are tied has already been chosen.
+// they can, from as near their standards as they can. No line is added or dropped.
 import ./bays { Anchor, Run, Span, nearest }
 import ./job { TieRules }
 import ./layout { Position }
@@ -33,10 +33,7 @@ pub fn Front.raise_lines(self, edit anchors: [Anchor]) {
     }
 
     for line in reverse unsettled {
-      if not has_moved[line] { continue }
-      spots = @highest_spots(anchors, line)
-      standard = @run.standards[anchors[line].standard]
-      anchors[line].x = nearest(spots, standard, spots[0].first, spots[spots.size - 1].last)
+      if has_moved[line] { anchors[line].x = @best_spot(anchors, line) }
     }
 
     unsettled.clear()
@@ -49,6 +46,45 @@ pub fn Front.raise_lines(self, edit anchors: [Anchor]) {
     unsettled.sort()
     unsettled.dedup()
   }
+}
+
+// Afterward each line holds its nearest pair, and is at its best spot. This comes after
+// `raise_lines`, so that coming nearer doesn't take room that a neighbor needs to go higher.
+pub fn Front.settle_lines(self, edit anchors: [Anchor]) {
+  var unsettled: List<Size> = List.filled_by(anchors.size, line => line)
+
+  // This ends because each change leaves a line higher, or else nearer its standard, or else as
+  // near and further right.
+  while unsettled.pop() is some(line) {
+    before = anchors[line]
+    anchors[line].standard = @nearest_pair(anchors, line)
+    anchors[line].x = @best_spot(anchors, line)
+    if anchors[line] == before { continue }
+
+    if line > 0 { unsettled.push(line - 1) }
+    if line + 1 < anchors.size { unsettled.push(line + 1) }
+    unsettled.push(line)  // Another pair may be the nearest now.
+  }
+}
+
+// Of the pairs between those of its neighbors, the nearest to a line. It keeps its own if that's as
+// near, and the outer two lines always do.
+fn Front.nearest_pair(self, anchors: [Anchor], line: Size) -> Size {
+  Anchor { standard: own, x } = anchors[line]
+  if line == 0 or line == anchors.size - 1 { return own }
+
+  first = anchors[line - 1].standard + 1
+  last = anchors[line + 1].standard - 1
+  next = @run.standards.partition_point(standard => standard < x)
+  pairs = [own, (next - 1).clamp(first, last), next.clamp(first, last)]
+  pairs.min_by(pair => (@run.standards[pair] - x).abs()) else panic("there are three")
+}
+
+// Of a line's highest spots, the nearest to its standard, and of two such, the right-hand one.
+fn Front.best_spot(self, anchors: [Anchor], line: Size) -> Position {
+  spots = @highest_spots(anchors, line)
+  standard = @run.standards[anchors[line].standard]
+  nearest(spots, standard, spots[0].first, spots[spots.size - 1].last)
 }
 
 fn Front.top_tie_at(self, x: Int) -> Int { @top_ties[strip_index_at(@strips, x)] }

@@ -57,3 +57,9 @@ awk 'BEGIN {
   print "], \"bays\": [{\"length\": 500, \"parts\": {}}], \"lifts\": [{\"height\": 2000}],"
   print "\"ties\": {\"across\": 510, \"up\": 4000, \"reach\": 30, \"clearance\": 10}}"
 }' | expect_answer 0 ' 500      480  4000'
+
+# With a reach as long as the wall, these lines start out on the first 2,500 pairs, and all but the
+# first have to be handed on to the pairs beside them.
+echo '{"wall": {"length": 10000000, "height": 5900}, "openings": [], "lifts": [{"height": 2000}],
+  "bays": [{"length": 500, "parts": {}}], "ties": {"across": 4000, "up": 4000, "reach": 10000000}}' \
+  | expect_answer 0 ' 9996000  9995900  4000'
