@@ -1,16 +1,7 @@
 # Notes
 
 ## Open questions about the spec
-2. **Should a line be dropped once its neighbors have moved close enough to do without it?** It
-   isn't, since the standards to tie are chosen first, and a spare line is the safer mistake. On a
-   wall of 5000 with `across` 4400, the outer lines may move to 300 and 4700 to pass windows, and
-   the line at 2500 stays.
-4. **Should the search give up after a while?** It never does, so that rule 6 and the ranking hold,
-   and some tall fronts take minutes and gigabytes (README.md has figures). A limit would need a
-   third answer, "none found in time", or a plan that may not be the best.
-5. **Should a bay's part be refused if its name only looks like a standard's?** Only the exact names
-   that are counted, such as `standard 2000`, are refused. `standard` or `Standard 2000` gets a line
-   of its own, counted by the bay. A looser match would also refuse a `standard board`.
+None.
 
 ## Rules that must always hold
 1. Every bay and every lift is a size that I stock.
@@ -37,8 +28,8 @@
 - Where the pair before the last can reach as far along the wall, the last line may stand away from
   its standards, within reach, if that spares a line.
 - Between the outermost ties, standards and lifts that the spacing doesn't need are left untied,
-  except as in question 2. The number of ties isn't part of the ranking, and isn't always the least
-  possible.
+  but a line that becomes spare once its neighbors have moved stays. The number of ties isn't part
+  of the ranking, and isn't always the least possible.
 - The bays, the lifts and the number of lines are chosen first. Then lines move to go higher, and
   only then to come nearer their standards.
 - A line only moves for its own sake, and not just to make room for another. Lines that could only
@@ -49,9 +40,12 @@
 - Spacing is measured where ties meet the wall, and not between the standards that they hold.
 - The overhang is split between the two ends as evenly as the chosen lifts and their ties allow.
 - Among layouts that rank equally, the order in which the stock is listed may decide.
+- The search never gives up, however long it takes.
 - Every lift of every bay gets that bay's parts, and stock is never short.
 - Parts with the same name are added together, and a part with a total of 0 isn't listed.
 - Extra standards may be listed for a pair, a base or a tie, and are added to the count.
+- Only the exact names that are counted, such as `standard 2000`, are refused among a bay's parts.
+  `standard` or `Standard 2000` gets a line of its own, counted by the bay.
 - A job is refused if it has an unknown field, a stock size listed twice, an opening that passes the
   wall's edge, or a total too large for 64 bits. Openings may overlap.
 - One obstacle is reported: the first of bay sizes, lift sizes, spacing across, spacing up, and
