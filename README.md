@@ -133,6 +133,9 @@ at the top of `scaffold.plan`.
 **Checked on every call**
 - A plan passes `is_valid_for`.
 - No line of ties could be tied higher by moving it alone.
+- No line could come nearer its standards by moving it alone, unless its top tie were lower.
+- The first and the last pair of standards that can be tied both are. If there's only one spot for
+  a line, the first is.
 
 It's proved that no plan skips these checks, and that one that passes them keeps those rules. If a
 check failed, the program would panic and give no plan. The proofs only cover calls that end in an
@@ -146,7 +149,8 @@ answer, so it isn't proved that the search ends, or that it never panics.
   blamed openings could be left out. The model confirms these on tiny jobs.
 - That an explanation gives every limit that it rests on. On tiny jobs, easing the others never
   makes a layout possible.
-- That a line that moves takes the nearest spot, that the outermost standards are tied, that
-  needless ties are left out, and that the overhang is split evenly. These are tried on thousands of
-  small jobs. NOTES.md gives two exceptions.
+- That a line between the outer two holds the nearest pair, that a line takes the right-hand of two
+  equally good spots, that needless ties are left out, and that the overhang is split evenly. These
+  are tried on thousands of small jobs. A line that becomes spare once its neighbors have moved
+  stays.
 - Reading the job, the names given to standards, and printing the answer.
