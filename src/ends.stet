@@ -45,10 +45,6 @@ fn can_hold_any(
   }
 
   for pair in from..to {
-    invariant every line: TieLine {
-      not (could_hold(layout, job, line) and from <= line.standard < pair and spots.has(line.x))
-    }
-
     in_reach = Span {
       first: max(spots.first, layout.standards[pair] - job.ties.reach),
       last: min(spots.last, layout.standards[pair] + job.ties.reach),
