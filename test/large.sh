@@ -61,5 +61,5 @@ awk 'BEGIN {
 # With a reach as long as the wall, these lines start out on the first 2,500 pairs, and all but the
 # first have to be handed on to the pairs beside them.
 echo '{"wall": {"length": 10000000, "height": 5900}, "openings": [], "lifts": [{"height": 2000}],
-  "bays": [{"length": 500, "parts": {}}], "ties": {"across": 4000, "up": 4000, "reach": 10000000}}' \
-  | expect_answer 0 ' 9996000  9995900  4000'
+  "bays": [{"length": 500, "parts": {}}],
+  "ties": {"across": 4000, "up": 4000, "reach": 10000000}}' | expect_answer 0 ' 9996000  9995900  4000'
