@@ -1,7 +1,10 @@
 # Notes
 
 ## Open questions about the spec
-None.
+1. Should the lifts be reordered just to split the overhang more evenly? The ticket on entrances says
+   "as evenly as all that allows", but also that a job with no stretches gets today's answer, and
+   today the lifts are chosen first. For now they're chosen first for every job, so that a stretch
+   that's nowhere near the scaffold doesn't move it.
 
 ## Rules that must always hold
 1. Every bay and every lift is a size that I stock.
@@ -22,6 +25,11 @@ None.
     scaffold has just one such spot, the first pair that reaches it has it.
 12. No line of ties could be brought nearer its standards by itself, without breaking a rule or
     lowering its top tie.
+13. No foot stands inside a stretch that I keep clear. A pair strictly inside one hangs, a pair
+    exactly on its edge stands, and no other pair hangs.
+14. Every hung pair is carried by a stock beam between the two pairs next to it, which both stand.
+    The beam is the shortest that's at least as long as those two bays together.
+15. The first lift is at least as high as every stretch's headroom, wherever that stretch lies.
 
 ## Other rules
 - Lines needn't use the same lifts, so a pattern may be staggered.
@@ -38,17 +46,21 @@ None.
 - Where two lines can each be tied higher, but not both, either may be. A line passes up its nearest
   spot if that would be too far from where a neighbor could otherwise be tied higher too.
 - Spacing is measured where ties meet the wall, and not between the standards that they hold.
-- The overhang is split between the two ends as evenly as the chosen lifts and their ties allow.
+- The overhang is split between the two ends as evenly as the ranking, the stretches, the chosen
+  lifts and their ties allow.
+- Where two stretches only touch, a pair may stand on the edge that they share.
 - Among layouts that rank equally, the order in which the stock is listed may decide.
 - The search never gives up, however long it takes.
 - Every lift of every bay gets that bay's parts, and stock is never short.
 - Parts with the same name are added together, and a part with a total of 0 isn't listed.
-- Extra standards may be listed for a pair, a base or a tie, and are added to the count.
+- Extra standards may be listed for a pair, a base, a beam or a tie, and are added to the count.
 - Only the exact names that are counted, such as `standard 2000`, are refused among a bay's parts.
   `standard` or `Standard 2000` gets a line of its own, counted by the bay.
 - A job is refused if it has an unknown field, a stock size listed twice, an opening that passes the
   wall's edge, or a total too large for 64 bits. Openings may overlap.
-- One obstacle is reported: the first of bay sizes, lift sizes, spacing across, spacing up, and
-  openings. Mending it may reveal another.
-- The openings that are blamed block every layout by themselves, and none can be left out of that
-  set. There may be other such sets.
+- One obstacle is reported: the first of bay sizes, lift sizes, spacing across, spacing up,
+  openings, and stretches. All but the last are judged as if the job had no stretches. Mending it
+  may reveal another.
+- The stretches and openings that are blamed block every layout by themselves, and none can be left
+  out of that set. There may be other such sets. No opening is blamed along with stretches if the
+  job's stretches would leave no layout on a blank wall.
