@@ -8,6 +8,7 @@ pub const max_millimeters = 10_000_000
 
 pub type Distance = Int where 0 <= it <= max_millimeters
 pub type Length = Int where 1 <= it <= max_millimeters
+pub type Offset = Int where -max_millimeters <= it <= max_millimeters
 pub type Quantity = Int where it >= 0
 
 // How many of each part, by name.
@@ -18,11 +19,22 @@ pub data Wall { length: Length, height: Length }
 // A window or a door.
 pub data Opening { name: Text, left: Distance, bottom: Distance, width: Length, height: Length }
 
+// Ground where no foot may stand, such as a doorway or a drive. It may pass the wall's ends.
+pub data Stretch {
+  name: Text,
+  left: Offset,
+  width: Length,
+  headroom: Distance = 0,  // the least height of the first lift
+}
+
 // `parts` is what one bay needs on one lift, apart from its standards.
 pub data StockBay { length: Length, parts: Parts }
 
 // `pair_parts` is what goes with one pair of standards on one lift, such as a transom.
 pub data StockLift { height: Length, pair_parts: Parts = Map() }
+
+// `parts` is what one bridge needs.
+pub data StockBeam { length: Length, parts: Parts }
 
 pub data TieRules {
   across: Length,
@@ -44,6 +56,9 @@ pub type StockLifts = List<StockLift>
   where it.size > 0 and all_differ(it.map(lift => lift.height)),
     "must have at least one height, and none twice"
 
+pub type StockBeams = List<StockBeam>
+  where all_differ(it.map(beam => beam.length)), "must have no length twice"
+
 pub data Job {
   wall: Wall,
   openings: List<Opening>,
@@ -52,6 +67,8 @@ pub data Job {
   ties: TieRules,
   base_parts: Parts = Map(),  // what goes under one pair of standards
   overhang: Overhang = Overhang {},
+  keep_clear: List<Stretch> = [],
+  beams: StockBeams = [],
 }
 
 pub Job is Json

@@ -6,7 +6,9 @@ const valid = """
     "openings": [\{"name": "door", "left": 4000, "bottom": 0, "width": 1000, "height": 2100}],
     "bays": [\{"length": 2500, "parts": \{"board": 4}}, \{"length": 2000, "parts": \{}}],
     "lifts": [\{"height": 1500}, \{"height": 1000}],
-    "ties": \{"across": 3000, "up": 3500}
+    "ties": \{"across": 3000, "up": 3500},
+    "keep_clear": [\{"name": "lane", "left": -700, "width": 900}],
+    "beams": [\{"length": 6000, "parts": \{"beam": 2}}, \{"length": 8000, "parts": \{}}]
   }
   """
 
@@ -21,6 +23,7 @@ test "what a job leaves out takes its default" {
   expect job.ties.parts == Map.of_pairs([("wall tie", 1)])
   expect job.overhang == Overhang { side: 1500, top: 2000 }
   expect job.base_parts.is_empty()
+  expect job.keep_clear == [Stretch { name: "lane", left: -700, width: 900, headroom: 0 }]
 }
 
 test "a mistake in a job is named" {
@@ -36,6 +39,23 @@ test "a mistake in a job is named" {
   expect complaint("1500", "1000") == `"lifts": must have at least one height, and none twice`
   expect complaint(`{"height": 1500}, {"height": 1000}`, "")
     == `"lifts": must have at least one height, and none twice`
+}
+
+test "a mistake in a stretch or a beam is named" {
+  expect complaint("900", "0") == `"keep_clear[0].width": must be 1 to 10000000`
+  expect complaint("900", `900, "headroom": -1`)
+    == `"keep_clear[0].headroom": must be 0 to 10000000`
+  expect complaint("6000", "0") == `"beams[0].length": must be 1 to 10000000`
+  expect complaint("6000", "8000") == `"beams": must have no length twice`
+  expect complaint("900", `900, "headrom": 1`)
+    == `"keep_clear[0]": line 7: headrom isn't allowed here. Did you mean headroom?`
+  expect complaint("6000", `6000, "load": 1`)
+    == `"beams[0]": line 8: the name at column 30 isn't allowed here`
+}
+
+test "a stretch may lie beyond either end of the wall, as far as 10 km" {
+  expect complaint("-700", each("-10000000", "10000000")) == "accepted"
+  expect complaint("-700", "-10000001") == `"keep_clear[0].left": must be -10000000 to 10000000`
 }
 
 test "an opening may touch the wall's edge, but not pass it" {
