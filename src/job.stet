@@ -27,6 +27,11 @@ pub data Stretch {
   headroom: Distance = 0,  // the least height of the first lift
 }
 
+pub fn Stretch.right(self) -> Int { @left + @width }
+
+// Its edges are outside it.
+pub fn Stretch.has(self, x: Int) -> Bool { @left < x < @right() }
+
 // `parts` is what one bay needs on one lift, apart from its standards.
 pub data StockBay { length: Length, parts: Parts }
 

@@ -72,6 +72,35 @@ pub spec fn distance_to(opening: Opening, x: Int, y: Int) -> Int {
   max(sideways, upright)
 }
 
+// Rules 13 and 14.
+pub spec fn is_supported(job: Job, standards: [Position]) -> Bool {
+  every i in 0..standards.size {
+    if is_kept_clear(job, standards[i]) { can_hang(job, standards, i) }
+  }
+}
+
+pub spec fn is_kept_clear(job: Job, x: Int) -> Bool {
+  any stretch in job.keep_clear { 0 < x - stretch.left < stretch.width }
+}
+
+pub spec fn can_hang(job: Job, standards: [Position], pair: Int) -> Bool {
+  0 < pair < standards.size - 1
+    and not is_kept_clear(job, standards[pair - 1])
+    and not is_kept_clear(job, standards[pair + 1])
+    and any beam in job.beams { standards[pair - 1] + beam.length >= standards[pair + 1] }
+}
+
+// Rules 13 and 14: the pair has to hang, and this is the shortest stock beam over its two bays.
+pub spec fn hangs_from(job: Job, standards: [Position], pair: Int, length: Int) -> Bool {
+  0 < pair < standards.size - 1
+    and is_kept_clear(job, standards[pair])
+    and standards[pair - 1] + length >= standards[pair + 1]
+    and (any beam in job.beams { beam.length == length })
+    and every beam in job.beams {
+      beam.length >= length or standards[pair - 1] + beam.length < standards[pair + 1]
+    }
+}
+
 // Rule 6.
 pub spec fn has_no_layout(job: Job) -> Bool {
   every layout: Layout { not keeps_rules(layout, job) }

@@ -1,5 +1,7 @@
 // Short ways to write a job in a test.
-import ./job { Job, Length, Distance, Opening, StockBay, StockLift, TieRules, Wall }
+import ./job {
+  Job, Length, Distance, Offset, Opening, StockBay, StockBeam, StockLift, Stretch, TieRules, Wall,
+}
 
 // A blank wall with ties every 4 m, and the default reach, clearance and overhang.
 pub fn blank_wall(length: Length, height: Length, bays: [Length], lifts: [Length]) -> Job {
@@ -20,4 +22,21 @@ pub fn opening(
   height: Length,
 ) -> Opening {
   Opening { name, left, bottom, width, height }
+}
+
+pub fn stretch(name: Str, left: Offset, right: Int, headroom: Distance = 0) -> Stretch {
+  Stretch { name, left, width: right - left, headroom }
+}
+
+// A blank wall with no side overhang, one size of bay and of lift, and parts for everything.
+pub fn street_front(length: Length, keep_clear: [Stretch], beams: [Length] = []) -> Job {
+  var job = blank_wall(length, 5900, [2500], [2000])
+  job.overhang.side = 0
+  job.bays[0].parts["board"] = 4
+  job.lifts[0].pair_parts["transom"] = 1
+  job.base_parts["base jack"] = 2
+  job.keep_clear = keep_clear
+  job.beams =
+    beams.map(size => StockBeam { length: size, parts: Map.of_pairs([("beam {size}", 2)]) })
+  job
 }
