@@ -1,8 +1,12 @@
 // A scaffold's layout, and the check that it's valid for a job. The check shares no code with the
 // search, so that it can judge its answers.
 import json { Json }
+import ./beams { UnsupportedPair, beams_for }
 import ./job { Job, Opening, max_millimeters }
-import ./rules { is_stock_run, is_stock_stack, keeps_rules, takes_tie, ties_run, ties_stack }
+import ./rules {
+  gives_headroom, is_stock_run, is_stock_stack, is_supported, keeps_rules, takes_tie, ties_run,
+  ties_stack,
+}
 
 // Millimeters from the wall's left end or from the ground. An overhang can lie outside the wall.
 pub type Position = Int where -max_millimeters <= it <= 2 * max_millimeters
@@ -45,6 +49,7 @@ pub fn Layout.is_valid_for(self, job: Job) -> Bool {
   prove if keeps_rules(self, job) { @ties_meet_spacing(job) }
   @uses_stock_sizes(job)
     and @fits_wall(job)
+    and @keeps_stretches_clear(job)
     and @ties_hold_the_frame(job)
     and @ties_are_in_solid_wall(job)
     and @ties_meet_spacing(job)
@@ -67,6 +72,13 @@ fn Layout.fits_wall(self, job: Job) -> Bool {
     and 0 <= @right() - job.wall.length <= job.overhang.side
     and @levels[0] == 0
     and 0 <= @top() - job.wall.height <= job.overhang.top
+}
+
+fn Layout.keeps_stretches_clear(self, job: Job) -> Bool {
+  claim result == (is_supported(job, @standards) and gives_headroom(job, @levels[1]))
+
+  _ = beams_for(job, @standards) catch UnsupportedPair(_) { return false }
+  job.keep_clear.all(stretch => @levels[1] >= stretch.headroom)
 }
 
 // Each line has a pair of standards to itself, and each of its ties is at the top of a lift.

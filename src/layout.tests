@@ -1,7 +1,7 @@
 import random
-import ./job { Overhang }
+import ./job { Overhang, StockBeam }
 import ./model
-import ./samples { blank_wall, opening }
+import ./samples { blank_wall, opening, stretch }
 import ./search { best_layout }
 
 // The sample layout meets every limit of this job exactly, so one millimeter more breaks a rule.
@@ -100,6 +100,26 @@ test "a scaffold that's smaller than the spacing still needs a tie" {
 
   layout.tie_lines.clear()
   expect not layout.is_valid_for(job)
+}
+
+test "a pair inside a stretch is only valid if it can hang from a stock beam" {
+  expect is_valid_if((job, _) => job.keep_clear = [stretch("door", 1800, 3800)])
+  expect not is_valid_if((job, _) => job.keep_clear = [stretch("door", 1799, 3800)])
+
+  (left, right, length) =
+    each((1799, 3800, 4000), (1799, 3800, 3999), (1799, 3801, 9000), (-201, 0, 9000))
+  is_valid = is_valid_if((job, _) => {
+    job.keep_clear = [stretch("drive", left, right)]
+    job.beams = [StockBeam { length, parts: Map() }]
+  })
+
+  expect is_valid == (length == 4000)
+}
+
+test "the first lift has to give the headroom of every stretch, however far away" {
+  headroom = each(2000, 2001)
+  stretches = [stretch("door", 0, 900, 1000), stretch("lane", -9000, -8000, headroom)]
+  expect is_valid_if((job, _) => job.keep_clear = stretches) == (headroom == 2000)
 }
 
 // Makes one small change to the job or the layout, which may or may not break a rule.

@@ -1,12 +1,14 @@
 // The rules for a layout, as the proofs use them. Their numbers are those in NOTES.md.
 // `Layout.is_valid_for` is proved to agree with them. Keep the two apart, so that a slip in either
 // breaks that proof.
-import ./job { Job, Opening }
+import ./job { Job, Opening, Stretch }
 import ./layout { Layout, Position, TieLine }
 
 pub spec fn keeps_rules(layout: Layout, job: Job) -> Bool {
   is_stock_run(job, layout.standards)
     and is_stock_stack(job, layout.levels)
+    and is_supported(job, layout.standards)
+    and gives_headroom(job, layout.levels[1])
     and ties_run(job, layout.standards, layout.tie_lines)
     and every line in layout.tie_lines { ties_stack(job, layout.levels, line) }
 }
@@ -99,6 +101,11 @@ pub spec fn hangs_from(job: Job, standards: [Position], pair: Int, length: Int) 
     and every beam in job.beams {
       beam.length >= length or standards[pair - 1] + beam.length < standards[pair + 1]
     }
+}
+
+// Rule 15.
+pub spec fn gives_headroom(job: Job, first_deck: Int) -> Bool {
+  every stretch in job.keep_clear { stretch.headroom <= first_deck }
 }
 
 // Rule 6.
@@ -252,6 +259,33 @@ pub proof fn rises(positions: [Position]) {
   claim every j in 0..positions.size {
     every i in 0..j { positions[i] < positions[j] }
   }
+}
+
+// Any pair that's over a stretch is held up: there's a pair on free ground to each side of it, with
+// no other between them, and some stock beam reaches from one to the other.
+pub proof fn no_foot_is_in_a_stretch(layout: Layout, job: Job, stretch: Stretch, pair: Int) {
+  require layout.is_valid_for(job), job.keep_clear.has(stretch), 0 <= pair < layout.standards.size
+  require stretch.left < layout.standards[pair] < stretch.left + stretch.width
+
+  claim 0 < pair < layout.standards.size - 1
+  claim every other in job.keep_clear {
+    every foot in [layout.standards[pair - 1], layout.standards[pair + 1]] {
+      foot <= other.left or other.left + other.width <= foot
+    }
+  }
+
+  claim any beam in job.beams {
+    layout.standards[pair + 1] - layout.standards[pair - 1] <= beam.length
+  }
+}
+
+// Nothing that's within a stretch's headroom can hit any of the decks.
+pub proof fn no_deck_is_too_low(layout: Layout, job: Job, stretch: Stretch) {
+  require layout.is_valid_for(job), job.keep_clear.has(stretch)
+
+  claim every y in layout.levels { y == 0 or y >= stretch.headroom }
+
+  rises(layout.levels)
 }
 
 // No tie hangs in the air: each has a standard within reach, and a deck at its height.
