@@ -27,9 +27,23 @@ pub spec fn are_beams_of(job: Job, standards: [Position], beams: [Beam]) -> Bool
     }
 }
 
+pub spec fn hung_count(job: Job, standards: [Position]) -> Int {
+  range_list(0, standards.size).count(pair => is_kept_clear(job, standards[pair]))
+}
+
+pub spec fn beam_count(job: Job, standards: [Position], length: Int) -> Int {
+  range_list(0, standards.size).count(pair => hangs_from(job, standards, pair, length))
+}
+
 pub fn beams_for(job: Job, standards: [Position]) -> List<Beam> {
   claim succeeds == is_supported(job, standards)
   claim if succeeds { are_beams_of(job, standards, result) }
+  claim if succeeds { result.size == hung_count(job, standards) }
+  claim if succeeds {
+    every length: Int {
+      result.count(beam => beam.length == length) == beam_count(job, standards, length)
+    }
+  }
 
   var beams = List<Beam>()
   for pair, x in standards {

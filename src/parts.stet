@@ -1,6 +1,8 @@
 // The parts list for a layout.
+import ./beams { UnsupportedPair, beam_count, beams_for, hung_count }
 import ./job { Job, Length, Parts, Quantity, StockLift }
 import ./layout { Layout, Position }
+import ./rules { is_supported }
 
 pub data TooManyParts { name: Text }
 
@@ -34,28 +36,44 @@ spec fn of_size(positions: [Position], size: Int) -> Int {
 }
 
 pub spec fn needed(job: Job, layout: Layout, name: Text) -> Int {
-  for_pairs(job, layout, name) + for_bays(job, layout, name) + for_ties(job, layout, name)
+  for_pairs(job, layout, name)
+    + for_bays(job, layout, name)
+    + for_beams(job, layout, name)
+    + for_ties(job, layout, name)
 }
 
 // Bays share their standards, so the total of a standard owes nothing to a count by the bay.
 pub spec fn counts_standards_once(job: Job, layout: Layout, parts: Parts) -> Bool {
   every lift in job.lifts {
     name = standard_name(lift)
-    amount(parts, name) == for_pairs(job, layout, name) + for_ties(job, layout, name)
+    amount(parts, name)
+      == for_pairs(job, layout, name) + for_beams(job, layout, name) + for_ties(job, layout, name)
   }
 }
 
-// A row of bays stands on one more pair of standards than it has bays.
+// A row of bays has one more pair of standards than it has bays. A hung pair has no base.
 spec fn for_pairs(job: Job, layout: Layout, name: Text) -> Int {
   bays = layout.standards.size - 1
-  job.lifts.sum(
-    lift => for_one_pair(lift, name) * ((bays + 1) * of_size(layout.levels, lift.height))
-  ) + amount(job.base_parts, name) * (bays + 1)
+  job.lifts.sum(lift => for_one_pair(lift, name) * pairs_on_lifts(job, layout, lift.height))
+    + amount(job.base_parts, name) * (bays + 1 - hung_count(job, layout.standards))
+}
+
+// How many pairs there are on all the lifts of this height. The first lift lacks the hung ones.
+spec fn pairs_on_lifts(job: Job, layout: Layout, height: Int) -> Int {
+  claim result >= 0
+
+  is_first = layout.levels[0] + height == layout.levels[1]
+  layout.standards.size * of_size(layout.levels, height)
+    - if is_first { hung_count(job, layout.standards) } else { 0 }
 }
 
 spec fn for_bays(job: Job, layout: Layout, name: Text) -> Int {
   lifts = layout.levels.size - 1
   job.bays.sum(bay => amount(bay.parts, name) * (lifts * of_size(layout.standards, bay.length)))
+}
+
+spec fn for_beams(job: Job, layout: Layout, name: Text) -> Int {
+  job.beams.sum(beam => amount(beam.parts, name) * beam_count(job, layout.standards, beam.length))
 }
 
 spec fn for_ties(job: Job, layout: Layout, name: Text) -> Int {
@@ -88,9 +106,13 @@ pub fn parts_for(job: Job, layout: Layout) -> Parts {
   claim if fails TooManyParts(problem) { needed(job, layout, problem.name) > Int.max_value() }
   claim (fails StandardInBay(_)) == has_standard_in_bay(job)
   claim if not has_standard_in_bay(job) { (fails NotInStock(_)) == has_unstocked_size(job, layout) }
+  claim if not has_standard_in_bay(job) and not has_unstocked_size(job, layout) {
+    (fails UnsupportedPair(_)) == not is_supported(job, layout.standards)
+  }
 
   check_bay_parts(job)
   if not layout.uses_stock_sizes(job) { fail NotInStock {} }
+  beams = beams_for(job, layout.standards)
 
   // Neighboring bays share their standards, so whatever goes with a pair is counted by pairs.
   pairs = layout.standards.size
@@ -100,11 +122,12 @@ pub fn parts_for(job: Job, layout: Layout) -> Parts {
   for at, lift in job.lifts {
     invariant every name: Text {
       amount(totals, name) == job.lifts[..at].sum(
-        done => for_one_pair(done, name) * (pairs * of_size(layout.levels, done.height))
+        done => for_one_pair(done, name) * pairs_on_lifts(job, layout, done.height)
       )
     }
 
-    pair_lifts = pairs * count_gaps(layout.levels, lift.height)
+    hung = if lift.height == layout.levels[1] - layout.levels[0] { beams.size } else { 0 }
+    pair_lifts = pairs * count_gaps(layout.levels, lift.height) - hung
     prove every name: Text {
       amount(totals, name) + for_one_pair(lift, name) * pair_lifts <= needed(job, layout, name)
     }
@@ -125,7 +148,19 @@ pub fn parts_for(job: Job, layout: Layout) -> Parts {
     add_all(edit totals, bay.parts, lifts * count_gaps(layout.standards, bay.length))
   }
 
-  add_all(edit totals, job.base_parts, pairs)
+  spec for_frame = totals
+  for at, stock in job.beams {
+    invariant every name: Text {
+      amount(totals, name)
+        == amount(for_frame, name) + job.beams[..at].sum(
+          done => amount(done.parts, name) * beam_count(job, layout.standards, done.length)
+        )
+    }
+
+    add_all(edit totals, stock.parts, beams.count(beam => beam.length == stock.length))
+  }
+
+  add_all(edit totals, job.base_parts, pairs - beams.size)
   add_all(edit totals, job.ties.parts, layout.tie_count())
   totals
 }

@@ -1,6 +1,6 @@
-import ./job { Length }
+import ./job { Length, StockBeam }
 import ./layout { TieLine }
-import ./samples { blank_wall }
+import ./samples { blank_wall, stretch }
 
 fn stocked_job() -> Job {
   var job = blank_wall(7000, 5500, [2500, 2000, 1000], [2000, 1500, 500])
@@ -70,6 +70,50 @@ test "a layout with a bay or a lift that isn't in stock is refused, and not coun
     Layout { ..sample(), levels: [0, 2000, 4000, 5800] },
   )
   expect parts_for(stocked_job(), layout) fails NotInStock {}
+}
+
+// The sample's second pair hangs from the beam of 5000.
+fn bridged_job() -> Job {
+  var job = stocked_job()
+  job.keep_clear = [stretch("drive", 500, 4000)]
+  job.beams = [
+    StockBeam { length: 6000, parts: Map.of_pairs([("beam 6000", 2)]) },
+    StockBeam { length: 5000, parts: Map.of_pairs([("beam 5000", 2), ("standard 1500", 3)]) },
+  ]
+  job
+}
+
+test "a hung pair has a beam, in place of its base and what it would have on the first lift" {
+  expect parts_for(bridged_job(), sample()) == Map.of_pairs([
+    ("standard 2000", 14),
+    ("standard 1500", 8 + 3),
+    ("transom", 11),
+    ("ledger 2500", 12),
+    ("ledger 2000", 6),
+    ("clip", 6 + 9 + 40),
+    ("beam 5000", 2),
+    ("base jack", 6),
+    ("wall tie", 3),
+  ])
+
+  short_first = parts_for(bridged_job(), Layout { ..sample(), levels: [0, 1500, 3500, 5500] })
+  expect short_first.get("standard 2000") == 16 and short_first.get("standard 1500") == 6 + 3
+  expect short_first.get("clip") == 6 + 9 + 30
+}
+
+test "a total isn't refused for what a hung pair would have added to it" {
+  var job = bridged_job()
+  job.base_parts["shim"] = Int.max_value() / 3
+  expect parts_for(job, sample()).get("shim") == Int.max_value() - 1
+
+  job.beams[1].parts["shim"] = 2
+  expect parts_for(job, sample()) fails TooManyParts { name: "shim" }
+}
+
+test "a layout isn't counted if a pair can neither stand nor hang" {
+  expect parts_for(Job { ..bridged_job(), beams: [] }, sample()) fails UnsupportedPair {
+    standard: 1,
+  }
 }
 
 // In steps of 500 mm, so that a size is often in stock and often isn't.

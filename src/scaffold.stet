@@ -1,5 +1,6 @@
 // The library's entry point: plans a scaffold for a straight building front.
 import json { Json }
+import ./beams { UnsupportedPair }
 import ./job { Job, OpeningOffWall, Parts }
 import ./layout { Layout }
 import ./obstacles { Obstacle, are_to_blame, find_obstacle }
@@ -48,6 +49,9 @@ pub fn plan(job: Job) -> Plan {
 
   // People will stand on this, so the search isn't taken at its word.
   if not layout.is_valid_for(job) { panic("the search found a layout that breaks a rule") }
-  parts = parts_for(job, layout) catch NotInStock(_) { panic("a valid layout is of stock sizes") }
+  parts = parts_for(job, layout) catch NotInStock(_) | UnsupportedPair(_) {
+    panic("a valid layout is of stock sizes, and each of its pairs stands or hangs")
+  }
+
   Plan { layout, parts }
 }
