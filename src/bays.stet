@@ -2,11 +2,12 @@
 // of ties can go, as `anchorable`, a list of spans from left to right that don't overlap.
 part proofs/bays
 
+import ./ground { mark_stretches }
 import ./job { Job, TieRules, max_millimeters }
 import ./layout { Layout, Position, TieLine }
-import ./rules { is_stock_run, rises, ties_run }
+import ./rules { is_kept_clear, is_stock_run, is_supported, rises, ties_run }
 
-// A stretch of wall that includes both of its ends.
+// A piece of wall that includes both of its ends.
 pub data Span { first: Int, last: Int }
 
 pub fn Span.has(self, position: Int) -> Bool { @first <= position <= @last }
@@ -26,12 +27,13 @@ pub spec fn covers(spans: [Span], x: Int) -> Bool {
 // The layout keeps the rules along the wall, and has its lines where they can go.
 pub spec fn is_anchorable(job: Job, anchorable: [Span], layout: Layout) -> Bool {
   is_stock_run(job, layout.standards)
+    and is_supported(job, layout.standards)
     and ties_run(job, layout.standards, layout.tie_lines)
     and every line in layout.tie_lines { covers(anchorable, line.x) }
 }
 
 // A row of bays, given by where its standards are.
-pub data Run { standards: List<Position> } where standards.size >= 2
+pub data Run { standards: List<Position>, beam_count: Int = 0 } where standards.size >= 2
 
 pub fn Run.bay_count(self) -> Int { @standards.size - 1 }
 pub fn Run.length(self) -> Int { @standards[@bay_count()] - @standards[0] }
@@ -40,7 +42,10 @@ pub fn Run.length(self) -> Int { @standards[@bay_count()] - @standards[0] }
 type Partial {
   standard: Position,
   left_end: Position,
+  beam_count: Int,
   bay_count: Int,
+  // The last pair that stands on the ground. If this one hangs, that's where its beam starts.
+  last_foot: Position,
   // The furthest tie that these standards can have, or `left_end` if they can't have one. A tie's
   // clearance keeps it above 0, and a left end never is.
   support: Position,
@@ -49,16 +54,21 @@ type Partial {
 
 // Whether this does as well as `other`, at the same standard, however the run goes on.
 fn Partial.is_as_good_as(self, other: Partial) -> Bool {
-  @support >= other.support and (@bay_count, -@left_end) <= (other.bay_count, -other.left_end)
+  @support >= other.support
+    and @last_foot >= other.last_foot
+    and (@beam_count, @bay_count, -@left_end)
+      <= (other.beam_count, other.bay_count, -other.left_end)
 }
 
-fn Partial.rank(self, job: Job) -> (Int, Int, Int) {
+fn Partial.hangs(self) -> Bool { @last_foot < @standard }
+
+fn Partial.rank(self, job: Job) -> (Int, Int, Int, Int) {
   unevenness = (@standard - job.wall.length + @left_end).abs()
-  (@bay_count, @standard - @left_end, unevenness)
+  (@beam_count, @bay_count, @standard - @left_end, unevenness)
 }
 
-// Of all the runs that cover the wall and can be tied, returns the one with the fewest bays, then
-// the least overhang, then the most even overhang.
+// Of all the runs that cover the wall, keep its stretches clear and can be tied, returns the one
+// with the fewest beams, then the fewest bays, then the least overhang, then the most even.
 pub fn best_run(job: Job, anchorable: [Span]) -> Run? {
   claim if are_in_order(anchorable) {
     every layout: Layout {
@@ -67,6 +77,7 @@ pub fn best_run(job: Job, anchorable: [Span]) -> Run? {
   }
 
   side = job.overhang.side
+  kept_clear = mark_stretches(job)
 
   // The partial runs that end at x are partials[starts[x + side]..starts[x + side + 1]].
   var partials = List<Partial>(), starts: List<Size> = [0], here = List<Partial>()
@@ -79,7 +90,15 @@ pub fn best_run(job: Job, anchorable: [Span]) -> Run? {
 
     invariant keeps_pace(job, anchorable, partials, starts)
 
-    find_partials(job, anchorable, partials, starts, standard, edit here)
+    find_partials(
+      job,
+      anchorable,
+      partials,
+      starts,
+      standard,
+      kept_clear[standard + side],
+      edit here,
+    )
     spec old_partials = partials
     spec old_starts = starts
     partials.extend(here)
@@ -94,7 +113,7 @@ pub fn best_run(job: Job, anchorable: [Span]) -> Run? {
   }
 
   complete = partials[starts[job.wall.length + side]..].filter(
-    partial => can_end_at(job.ties, partial.standard, partial.support)
+    partial => not partial.hangs() and can_end_at(job.ties, partial.standard, partial.support)
   )
 
   trace_back(partials, try complete.min_by(partial => partial.rank(job)))
@@ -107,15 +126,25 @@ inline fn find_partials(
   partials: [Partial],
   starts: [Size],
   standard: Position,
+  hangs: Bool,
   edit here: List<Partial>,
 ) {
   proved require starts.size == standard + job.overhang.side + 1
+  proved require hangs == is_kept_clear(job, standard)
   claim is_full_row(job, anchorable, partials, starts, standard, here)
 
   here.clear()
-  if standard <= 0 {
+  if standard <= 0 and not hangs {
     support = furthest_tie(job.ties, anchorable, standard, standard)
-    here.push(Partial { standard, left_end: standard, bay_count: 0, support, previous: none })
+    here.push(Partial {
+      standard,
+      left_end: standard,
+      beam_count: 0,
+      bay_count: 0,
+      last_foot: standard,
+      support,
+      previous: none,
+    })
   }
 
   for bay in job.bays {
@@ -128,16 +157,24 @@ inline fn find_partials(
 
       before = partials[at]
       if standard - job.ties.reach - before.support > job.ties.across { continue }
+      if before.hangs() and (hangs or not has_beam_for(job, standard - before.last_foot)) {
+        continue
+      }
+
       keep_if_useful(edit here, Partial {
         standard,
         left_end: before.left_end,
+        beam_count: before.beam_count + if hangs { 1 } else { 0 },
         bay_count: before.bay_count + 1,
+        last_foot: if hangs { before.last_foot } else { standard },
         support: furthest_tie(job.ties, anchorable, standard, before.support),
         previous: at,
       })
     }
   }
 }
+
+fn has_beam_for(job: Job, span: Int) -> Bool { job.beams.any(beam => beam.length >= span) }
 
 fn keep_if_useful(edit kept: List<Partial>, partial: Partial) {
   claim has_support(kept, partial.support)
@@ -159,7 +196,7 @@ fn trace_back(partials: [Partial], last: Partial) -> Run {
     previous = partials[at].previous
   }
 
-  Run { standards: standards.reversed() }
+  Run { standards: standards.reversed(), beam_count: last.beam_count }
 }
 
 fn can_end_at(rules: TieRules, right_end: Position, support: Position) -> Bool {

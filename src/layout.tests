@@ -152,8 +152,8 @@ fn nudge(edit job: Job, edit layout: Layout, edit rng: random.Rng) {
 test "the check agrees with the model on layouts that are nearly right" {
   set_time_limit(120s)
   var valid = 0, invalid = 0
-  for seed in 0..600 {
-    planned_job = model.tiny_job(u64(seed))
+  for seed in 0..1500 {
+    planned_job = if seed < 600 { model.tiny_job(u64(seed)) } else { model.entrance_job(u64(seed)) }
     planned = best_layout(planned_job) else continue
     var rng = random.new(u64(seed))
     for _ in 0..30 {

@@ -95,7 +95,7 @@ test "--json prints the plan or the obstacle on one line" with scenarios {
     + `"bays": [{"length": 2000, "parts": {"board": 4}}], "ties": {"across": 4000, "up": 4000}}`
   plan = `{"plan":{"layout":{"standards":[0,2000],"levels":[0,2000,4000],"tie_lines":[`
     + `{"standard":0,"x":100,"heights":[2000]},{"standard":1,"x":1900,"heights":[2000]}]},`
-    + `"parts":{"standard 2000":8,"board":8,"wall tie":2}}}`
+    + `"parts":{"standard 2000":8,"board":8,"wall tie":2},"beams":[]}}`
   with_tool(() => {
     expect run_command("--json -", input: small) == CommandResult { stdout: "{plan}\n" }
     expect run_command("--json -", input: small.replace(`"up": 4000`, `"up": 1999`))

@@ -1,21 +1,28 @@
 // A slow model of the planner for tiny jobs, which tries every frame and every spot for a tie. It
 // calls none of the planner's code.
 import random
-import ./job { Job, Opening, Overhang, StockBay, StockLift, TieRules, Wall }
+import ./job { Job, Opening, Overhang, StockBay, StockBeam, StockLift, Stretch, TieRules, Wall }
 import ./layout { Layout }
 
-// Lifts, bays, length and height, in the order that they count.
-pub type Rank = (Int, Int, Int, Int)
+// Lifts, beams, bays, length and height, in the order that they count.
+pub type Rank = (Int, Int, Int, Int, Int)
 
 pub fn best_rank(job: Job) -> Rank? {
-  all_runs = runs(job, job.overhang.side)
+  all_runs = runs(job, job.overhang.side).filter(run => is_held_up(job, run))
   var ranks = List<Rank>()
   for levels in stacks(job, job.overhang.top) {
+    if not gives_headroom(job, levels) { continue }
     lines = possible_lines(job, levels)
     for run in all_runs {
       if can_tie_run(job, run, lines) {
         ranks.push(
-          (levels.size - 1, run.size - 1, run[run.size - 1] - run[0], levels[levels.size - 1])
+          (
+            levels.size - 1,
+            beam_count(job, run),
+            run.size - 1,
+            run[run.size - 1] - run[0],
+            levels[levels.size - 1],
+          )
         )
       }
     }
@@ -51,6 +58,29 @@ fn sequences(so_far: List<Int>, steps: [Int], goal: Int, excess: Int) -> List<Li
   }
 
   found
+}
+
+// The indexes of the pairs that stand on the ground.
+pub fn feet(job: Job, standards: [Int]) -> List<Int> {
+  List.filled_by(standards.size, i => i).filter(i => job.keep_clear.all(stretch => {
+    standards[i] <= stretch.left or standards[i] >= stretch.left + stretch.width
+  }))
+}
+
+pub fn beam_count(job: Job, standards: [Int]) -> Int { standards.size - feet(job, standards).size }
+
+// Both ends stand, and from each foot to the next there's either one bay, or two under a beam.
+pub fn is_held_up(job: Job, standards: [Int]) -> Bool {
+  standing = feet(job, standards)
+  standing.has(0) and standing.has(standards.size - 1) and every i in 1..standing.size {
+    bays = standing[i] - standing[i - 1]
+    span = standards[standing[i]] - standards[standing[i - 1]]
+    bays == 1 or (bays == 2 and job.beams.any(beam => beam.length >= span))
+  }
+}
+
+fn gives_headroom(job: Job, levels: [Int]) -> Bool {
+  not job.keep_clear.any(stretch => levels.any(y => 0 < y < stretch.headroom))
 }
 
 pub fn is_solid(job: Job, x: Int, y: Int) -> Bool {
@@ -97,6 +127,8 @@ pub fn is_valid(job: Job, layout: Layout) -> Bool {
 
   runs(job, job.overhang.side).has(standards)
     and stacks(job, job.overhang.top).has(levels)
+    and is_held_up(job, standards)
+    and gives_headroom(job, levels)
     and has_gaps_within(-1, held, standards.size, Int.max_value())
     and has_gaps_within(layout.left(), xs, layout.right(), job.ties.across)
     and layout.tie_lines.all(line => {
@@ -190,6 +222,33 @@ pub fn tiny_job(seed: u64) -> Job {
     },
     overhang: Overhang { side: rng.below(4), top: rng.below(5) },
   }
+}
+
+// A tiny job with stretches, which may overlap or pass the wall's ends, and usually with beams.
+pub fn entrance_job(seed: u64) -> Job {
+  var job = tiny_job(seed), rng = random.new(~seed)
+  job.ties.across += rng.below(4)
+  for number in 0..1 + rng.below(3) {
+    lift = job.lifts[rng.below(job.lifts.size)].height
+    job.keep_clear.push(Stretch {
+      name: "stretch {number}",
+      left: rng.below(job.wall.length + 6) - 4,
+      width: 1 + rng.below(7),
+      headroom: [0, 0, 0, lift - 1, lift, lift, lift, lift + 1][rng.below(8)],
+    })
+  }
+
+  // If there's room, one is often a drive that's wider than any bay.
+  width = 1 + (job.bays.map(bay => bay.length).max() else panic("there's a bay"))
+  if width <= job.wall.length and rng.below(2) == 0 {
+    job.keep_clear[0].left = rng.below(job.wall.length - width + 1)
+    job.keep_clear[0].width = width
+  }
+
+  var lengths: List<Int> = [4, 5, 6, 7, 8, 9, 10, 14]
+  rng.shuffle(edit lengths)
+  job.beams = lengths[..rng.below(5)].map(length => StockBeam { length, parts: Map() })
+  job
 }
 
 // A longer job, with many small windows near the top, so that lines get in each other's way. It has

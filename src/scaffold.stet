@@ -1,6 +1,6 @@
 // The library's entry point: plans a scaffold for a straight building front.
 import json { Json }
-import ./beams { UnsupportedPair }
+import ./beams { Beam, UnsupportedPair, are_beams_of, beams_for }
 import ./job { Job, OpeningOffWall, Parts }
 import ./layout { Layout }
 import ./obstacles { Obstacle, are_to_blame, find_obstacle }
@@ -11,7 +11,7 @@ import ./parts {
 import ./rules { has_highest_ties, has_nearest_ties, has_no_layout, has_tied_ends }
 import ./search { best_layout }
 
-pub data Plan { layout: Layout, parts: Parts }
+pub data Plan { layout: Layout, parts: Parts, beams: List<Beam> }
 
 pub Plan is Json
 
@@ -29,6 +29,7 @@ pub fn plan(job: Job) -> Plan {
     has_nearest_ties(result.layout, job) and has_tied_ends(result.layout, job)
   }
 
+  claim if succeeds { are_beams_of(job, result.layout.standards, result.beams) }
   claim if succeeds {
     every name: Text {
       amount(result.parts, name) == needed(job, result.layout, name)
@@ -49,9 +50,10 @@ pub fn plan(job: Job) -> Plan {
 
   // People will stand on this, so the search isn't taken at its word.
   if not layout.is_valid_for(job) { panic("the search found a layout that breaks a rule") }
-  parts = parts_for(job, layout) catch NotInStock(_) | UnsupportedPair(_) {
+  (parts, beams) = (parts_for(job, layout), beams_for(job, layout.standards)) catch NotInStock(_)
+      | UnsupportedPair(_) {
     panic("a valid layout is of stock sizes, and each of its pairs stands or hangs")
   }
 
-  Plan { layout, parts }
+  Plan { layout, parts, beams }
 }

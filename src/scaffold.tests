@@ -1,8 +1,8 @@
-import ./job { Distance, Length }
+import ./job { Distance, Length, StockBay, StockLift }
 import ./layout { Position, TieLine }
 import ./model
 import ./obstacles { Obstacle }
-import ./samples { blank_wall, opening }
+import ./samples { blank_wall, opening, street_front, stretch }
 
 fn one_of(name: Str) -> Parts { Map.of_pairs([("{name}", 1)]) }
 
@@ -12,7 +12,7 @@ test "the parts are those used in putting the scaffold up bay by bay" (seed: u64
   for edit lift in job.lifts { lift.pair_parts = one_of("transom") }
   job.base_parts = one_of("sole board")
 
-  Plan { layout, parts } = plan(job) catch Obstacle(_) {
+  Plan { layout, parts, .. } = plan(job) catch Obstacle(_) {
     expect model.best_rank(job) is none
     return
   }
@@ -230,4 +230,120 @@ test "a long reach doesn't put a line further from its standards than the spacin
 
   job.ties.across = 5000
   expect held(job) == [(0, 100), (5000, 5000), (10000, 9900)]
+}
+
+test "a pair may stand on the edge of a door" {
+  planned = plan(street_front(7500, [stretch("door", 2500, 3500)]))
+  expect planned.layout.standards == [0, 2500, 5000, 7500]
+  expect planned == plan(street_front(7500, []))
+}
+
+test "the bays slide along, no further than they have to, to keep a stretch clear" {
+  var job = street_front(7000, [])
+  job.overhang.side = 500
+  expect plan(job).layout.standards == [-250, 2250, 4750, 7250]
+
+  job.keep_clear = [stretch("door", 2100, 3100)]
+  expect plan(job).layout.standards == [-400, 2100, 4600, 7100]
+
+  job.keep_clear = [stretch("lane", -3000, 0)]
+  expect plan(job).layout.standards == [0, 2500, 5000, 7500]
+}
+
+test "a drive is bridged by the shortest beam that will do, and the ties stay as they were" {
+  Plan { layout, parts, beams } =
+    plan(street_front(10000, [stretch("drive", 3000, 7000)], [6000, 5000, 4000]))
+  expect layout.standards == [0, 2500, 5000, 7500, 10000]
+  expect layout == plan(street_front(10000, [])).layout
+  expect beams == [Beam { standard: 2, length: 5000 }]
+  expect parts == Map.of_pairs([
+    ("standard 2000", 28),
+    ("transom", 14),
+    ("base jack", 8),
+    ("board", 48),
+    ("beam 5000", 2),
+    ("wall tie", 5),
+  ])
+}
+
+test "another bay is better than a beam" {
+  var job = street_front(5000, [stretch("drain", 2400, 2600)], [5000])
+  job.bays = [2500, 2000, 1500].map(length => StockBay { length, parts: Map() })
+  Plan { layout, beams, .. } = plan(job)
+  bays =
+    List.filled_by(layout.standards.size - 1, i => layout.standards[i + 1] - layout.standards[i])
+  expect beams == [] and bays.sorted() == [1500, 1500, 2000]
+}
+
+test "two beams may rest on one pair" {
+  drives = [stretch("in", 500, 4500), stretch("out", 5500, 9500)]
+  Plan { layout, parts, beams } = plan(street_front(10000, drives, [5000]))
+  expect layout.standards == [0, 2500, 5000, 7500, 10000]
+  expect beams == [Beam { standard: 1, length: 5000 }, Beam { standard: 3, length: 5000 }]
+  expect parts == Map.of_pairs([
+    ("standard 2000", 26),
+    ("transom", 13),
+    ("base jack", 6),
+    ("board", 48),
+    ("beam 5000", 4),
+    ("wall tie", 5),
+  ])
+}
+
+test "a beam may reach past the wall's end, to a pair on the far side of a lane" {
+  var job = street_front(5000, [stretch("lane", -2500, 2500)], [5000])
+  job.overhang.side = 2500
+  Plan { layout, beams, .. } = plan(job)
+  expect layout.standards == [-2500, 0, 2500, 5000]
+  expect beams == [Beam { standard: 1, length: 5000 }]
+}
+
+test "the first lift gives the headroom, even of a stretch that's far from the wall" {
+  var job = street_front(7500, [stretch("lane", -9000, -5000, headroom: 2000)])
+  job.wall.height = 3500
+  job.lifts = each([1500, 2000], [2000, 1500]).map(height => StockLift { height })
+  expect plan(job).layout.levels == [0, 2000, 3500]
+}
+
+test "with beams too, the parts are those used in putting the scaffold up pair by pair" {
+  var bridges = 0
+  for seed in 0..3000 {
+    var job = model.entrance_job(u64(seed))
+    for edit bay in job.bays { bay.parts = one_of("deck {bay.length}") }
+    for edit lift in job.lifts { lift.pair_parts = one_of("transom {lift.height}") }
+    for edit beam in job.beams { beam.parts = one_of("beam {beam.length}") }
+    job.base_parts = one_of("sole board")
+    job.ties.parts = Map()
+    Plan { layout, parts, beams } = plan(job) catch Obstacle(_) { continue }
+
+    standards = layout.standards.map(x => Int(x))
+    var used: Parts = Map(), put_up = List<Beam>()
+    for pair, x in standards {
+      stands = model.feet(job, standards).has(pair)
+      if stands {
+        used.get_or_insert("sole board", 0) += 1
+      } else {
+        length = job.beams
+            .map(beam => beam.length)
+            .sorted()
+            .first_where(size => size >= standards[pair + 1] - standards[pair - 1])
+          else panic("a beam is long enough")
+        used.get_or_insert("beam {length}", 0) += 1
+        put_up.push(Beam { standard: pair, length })
+      }
+
+      for lift in 1..layout.levels.size {
+        if pair > 0 { used.get_or_insert("deck {x - standards[pair - 1]}", 0) += 1 }
+        if lift == 1 and not stands { continue }
+        height = layout.levels[lift] - layout.levels[lift - 1]
+        used.get_or_insert("standard {height}", 0) += 2
+        used.get_or_insert("transom {height}", 0) += 1
+      }
+    }
+
+    expect (seed, parts, beams) == (seed, used, put_up)
+    bridges += beams.size
+  }
+
+  expect bridges > 100
 }

@@ -37,8 +37,8 @@ type Stack {
 }
 
 // Among equals the taller stack goes first, so that the search finishes one before it starts more.
-fn Stack.rank(self) -> (Int, Int, Int, Int, Int) {
-  (@lift_count, @run.bay_count(), @run.length(), @top, -@height)
+fn Stack.rank(self) -> (Int, Int, Int, Int, Int, Int) {
+  (@lift_count, @run.beam_count, @run.bay_count(), @run.length(), @top, -@height)
 }
 
 fn is_ranked_before(a: Stack, b: Stack) -> Bool { a.rank() < b.rank() }
@@ -49,8 +49,8 @@ fn Stack.is_as_good_as(self, other: Stack) -> Bool {
     and every i in 0..@latest_ties.size { @latest_ties[i] >= other.latest_ties[i] }
 }
 
-// Returns the valid layout with the fewest lifts, then the fewest bays, then the least length, then
-// the least height. Returns none only if no layout is valid.
+// Returns the valid layout with the fewest lifts, then the fewest beams, then the fewest bays, then
+// the least length, then the least height. Returns none only if no layout is valid.
 pub fn best_layout(job: Job) -> Layout? {
   claim if result is none { has_no_layout(job) }
   claim if result is some(layout) {
@@ -163,6 +163,7 @@ fn Stack.queue_next_lifts(
       }
     }
 
+    if @height == 0 and job.keep_clear.any(stretch => stretch.headroom > lift.height) { continue }
     height = @height + lift.height
     outlook = outlooks.get(height) else continue
     queue.push(@raised_to(place, height, outlook, strips, job), is_ranked_before)

@@ -62,8 +62,15 @@ test "there's no layout if nothing fits, or no lift meets the wall" {
   expect best_layout(blank_wall(5000, 2100, [2500], [2000])) is not none
 }
 
-fn rank_of(layout: Layout) -> model.Rank {
-  (layout.levels.size - 1, layout.standards.size - 1, layout.right() - layout.left(), layout.top())
+fn rank_of(job: Job, layout: Layout) -> model.Rank {
+  beams = model.beam_count(job, layout.standards.map(x => Int(x)))
+  (
+    layout.levels.size - 1,
+    beams,
+    layout.standards.size - 1,
+    layout.right() - layout.left(),
+    layout.top(),
+  )
 }
 
 test "the search finds a valid layout of the best rank, whenever the model finds any" {
@@ -72,11 +79,11 @@ test "the search finds a valid layout of the best rank, whenever the model finds
   for seed in 0..4000 {
     job = model.tiny_job(u64(seed))
     layout = best_layout(job)
-    expect (seed, layout.map(found => rank_of(found))) == (seed, model.best_rank(job))
+    expect (seed, layout.map(found => rank_of(job, found))) == (seed, model.best_rank(job))
     if layout is some(found) {
       expect found.is_valid_for(job) and model.is_valid(job, found)
       solved += 1
-      if rank_of(layout_for(Job { ..job, openings: [] })) != rank_of(found) {
+      if rank_of(job, layout_for(Job { ..job, openings: [] })) != rank_of(job, found) {
         changed_by_openings += 1
       }
     }
@@ -84,6 +91,30 @@ test "the search finds a valid layout of the best rank, whenever the model finds
 
   // The jobs have to be varied enough to make the search work.
   expect 1000 < solved < 3000 and changed_by_openings > 100
+}
+
+test "with stretches and beams too, the search finds a layout of the model's best rank" {
+  set_time_limit(120s)
+  var bridged = 0, moved = 0, restacked = 0, blocked = 0
+  for seed in 0..6000 {
+    job = model.entrance_job(u64(seed))
+    layout = best_layout(job)
+    expect (seed, layout.map(found => rank_of(job, found))) == (seed, model.best_rank(job))
+
+    plain = best_layout(Job { ..job, keep_clear: [] }) else continue
+    found = layout else {
+      blocked += 1
+      continue
+    }
+
+    expect found.is_valid_for(job) and model.is_valid(job, found)
+    if rank_of(job, found).1 > 0 { bridged += 1 }
+    if found.standards != plain.standards { moved += 1 }
+    if found.levels != plain.levels { restacked += 1 }
+  }
+
+  // The jobs have to be varied enough to make the search work.
+  expect bridged > 200 and moved > 200 and restacked > 10 and blocked > 500
 }
 
 // Where the lines would stand if no lift were better to tie than another.
@@ -149,7 +180,9 @@ fn for_drawn_layouts(check: fn(Job, Layout, [Bool])) {
     else => model.slotted_job(u64(seed))
   })
 
-  for job in jobs + List.filled_by(700, seed => model.close_set_job(u64(seed))) {
+  close_set = List.filled_by(700, seed => model.close_set_job(u64(seed)))
+  with_entrances = List.filled_by(2000, seed => model.entrance_job(u64(seed)))
+  for job in jobs + close_set + with_entrances {
     layout = best_layout(job) else continue
     check(job, layout, model.possible_lines(job, layout.levels.map(y => Int(y))))
   }
@@ -265,7 +298,10 @@ test "no run that ranks as well splits the overhang more evenly" {
   for_drawn_layouts((job, layout, lines) => {
     chosen = layout.standards.map(x => Int(x))
     equals = model.runs(job, job.overhang.side).filter(run => {
-      run.size == chosen.size and run[run.size - 1] - run[0] == layout.right() - layout.left()
+      run.size == chosen.size
+        and run[run.size - 1] - run[0] == layout.right() - layout.left()
+        and model.is_held_up(job, run)
+        and model.beam_count(job, run) == model.beam_count(job, chosen)
     })
 
     least =
