@@ -102,3 +102,19 @@ test "--json prints the plan or the obstacle on one line" with scenarios {
       == CommandResult { exit_code: 1, stdout: `{"obstacle":{"spacing_up_too_tight":2000}}` + "\n" }
   })
 }
+
+test "--json gives a blamed stretch whole, and one with no width exits with 2" with scenarios {
+  job = `{"wall": {"length": 7500, "height": 5900}, "openings": [], "lifts": [{"height": 2000}],`
+    + `"bays": [{"length": 2500, "parts": {}}], "ties": {"across": 4000, "up": 4000},`
+    + `"overhang": {"side": 0}, "keep_clear": [{"name": "door", "left": 2499, "width": 1001}]}`
+  obstacle = `{"obstacle":{"cannot_keep_clear":{"stretches":[`
+    + `{"name":"door","left":2499,"width":1001,"headroom":0}],"openings":[]}}}`
+  with_tool(() => {
+    expect run_command("--json -", input: job)
+      == CommandResult { exit_code: 1, stdout: "{obstacle}\n" }
+    expect run_command("--json -", input: job.replace("1001", "0")) == CommandResult {
+      exit_code: 2,
+      stderr: "scaffold: \"keep_clear[0].width\": must be 1 to 10000000\n",
+    }
+  })
+}

@@ -1,8 +1,8 @@
 // Why a job has no layout. The simplest cause is reported: first the stock sizes, then the spacing
-// on a blank wall, and only then the openings.
+// on a blank wall, then the openings, and only then the stretches that are kept clear.
 import json { Json }
 import ./bays { best_run }
-import ./job { Job, Length, Opening, TieRules, max_millimeters }
+import ./job { Job, Length, Opening, Stretch, TieRules, max_millimeters }
 import ./rules { has_no_layout }
 import ./search { best_layout }
 import ./strips { cut_into_strips }
@@ -19,18 +19,41 @@ pub type Obstacle =
   | no_lift_meets_wall
   // These alone leave no layout, and each of them is needed for that. There may be other such sets.
   | blocked_by(openings: List<Opening>)
+  // The same, for a job that would have a layout without its stretches.
+  | cannot_keep_clear(Clash)
+
+pub data Clash { stretches: List<Stretch>, openings: List<Opening> }
 
 pub Obstacle is Json
 
-// These are some of the job's openings, and there would be no layout even without the others.
-pub spec fn are_to_blame(job: Job, openings: List<Opening>) -> Bool {
-  (every opening in openings { job.openings.has(opening) })
-    and has_no_layout(Job { ..job, openings })
+// These are among the job's own, and there would be no layout even without the others.
+pub spec fn are_to_blame(job: Job, stretches: List<Stretch>, openings: List<Opening>) -> Bool {
+  (every stretch in stretches { job.keep_clear.has(stretch) })
+    and (every opening in openings { job.openings.has(opening) })
+    and has_no_layout(Job { ..job, keep_clear: stretches, openings })
 }
 
 pub fn find_obstacle(job: Job) -> Obstacle {
   proved require has_no_layout(job)
-  claim if result is :blocked_by(openings) { are_to_blame(job, openings) }
+  claim if result is :blocked_by(openings) { are_to_blame(job, [], openings) }
+  claim if result is :cannot_keep_clear(clash) {
+    are_to_blame(job, clash.stretches, clash.openings)
+  }
+
+  open_ground = Job { ..job, keep_clear: [] }
+  if job.keep_clear.is_empty() or not has_layout(open_ground) {
+    return obstacle_on_open_ground(open_ground)
+  }
+
+  // Openings are dropped first, so that none is blamed if the stretches are enough.
+  openings = blocking_openings(job)
+  :cannot_keep_clear(Clash { stretches: blocking_stretches(Job { ..job, openings }), openings })
+}
+
+fn obstacle_on_open_ground(job: Job) -> Obstacle {
+  proved require job.keep_clear.is_empty(), has_no_layout(job)
+  claim if result is :blocked_by(openings) { are_to_blame(job, [], openings) }
+  claim result is not :cannot_keep_clear(_)
 
   side = least_excess(job.bays.map(bay => bay.length), job.wall.length).ceil_div(2)
   if side > job.overhang.side { return :bays_do_not_fit(side) }
@@ -90,19 +113,30 @@ fn least_spacing(allowed: Length, works: fn(Length) -> Bool) -> Length? {
   wide_enough
 }
 
-// Drops each opening that isn't needed to block every layout. It tries large batches first, since a
-// front may have hundreds of openings, of which only a few are to blame.
 fn blocking_openings(job: Job) -> List<Opening> {
   proved require has_no_layout(job)
-  claim are_to_blame(job, result)
+  claim are_to_blame(job, job.keep_clear, result)
 
-  var trial = copy job, suspects = copy job.openings, batch = job.openings.size
+  needed_among(job.openings, openings => has_layout(Job { ..job, openings }))
+}
+
+fn blocking_stretches(job: Job) -> List<Stretch> {
+  proved require has_no_layout(job)
+  claim are_to_blame(job, result, job.openings)
+
+  needed_among(job.keep_clear, keep_clear => has_layout(Job { ..job, keep_clear }))
+}
+
+// Drops each suspect that isn't needed to block every layout. It tries large batches first, since a
+// front may have hundreds of openings, of which only a few are to blame.
+fn needed_among<T: Copy>(take suspects: List<T>, allow_layout: fn(List<T>) -> Bool) -> List<T> {
+  var batch = suspects.size
   loop {
     batch = batch.ceil_div(2)
     var at = 0
     while at < suspects.size {
-      trial.openings = suspects[..at] + suspects[min(at + batch, suspects.size)..]
-      if has_layout(trial) { at += batch } else { suspects = trial.openings }
+      others = suspects[..at] + suspects[min(at + batch, suspects.size)..]
+      if allow_layout(others) { at += batch } else { suspects = others }
     }
 
     if batch <= 1 { return suspects }

@@ -1,6 +1,7 @@
-import ./job { StockLift }
+import ./job { StockBay, StockLift }
 import ./model
-import ./samples { blank_wall, opening }
+import ./samples { blank_wall, opening, street_front, stretch }
+import ./scaffold { plan }
 
 test "stock that doesn't fit says how much overhang it needs" {
   expect find_obstacle(blank_wall(4001, 4000, [4000], [2000])) == :bays_do_not_fit(2000)
@@ -57,6 +58,7 @@ table place_in_order(obstacle: Obstacle) -> Int {
   :spacing_across_too_tight(_) or :no_standard_meets_wall => 2
   :spacing_up_too_tight(_) or :no_lift_meets_wall => 3
   :blocked_by(_)                                  => 4
+  :cannot_keep_clear(_)                           => 5
 }
 
 test "the model confirms each obstacle" {
@@ -105,6 +107,7 @@ test "the model confirms each obstacle" {
       :no_lift_meets_wall => {
         expect is_blank_possible(flat, wide, wide) and not is_blank_possible(job, wide, wide)
       }
+      :cannot_keep_clear(_) => panic("the job has no stretches")
       :blocked_by(openings) => {
         blocked += 1
         expect openings.size > 0 and openings.all(blamed => job.openings.has(blamed))
@@ -117,4 +120,82 @@ test "the model confirms each obstacle" {
   }
 
   expect blocked > 100
+}
+
+fn expect_blamed(job: Job, stretches: List<Stretch>, openings: List<Opening> = []) {
+  expect plan(job) fails Obstacle(_)
+  expect find_obstacle(job) == :cannot_keep_clear(Clash { stretches, openings })
+}
+
+test "a stretch is blamed if a pair in it has no beam, or no standing pair on one side" {
+  job = each(
+    street_front(7500, [stretch("door", 2499, 3500)]),
+    street_front(10000, [stretch("drive", 3000, 7000)], [4999]),
+    street_front(10000, [stretch("yard", 2000, 5500)], [8000]),
+    street_front(10000, [stretch("corner", -100, 100)], [8000]),
+  )
+  expect_blamed(job, job.keep_clear)
+}
+
+test "headroom is blamed with the window that it puts a deck at, or alone if no lift gives it" {
+  var job = street_front(7500, [stretch("hatch", 500, 1500, headroom: 1500)])
+  job.wall.height = 3500
+  job.lifts = [StockLift { height: 1500 }, StockLift { height: 2000 }]
+  job.overhang.top = 0
+  job.openings = [opening("window", 0, 1900, 7500, 600)]
+  expect plan(job).layout.levels == [0, 1500, 3500]
+
+  job.keep_clear[0].headroom = 1501
+  expect_blamed(job, job.keep_clear, job.openings)
+
+  job.keep_clear[0].headroom = 2001
+  expect_blamed(job, job.keep_clear)
+}
+
+test "only the stretches that are to blame are named" {
+  var job = street_front(4500, [stretch("gate", 3200, 4000)])
+  job.bays.push(StockBay { length: 2000, parts: Map() })
+  job.ties.across = 3000
+  job.openings = [opening("glazing", 2150, 0, 750, 5900)]
+  expect plan(job).layout.standards == [0, 2000, 4500]
+
+  drain = stretch("drain", 1900, 2100)
+  job.keep_clear.push(drain)
+  expect_blamed(job, [drain], job.openings)
+}
+
+test "the model confirms the stretches that are blamed, and that they're blamed last" {
+  set_time_limit(120s)
+  var as_without = 0, with_openings = 0, several = 0
+  for seed in 0..4000 {
+    job = model.entrance_job(u64(seed))
+    if has_layout(job) { continue }
+
+    open_ground = Job { ..job, keep_clear: [] }
+    if not has_layout(open_ground) {
+      expect (seed, find_obstacle(job)) == (seed, find_obstacle(open_ground))
+      as_without += 1
+      continue
+    }
+
+    :cannot_keep_clear(Clash { stretches, openings }) = find_obstacle(job) else panic("seed {seed}")
+    expect stretches.size > 0 and stretches.all(blamed => job.keep_clear.has(blamed))
+    expect openings.all(blamed => job.openings.has(blamed))
+    expect is_possible(job, changed => changed.openings = []) == (openings.size > 0)
+
+    alone = Job { ..job, keep_clear: stretches, openings }
+    expect (seed, model.best_rank(alone)) == (seed, none)
+    for i in 0..stretches.size {
+      expect is_possible(alone, changed => changed.keep_clear.remove_range(i, i + 1))
+    }
+
+    for i in 0..openings.size {
+      expect is_possible(alone, changed => changed.openings.remove_range(i, i + 1))
+    }
+
+    if openings.size > 0 { with_openings += 1 }
+    if stretches.size > 1 { several += 1 }
+  }
+
+  expect as_without > 500 and with_openings > 20 and several > 20
 }

@@ -1,7 +1,7 @@
 // Plans and obstacles, in words for a scaffolder.
 import printf
 import unicode
-import ./job { Job, Opening }
+import ./job { Job, Opening, Stretch }
 import ./layout { Layout, Position, TieLine }
 import ./obstacles { Obstacle }
 import ./scaffold { Plan }
@@ -49,6 +49,7 @@ pub fn describe_obstacle(job: Job, obstacle: Obstacle) -> Text {
   rules = job.ties
   side_limit = "at most {job.overhang.side} mm over at each end"
   top_limit = "at most {job.overhang.top} mm over"
+  overhang_limits = "The scaffold may be {side_limit}, and {top_limit} on top."
   rule_across = "A tie has to be within {rules.reach} mm of its standard, "
     + "and at least {rules.clearance} mm from the wall's ends."
   rule_up = "A tie has to be at the top of a lift, "
@@ -85,7 +86,15 @@ pub fn describe_obstacle(job: Job, obstacle: Obstacle) -> Text {
     :blocked_by(openings) => [
       describe_blockage(job, openings),
       "A tie has to be within {rules.reach} mm of its standard.",
-      "The scaffold may be {side_limit}, and {top_limit} on top.",
+      overhang_limits,
+    ]
+    :cannot_keep_clear(clash) => [
+      describe_clash(job, clash.stretches, clash.openings),
+      describe_beam_limit(job),
+      "Ties may be at most {rules.across} mm apart across and {rules.up} mm up.",
+      rule_across,
+      rule_up,
+      overhang_limits,
     ]
   }
 
@@ -93,10 +102,39 @@ pub fn describe_obstacle(job: Job, obstacle: Obstacle) -> Text {
 }
 
 fn describe_blockage(job: Job, openings: [Opening]) -> Text {
-  culprit = if openings.size == 1 { "this opening" } else { "these openings together" }
-  var text = "However the bays and lifts are arranged, ties can't be at most\n"
+  "However the bays and lifts are arranged, ties can't be at most\n"
     + "{job.ties.across} mm apart across and {job.ties.up} mm up, "
-    + "and stay {job.ties.clearance} mm clear of {culprit}:"
+    + "and stay {clear_of(job, openings)}"
+}
+
+fn describe_clash(job: Job, stretches: [Stretch], openings: [Opening]) -> Text {
+  culprit = if stretches.size == 1 { "this stretch can't" } else { "these stretches can't all" }
+  var text = "However the bays and lifts are arranged, {culprit} be kept clear:"
+  for stretch in stretches {
+    text.add("\n  {printf.replace_control_chars(stretch.name)}: ")
+    text.add("{stretch.left} to {stretch.right()} across")
+    if stretch.headroom > 0 { text.add(", with {stretch.headroom} mm of headroom") }
+  }
+
+  if not openings.is_empty() { text.add("\nwhile ties stay {clear_of(job, openings)}") }
+
+  if stretches.any(stretch => stretch.headroom > 0) {
+    tallest = job.lifts.map(lift => lift.height).max() else panic("a job has a lift")
+    text.add("\nThe first lift has to give the headroom, and the tallest lift is {tallest} mm.")
+  }
+
+  text
+}
+
+fn describe_beam_limit(job: Job) -> Text {
+  longest = job.beams.map(beam => beam.length).max()
+    else return "There's no beam in stock, so every pair of standards has to stand."
+  "The longest beam is {longest} mm, and a beam carries one pair between two that stand."
+}
+
+fn clear_of(job: Job, openings: [Opening]) -> Text {
+  culprit = if openings.size == 1 { "this opening" } else { "these openings together" }
+  var text = "{job.ties.clearance} mm clear of {culprit}:"
   for opening in openings {
     text.add("\n  {printf.replace_control_chars(opening.name)}: ")
     text.add("{opening.left} to {opening.left + opening.width} across, ")

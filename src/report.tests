@@ -1,5 +1,7 @@
+import ./job { StockBeam }
 import ./model
-import ./samples { blank_wall, opening }
+import ./obstacles { Clash }
+import ./samples { blank_wall, opening, street_front, stretch }
 
 fn described(obstacle: Obstacle) -> List<Text> {
   var job = blank_wall(9000, 7000, [2500], [2000])
@@ -49,6 +51,35 @@ test "an opening's name can't break the lines of the report" {
   ]
 }
 
+test "stretches are given with where they are, and with the limits on beams, ties and overhang" {
+  stretches = [stretch("lane", -300, 200), stretch("a\nb", 500, 1500, headroom: 1501)]
+  openings = [opening("window", 5, 6, 70, 80)]
+  expect described(:cannot_keep_clear(Clash { stretches, openings })) == [
+    "No layout works. However the bays and lifts are arranged, "
+      + "these stretches can't all be kept clear:",
+    "  lane: -300 to 200 across",
+    "  a\u{FFFD}b: 500 to 1500 across, with 1501 mm of headroom",
+    "while ties stay 100 mm clear of this opening:",
+    "  window: 5 to 75 across, 6 to 86 up",
+    "The first lift has to give the headroom, and the tallest lift is 2000 mm.",
+    "There's no beam in stock, so every pair of standards has to stand.",
+    "Ties may be at most 4000 mm apart across and 3000 mm up.",
+    "A tie has to be within 300 mm of its standard, and at least 100 mm from the wall's ends.",
+    "A tie has to be at the top of a lift, and at least 100 mm below the top of the wall.",
+    "The scaffold may be at most 1500 mm over at each end, and at most 2000 mm over on top.",
+  ]
+}
+
+test "a drive that's too wide is given with the longest beam" {
+  job = street_front(10000, [stretch("drive", 3000, 7000)], [3000, 4999, 4000])
+  obstacle = obstacle_of(job) else panic("no beam spans two bays")
+  expect describe_obstacle(job, obstacle).lines()[..3] == [
+    "No layout works. However the bays and lifts are arranged, this stretch can't be kept clear:",
+    "  drive: 3000 to 7000 across",
+    "The longest beam is 4999 mm, and a beam carries one pair between two that stand.",
+  ]
+}
+
 fn obstacle_of(job: Job) -> Obstacle? {
   _ = scaffold.plan(job) catch Obstacle(obstacle) { return obstacle }
   none
@@ -65,7 +96,7 @@ test "the overhang is named when it's what rules out the lifts that could be tie
   expect describe_obstacle(job, obstacle).contains("at most 499 mm over")
 }
 
-type Limit = side | top | across | up | reach | clearance
+type Limit = side | top | across | up | reach | clearance | beam
 
 // A tiny job, with one limit too loose to be in the way.
 fn eased(take job: Job, limit: Limit) -> Job {
@@ -76,6 +107,7 @@ fn eased(take job: Job, limit: Limit) -> Job {
     :up => job.ties.up += 99
     :reach => job.ties.reach += 20
     :clearance => job.ties.clearance = 1
+    :beam => job.beams = [StockBeam { length: 99, parts: Map() }]
   }
 
   job
@@ -84,8 +116,8 @@ fn eased(take job: Job, limit: Limit) -> Job {
 test "an explanation stays true, however far the limits that it doesn't give are eased" {
   set_time_limit(120s)
   var explained = 0, untrue = List<(Int, Text)>()
-  for seed in 0..1500 {
-    var job = model.tiny_job(u64(seed))
+  for seed in 0..3000 {
+    var job = if seed < 1500 { model.tiny_job(u64(seed)) } else { model.entrance_job(u64(seed)) }
     obstacle = obstacle_of(job) else continue
     words = describe_obstacle(job, obstacle)
     for limit in Limit.all {

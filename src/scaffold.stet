@@ -20,7 +20,11 @@ pub fn plan(job: Job) -> Plan {
   claim (fails OpeningOffWall(_)) == not job.has_openings_on_wall()
   claim if fails StandardInBay(_) { has_standard_in_bay(job) }
   claim if fails Obstacle(_) { has_no_layout(job) }
-  claim if fails Obstacle(:blocked_by(openings)) { are_to_blame(job, openings) }
+  claim if fails Obstacle(:blocked_by(openings)) { are_to_blame(job, [], openings) }
+  claim if fails Obstacle(:cannot_keep_clear(clash)) {
+    are_to_blame(job, clash.stretches, clash.openings)
+  }
+
   claim if succeeds {
     result.layout.is_valid_for(job) and has_highest_ties(result.layout, job)
   }
