@@ -30,12 +30,26 @@ pub fn describe_plan(job: Job, plan: Plan) -> Text {
   var part_rows: List<List<Text>> = [["Count", "Part"]]
   for name, count in plan.parts { part_rows.push(["{count}", name]) }
 
-  [
+  var sections: List<Text> = [
     "{bays}, {lifts} and {ties}. Sizes are in mm, from the wall's left end and the ground.\n",
     unicode.format_table(frame, []),
-    unicode.format_table(tie_rows, [:right, :right]),
-    unicode.format_table(part_rows, [:right]),
-  ].join("\n")
+  ]
+
+  if not plan.beams.is_empty() { sections.push(describe_beams(job, plan)) }
+  sections.push(unicode.format_table(tie_rows, [:right, :right]))
+  sections.push(unicode.format_table(part_rows, [:right]))
+  sections.join("\n")
+}
+
+fn describe_beams(job: Job, plan: Plan) -> Text {
+  var rows: List<List<Text>> = [["Beam", "From", "Hung pair", "To", "Over"]]
+  for beam in plan.beams {
+    pairs = plan.layout.standards[beam.standard - 1..beam.standard + 2]
+    names = job.keep_clear.filter(stretch => stretch.has(pairs[1])).map(stretch => stretch.name)
+    rows.push(["{beam.length}", "{pairs[0]}", "{pairs[1]}", "{pairs[2]}", names.join(", ")])
+  }
+
+  unicode.format_table(rows, [:right, :right, :right, :right])
 }
 
 fn listed(positions: [Position]) -> Text { positions.map(position => "{position}").join(" ") }

@@ -80,6 +80,23 @@ test "a drive that's too wide is given with the longest beam" {
   ]
 }
 
+test "each beam has a row, from left to right, that names just the stretches its pair is in" {
+  stretches = [
+    stretch("way\nout", 5500, 9500),
+    stretch("way in", 500, 4500),
+    stretch("hatch", 1000, 2500),
+    stretch("drain", 2400, 2600),
+  ]
+  job = street_front(10000, stretches, [6000])
+  expect describe_plan(job, scaffold.plan(job)).lines()[7..12] == [
+    "",
+    "Beam  From  Hung pair     To  Over",
+    "6000     0       2500   5000  way in, drain",
+    "6000  5000       7500  10000  way\u{FFFD}out",
+    "",
+  ]
+}
+
 fn obstacle_of(job: Job) -> Obstacle? {
   _ = scaffold.plan(job) catch Obstacle(obstacle) { return obstacle }
   none

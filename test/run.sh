@@ -27,6 +27,12 @@ sed 's/"up": 4000/"up": 1000/' "$house" > tight.json
 expect_exit 1 "$PROGRAM" tight.json
 expect_text out 'the spacing would have to be 1500 mm'
 
+drive=$(dirname "$0")/../examples/drive.json
+expect_exit 0 "$PROGRAM" "$drive"
+expect_text out '5000  2500       5000  7500  drive'
+expect_exit 0 "$PROGRAM" --json "$drive"
+expect_text out '"beams":[{"standard":2,"length":5000}]'
+
 expect_exit 2 "$PROGRAM" missing
 expect_text err 'no such file or folder'
 
