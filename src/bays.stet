@@ -38,18 +38,22 @@ pub data Run { standards: List<Position>, beam_count: Int = 0 } where standards.
 pub fn Run.bay_count(self) -> Int { @standards.size - 1 }
 pub fn Run.length(self) -> Int { @standards[@bay_count()] - @standards[0] }
 
-// The start of a run, as far as one of its standards.
+// A Position in half the room.
+type Spot = i32 where -max_millimeters <= it <= 2 * max_millimeters
+
+// The start of a run, as far as one of its standards. There's one or more for each millimeter, so
+// its size decides the search's time and memory.
 type Partial {
-  standard: Position,
-  left_end: Position,
-  beam_count: Int,
-  bay_count: Int,
+  standard: Spot,
+  left_end: Spot,
+  beam_count: i32,
+  bay_count: i32,
   // The last pair that stands on the ground. If this one hangs, that's where its beam starts.
-  last_foot: Position,
+  last_foot: Spot,
   // The furthest tie that these standards can have, or `left_end` if they can't have one. A tie's
   // clearance keeps it above 0, and a left end never is.
-  support: Position,
-  previous: Size?,
+  support: Spot,
+  previous: Size,  // the partial run that this adds a bay to, if it has any bays
 }
 
 // Whether this does as well as `other`, at the same standard, however the run goes on.
@@ -90,15 +94,8 @@ pub fn best_run(job: Job, anchorable: [Span]) -> Run? {
 
     invariant keeps_pace(job, anchorable, partials, starts)
 
-    find_partials(
-      job,
-      anchorable,
-      partials,
-      starts,
-      standard,
-      kept_clear[standard + side],
-      edit here,
-    )
+    hangs = kept_clear[standard + side]
+    find_partials(job, anchorable, partials, starts, i32(standard), hangs, edit here)
     spec old_partials = partials
     spec old_starts = starts
     partials.extend(here)
@@ -125,7 +122,7 @@ inline fn find_partials(
   anchorable: [Span],
   partials: [Partial],
   starts: [Size],
-  standard: Position,
+  standard: Spot,
   hangs: Bool,
   edit here: List<Partial>,
 ) {
@@ -135,7 +132,7 @@ inline fn find_partials(
 
   here.clear()
   if standard <= 0 and not hangs {
-    support = furthest_tie(job.ties, anchorable, standard, standard)
+    support = i32(furthest_tie(job.ties, anchorable, standard, standard))
     here.push(Partial {
       standard,
       left_end: standard,
@@ -143,7 +140,7 @@ inline fn find_partials(
       bay_count: 0,
       last_foot: standard,
       support,
-      previous: none,
+      previous: 0,
     })
   }
 
@@ -167,7 +164,7 @@ inline fn find_partials(
         beam_count: before.beam_count + if hangs { 1 } else { 0 },
         bay_count: before.bay_count + 1,
         last_foot: if hangs { before.last_foot } else { standard },
-        support: furthest_tie(job.ties, anchorable, standard, before.support),
+        support: i32(furthest_tie(job.ties, anchorable, standard, before.support)),
         previous: at,
       })
     }
@@ -190,10 +187,10 @@ fn keep_if_useful(edit kept: List<Partial>, partial: Partial) {
 }
 
 fn trace_back(partials: [Partial], last: Partial) -> Run {
-  var standards: List<Position> = [last.standard], previous = last.previous
-  while previous is some(at) {
+  var standards: List<Position> = [last.standard], at = last.previous
+  for _ in 0..last.bay_count {
     standards.push(partials[at].standard)
-    previous = partials[at].previous
+    at = partials[at].previous
   }
 
   Run { standards: standards.reversed(), beam_count: last.beam_count }
