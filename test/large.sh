@@ -63,3 +63,32 @@ awk 'BEGIN {
 echo '{"wall": {"length": 10000000, "height": 5900}, "openings": [], "lifts": [{"height": 2000}],
   "bays": [{"length": 500, "parts": {}}],
   "ties": {"across": 4000, "up": 4000, "reach": 10000000}}' | expect_answer 0 ' 9996000  9995900  4000'
+
+# Adds stretches to the job on standard input, one every 6 m of its $1 mm, and a beam of $2 mm. Every
+# third is a drive that's wider than any bay.
+with_entrances() {
+  sed '$ s/}$/,/'
+  awk -v length_="$1" -v beam="$2" 'BEGIN {
+    printf "\"beams\": [{\"length\": %d, \"parts\": {\"bridge\": 1}}], \"keep_clear\": [\n", beam
+    for (x = 1500; x + 4000 < length_; x += 6000) {
+      printf "%s{\"name\": \"entrance %d\", \"left\": %d, ", comma, ++count, x
+      printf "\"width\": %d, \"headroom\": 1900}\n", count % 3 == 0 ? 3500 : 1000
+      comma = ","
+    }
+    print "]}"
+  }'
+}
+
+# Only the drives are bridged.
+front 60000 10 3400 0 '' | with_entrances 60000 6200 | expect_answer 0 ' 3  bridge'
+front 10000000 2 3400 0 '' | with_entrances 10000000 6200 | expect_answer 0 ' 555  bridge'
+front 60000 10 3400 0 '' | with_entrances 60000 3499 | expect_answer 1 "this stretch can't"
+
+# Each of these 100,000 stretches covers the whole wall, and mustn't be walked along in turn.
+awk 'BEGIN {
+  print "{\"wall\": {\"length\": 10000000, \"height\": 5900}, \"openings\": [], \"keep_clear\": ["
+  for (i = 0; i < 100000; i++)
+    print (i ? "," : "") "{\"name\": \"road\", \"left\": 0, \"width\": 10000000}"
+  print "], \"bays\": [{\"length\": 2500, \"parts\": {}}], \"lifts\": [{\"height\": 2000}],"
+  print "\"ties\": {\"across\": 4000, \"up\": 4000}}"
+}' | expect_answer 1 'road: 0 to 10000000 across'
