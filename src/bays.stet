@@ -149,7 +149,7 @@ inline fn find_partials(
     if row < 0 { continue }
     for at in starts[row]..starts[row + 1] {
       invariant every i in starts[row]..at {
-        i < partials.size and goes_on_from(job, anchorable, here, standard, partials[i].support)
+        i < partials.size and goes_on_from(job, anchorable, here, standard, partials[i])
       }
 
       before = partials[at]
@@ -174,9 +174,11 @@ inline fn find_partials(
 fn has_beam_for(job: Job, span: Int) -> Bool { job.beams.any(beam => beam.length >= span) }
 
 fn keep_if_useful(edit kept: List<Partial>, partial: Partial) {
-  claim has_support(kept, partial.support)
+  claim has_support(kept, partial.support, partial.last_foot)
   claim every support: Int {
-    if has_support(old kept, support) { has_support(kept, support) }
+    every foot: Int {
+      if has_support(old kept, support, foot) { has_support(kept, support, foot) }
+    }
   }
 
   claim every other in kept { other == partial or (old kept).has(other) }

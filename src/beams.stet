@@ -28,10 +28,18 @@ pub spec fn are_beams_of(job: Job, standards: [Position], beams: [Beam]) -> Bool
 }
 
 pub spec fn hung_count(job: Job, standards: [Position]) -> Int {
+  opaque
+
+  claim 0 <= result <= standards.size
+
   range_list(0, standards.size).count(pair => is_kept_clear(job, standards[pair]))
 }
 
 pub spec fn beam_count(job: Job, standards: [Position], length: Int) -> Int {
+  opaque
+
+  claim result >= 0
+
   range_list(0, standards.size).count(pair => hangs_from(job, standards, pair, length))
 }
 
@@ -47,6 +55,11 @@ pub fn beams_for(job: Job, standards: [Position]) -> List<Beam> {
 
   var beams = List<Beam>()
   for pair, x in standards {
+    invariant every size: Int {
+      beams.count(beam => beam.length == size)
+        == range_list(0, pair).count(done => hangs_from(job, standards, done, size))
+    }
+
     if can_stand(job, x) { continue }
     length = shortest_beam(job, standards, pair) else fail UnsupportedPair { standard: pair }
     beams.push(Beam { standard: pair, length })
@@ -64,7 +77,7 @@ fn can_stand(job: Job, x: Position) -> Bool {
 fn shortest_beam(job: Job, standards: [Position], pair: Size) -> Length? {
   claim (result is not none) == can_hang(job, standards, pair)
   claim if result is some(length) and is_kept_clear(job, standards[pair]) {
-    hangs_from(job, standards, pair, length)
+    every size: Int { hangs_from(job, standards, pair, size) == (size == length) }
   }
 
   left = try standards.get(pair - 1)

@@ -1,7 +1,7 @@
 // For proofs that follow a valid line of ties up the wall, one lift at a time.
 import ./job { Job }
 import ./layout { Layout, Position, TieLine }
-import ./rules { is_stock_stack, keeps_rules, rises, takes_tie, ties_stack }
+import ./rules { gives_headroom, is_stock_stack, keeps_rules, rises, takes_tie, ties_stack }
 
 // The highest of the ties that's no higher than `height`, or else the ground.
 pub spec fn latest_tie(ties: [Position], height: Int) -> Int {
@@ -56,6 +56,7 @@ pub spec fn next_level(layout: Layout, job: Job, height: Int) -> Int {
   require passes(layout, job, height), height < job.wall.height
 
   claim passes(layout, job, result)
+  claim if height == 0 { gives_headroom(job, result) }
   claim any lift in job.lifts { height + lift.height == result }
   claim every line in layout.tie_lines { climbs(job, line, height, result) }
 

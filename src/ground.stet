@@ -14,7 +14,14 @@ pub fn mark_stretches(job: Job) -> List<Bool> {
   // Going from left to right, no millimeter is marked twice, however many stretches overlap.
   side = job.overhang.side
   var marks = List.filled(job.wall.length + 2 * side + 1, false), done = 0
-  for stretch in job.keep_clear.sorted_by(stretch => stretch.left) {
+  stretches = job.keep_clear.sorted_by(stretch => stretch.left)
+  for at, stretch in stretches {
+    invariant every row, mark in marks {
+      mark == any k in 0..at { stretches[k].has(row - side) }
+    }
+
+    invariant done == 0 or any k in 0..at { done <= stretches[k].right() + side }
+
     end = min(stretch.right() + side, marks.size)
     for row in max(stretch.left + 1 + side, done)..end { marks[row] = true }
     done = max(done, end)

@@ -1,5 +1,5 @@
 // The parts list for a layout.
-import ./beams { UnsupportedPair, beam_count, beams_for, hung_count }
+import ./beams { Beam, UnsupportedPair, beam_count, beams_for, hung_count }
 import ./job { Job, Length, Parts, Quantity, StockLift }
 import ./layout { Layout, Position }
 import ./rules { is_supported }
@@ -54,12 +54,18 @@ pub spec fn counts_standards_once(job: Job, layout: Layout, parts: Parts) -> Boo
 // A row of bays has one more pair of standards than it has bays. A hung pair has no base.
 spec fn for_pairs(job: Job, layout: Layout, name: Text) -> Int {
   bays = layout.standards.size - 1
-  job.lifts.sum(lift => for_one_pair(lift, name) * pairs_on_lifts(job, layout, lift.height))
+  for_lifts(job, layout, name)
     + amount(job.base_parts, name) * (bays + 1 - hung_count(job, layout.standards))
+}
+
+spec fn for_lifts(job: Job, layout: Layout, name: Text) -> Int {
+  job.lifts.sum(lift => for_one_pair(lift, name) * pairs_on_lifts(job, layout, lift.height))
 }
 
 // How many pairs there are on all the lifts of this height. The first lift lacks the hung ones.
 spec fn pairs_on_lifts(job: Job, layout: Layout, height: Int) -> Int {
+  opaque
+
   claim result >= 0
 
   is_first = layout.levels[0] + height == layout.levels[1]
@@ -73,6 +79,8 @@ spec fn for_bays(job: Job, layout: Layout, name: Text) -> Int {
 }
 
 spec fn for_beams(job: Job, layout: Layout, name: Text) -> Int {
+  claim result >= 0
+
   job.beams.sum(beam => amount(beam.parts, name) * beam_count(job, layout.standards, beam.length))
 }
 
@@ -114,55 +122,101 @@ pub fn parts_for(job: Job, layout: Layout) -> Parts {
   if not layout.uses_stock_sizes(job) { fail NotInStock {} }
   beams = beams_for(job, layout.standards)
 
-  // Neighboring bays share their standards, so whatever goes with a pair is counted by pairs.
-  pairs = layout.standards.size
-  lifts = layout.levels.size - 1
-
   var totals: Parts = Map()
+  add_lifts(edit totals, job, layout, beams.size)
+  add_bays(edit totals, job, layout)
+  add_beams(edit totals, job, layout, beams)
+  add_all(edit totals, job.base_parts, layout.standards.size - beams.size)
+  add_all(edit totals, job.ties.parts, layout.tie_count())
+  totals
+}
+
+// Neighboring bays share their standards, so whatever goes with a pair is counted by pairs.
+fn add_lifts(edit totals: Parts, job: Job, layout: Layout, hung: Int) {
+  proved require hung == hung_count(job, layout.standards)
+  claim if succeeds {
+    every name: Text {
+      amount(totals, name) == amount(old totals, name) + for_lifts(job, layout, name)
+    }
+  }
+
+  claim if lists_no_zero(old totals) { lists_no_zero(totals) }
+  claim if fails TooManyParts(problem) {
+    amount(old totals, problem.name) + for_lifts(job, layout, problem.name) > Int.max_value()
+  }
+
   for at, lift in job.lifts {
     invariant every name: Text {
-      amount(totals, name) == job.lifts[..at].sum(
-        done => for_one_pair(done, name) * pairs_on_lifts(job, layout, done.height)
-      )
+      amount(totals, name)
+        == amount(old totals, name) + job.lifts[..at].sum(
+          done => for_one_pair(done, name) * pairs_on_lifts(job, layout, done.height)
+        )
     }
 
-    hung = if lift.height == layout.levels[1] - layout.levels[0] { beams.size } else { 0 }
-    pair_lifts = pairs * count_gaps(layout.levels, lift.height) - hung
+    missing = if lift.height == layout.levels[1] - layout.levels[0] { hung } else { 0 }
+    pair_lifts = layout.standards.size * count_gaps(layout.levels, lift.height) - missing
+    prove pair_lifts == pairs_on_lifts(job, layout, lift.height)
     prove every name: Text {
-      amount(totals, name) + for_one_pair(lift, name) * pair_lifts <= needed(job, layout, name)
+      amount(totals, name) + for_one_pair(lift, name) * pair_lifts
+        <= amount(old totals, name) + for_lifts(job, layout, name)
     }
 
     add(edit totals, standard_name(lift), 2, pair_lifts)
     add_all(edit totals, lift.pair_parts, pair_lifts)
   }
+}
 
-  spec for_lifts = totals
+fn add_bays(edit totals: Parts, job: Job, layout: Layout) {
+  claim if succeeds {
+    every name: Text {
+      amount(totals, name) == amount(old totals, name) + for_bays(job, layout, name)
+    }
+  }
+
+  claim if lists_no_zero(old totals) { lists_no_zero(totals) }
+  claim if fails TooManyParts(problem) {
+    amount(old totals, problem.name) + for_bays(job, layout, problem.name) > Int.max_value()
+  }
+
+  lifts = layout.levels.size - 1
   for at, bay in job.bays {
     invariant every name: Text {
       amount(totals, name)
-        == amount(for_lifts, name) + job.bays[..at].sum(
+        == amount(old totals, name) + job.bays[..at].sum(
           done => amount(done.parts, name) * (lifts * of_size(layout.standards, done.length))
         )
     }
 
     add_all(edit totals, bay.parts, lifts * count_gaps(layout.standards, bay.length))
   }
+}
 
-  spec for_frame = totals
+fn add_beams(edit totals: Parts, job: Job, layout: Layout, beams: [Beam]) {
+  proved require every length: Int {
+    beams.count(beam => beam.length == length) == beam_count(job, layout.standards, length)
+  }
+
+  claim if succeeds {
+    every name: Text {
+      amount(totals, name) == amount(old totals, name) + for_beams(job, layout, name)
+    }
+  }
+
+  claim if lists_no_zero(old totals) { lists_no_zero(totals) }
+  claim if fails TooManyParts(problem) {
+    amount(old totals, problem.name) + for_beams(job, layout, problem.name) > Int.max_value()
+  }
+
   for at, stock in job.beams {
     invariant every name: Text {
       amount(totals, name)
-        == amount(for_frame, name) + job.beams[..at].sum(
+        == amount(old totals, name) + job.beams[..at].sum(
           done => amount(done.parts, name) * beam_count(job, layout.standards, done.length)
         )
     }
 
     add_all(edit totals, stock.parts, beams.count(beam => beam.length == stock.length))
   }
-
-  add_all(edit totals, job.base_parts, pairs - beams.size)
-  add_all(edit totals, job.ties.parts, layout.tie_count())
-  totals
 }
 
 pub spec fn has_standard_in_bay(job: Job) -> Bool {

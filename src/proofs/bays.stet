@@ -1,21 +1,25 @@
 // Why `best_run` misses no run. At each standard of any layout that could be anchored, it has a
-// partial run whose ties reach at least as far as the layout's do.
+// partial run whose ties reach at least as far as the layout's do, and whose last foot is at least
+// as far along.
 part of bays
 
-spec fn has_support(partials: [Partial], support: Int) -> Bool {
-  any partial in partials { partial.support >= support }
+spec fn has_support(partials: [Partial], support: Int, foot: Int) -> Bool {
+  any partial in partials { partial.support >= support and partial.last_foot >= foot }
 }
 
-// The row has what a run with this support becomes at this standard, unless that's too far away.
+// The row has what a run becomes at this standard, unless that leaves it untied or unsupported.
 spec fn goes_on_from(
   job: Job,
   anchorable: [Span],
   row: [Partial],
   standard: Position,
-  support: Position,
+  before: Partial,
 ) -> Bool {
-  standard - job.ties.reach - support > job.ties.across
-    or has_support(row, furthest_tie(job.ties, anchorable, standard, support))
+  hangs = is_kept_clear(job, standard)
+  foot: Int = if hangs { before.last_foot } else { standard }
+  standard - job.ties.reach - before.support > job.ties.across
+    or (before.hangs() and (hangs or not has_beam_for(job, standard - before.last_foot)))
+    or has_support(row, furthest_tie(job.ties, anchorable, standard, before.support), foot)
 }
 
 // The row goes on from each partial run that ends one such bay before it.
@@ -31,7 +35,7 @@ spec fn adds_bay(
   row = standard - bay + job.overhang.side
   if 0 <= row < starts.size - 1 {
     every at in starts[row]..starts[row + 1] {
-      at < partials.size and goes_on_from(job, anchorable, here, standard, partials[at].support)
+      at < partials.size and goes_on_from(job, anchorable, here, standard, partials[at])
     }
   } else {
     true
@@ -47,7 +51,9 @@ spec fn is_full_row(
   here: [Partial],
 ) -> Bool {
   (every partial in here { partial.standard == standard })
-    and (standard > 0 or goes_on_from(job, anchorable, here, standard, standard))
+    and (standard > 0
+      or is_kept_clear(job, standard)
+      or has_support(here, furthest_tie(job.ties, anchorable, standard, standard), standard))
     and every bay in job.bays {
       adds_bay(job, anchorable, partials, starts, standard, here, bay.length)
     }
@@ -71,16 +77,31 @@ spec fn support_before(layout: Layout, j: Int) -> Int {
   if count == 0 { layout.standards[0] } else { layout.tie_lines[count - 1].x }
 }
 
+// Where the j-th pair stands, or the one before it if it hangs.
+spec fn foot_at(job: Job, layout: Layout, j: Int) -> Int {
+  require 0 <= j < layout.standards.size
+
+  if j > 0 and is_kept_clear(job, layout.standards[j]) {
+    layout.standards[j - 1]
+  } else {
+    layout.standards[j]
+  }
+}
+
 spec fn row_has(
   job: Job,
   partials: [Partial],
   starts: [Size],
   standard: Int,
   support: Int,
+  foot: Int,
 ) -> Bool {
   row = standard + job.overhang.side
   0 <= row < starts.size - 1 and any at in starts[row]..starts[row + 1] {
-    at < partials.size and partials[at].standard == standard and partials[at].support >= support
+    at < partials.size
+      and partials[at].standard == standard
+      and partials[at].support >= support
+      and partials[at].last_foot >= foot
   }
 }
 
@@ -89,7 +110,14 @@ spec fn keeps_pace_with(job: Job, partials: [Partial], starts: [Size], layout: L
 
   every j, standard in layout.standards {
     if standard + job.overhang.side < starts.size - 1 {
-      row_has(job, partials, starts, standard, support_before(layout, j + 1))
+      row_has(
+        job,
+        partials,
+        starts,
+        standard,
+        support_before(layout, j + 1),
+        foot_at(job, layout, j),
+      )
     }
   }
 }
@@ -139,14 +167,16 @@ proof fn reach_standard(
   require keeps_pace_with(job, partials, starts, layout)
   require is_full_row(job, anchorable, partials, starts, layout.standards[j], here)
 
-  claim has_support(here, support_before(layout, j + 1))
+  claim has_support(here, support_before(layout, j + 1), foot_at(job, layout, j))
 
   if j > 0 {
     spec previous = layout.standards[j - 1]
     spec row = previous + job.overhang.side
     prove every at in starts[row]..starts[row + 1] {
-      if partials[at].support >= support_before(layout, j) {
-        has_support(here, support_before(layout, j + 1))
+      if partials[at].support >= support_before(layout, j)
+          and partials[at].standard == previous
+          and partials[at].last_foot >= foot_at(job, layout, j - 1) {
+        has_support(here, support_before(layout, j + 1), foot_at(job, layout, j))
       }
     } by {
       pass_standard(job, anchorable, layout, j, partials[at].support)
@@ -178,7 +208,14 @@ proof fn keep_pace_with(
 
   prove every j in 0..layout.standards.size {
     if layout.standards[j] == standard {
-      row_has(job, partials + here, more_starts, standard, support_before(layout, j + 1))
+      row_has(
+        job,
+        partials + here,
+        more_starts,
+        standard,
+        support_before(layout, j + 1),
+        foot_at(job, layout, j),
+      )
     }
   } by {
     reach_standard(job, anchorable, partials, starts, here, layout, j)
