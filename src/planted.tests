@@ -1,9 +1,9 @@
 // Jobs of a real size, which are too large for the model. Each is built around a layout, with the
 // tightest limits that it meets and with glass right up to its ties, so it has few others, if any.
 import random
-import ./job { Job, Length, Opening, Overhang, TieRules }
+import ./job { Job, Length, Opening, Overhang, StockBeam, TieRules }
 import ./layout { Layout, Position, TieLine }
-import ./samples { blank_wall, opening }
+import ./samples { blank_wall, opening, stretch }
 import ./scaffold
 
 fn drawn_sizes(edit rng: random.Rng, least: Int) -> List<Length> {
@@ -96,4 +96,38 @@ test "a job that's built around a layout gets a plan that ranks at least as well
 
   // The jobs have to be tight enough that the search often finds the very frame that was planted.
   expect same_frame > 200
+}
+
+// Hangs some of the layout's pairs, and returns how many. It keeps most of the ground between the
+// other pairs clear, with all the headroom that there is, and stocks a beam that only just does.
+fn plant_entrances(edit job: Job, layout: Layout, seed: u64) -> Int {
+  var rng = random.new(~seed), foot = 0, spans = List<Int>()
+  while foot < layout.standards.size - 1 {
+    bays = 1 + rng.below(min(2, layout.standards.size - 1 - foot))
+    way = stretch("way", layout.standards[foot], layout.standards[foot + bays], layout.levels[1])
+    if bays == 2 { spans.push(way.width) }
+    if bays == 2 or rng.below(3) > 0 { job.keep_clear.push(way) }
+    foot += bays
+  }
+
+  if spans.max() is some(length) { job.beams = [StockBeam { length, parts: Map() }] }
+  spans.size
+}
+
+test "a job that's built around a layout with beams gets a plan that ranks at least as well" {
+  set_time_limit(120s)
+  var bridged = 0
+  for seed in 0..1000 {
+    (open_job, layout) = planted(u64(seed))
+    var job = copy open_job
+    beams = plant_entrances(edit job, layout, u64(seed))
+    expect (seed, layout.is_valid_for(job)) == (seed, true)
+
+    found = scaffold.plan(job)
+    rank = (found.layout.levels.size, found.beams.size, rank_of(found.layout))
+    expect (seed, rank <= (layout.levels.size, beams, rank_of(layout))) == (seed, true)
+    if not found.beams.is_empty() { bridged += 1 }
+  }
+
+  expect bridged > 500
 }
