@@ -58,6 +58,7 @@
   `standard` or `Standard 2000` gets a line of its own, counted by the bay.
 - A job is refused if it has an unknown field, a stock size listed twice, an opening that passes the
   wall's edge, or a total too large for 64 bits. Openings may overlap.
+- A layout of my own that lacks the headroom isn't valid, but its parts are still counted.
 - One obstacle is reported: the first of bay sizes, lift sizes, spacing across, spacing up,
   openings, and stretches. All but the last are judged as if the job had no stretches. Mending it
   may reveal another.

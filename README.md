@@ -1,8 +1,9 @@
 # Scaffold bay configurator
 
 A library, with a small command, that fits stock scaffold sizes to a straight building front, places
-wall ties clear of its windows and doors, and lists the parts. If no arrangement works, it says
-what's in the way. It checks geometry against your limits, and knows nothing of loads or bracing.
+wall ties clear of its windows and doors, keeps feet out of its entrances, and lists the parts. If no
+arrangement works, it says what's in the way. It checks geometry against your limits, and knows
+nothing of loads or bracing.
 
 ## The command
 ```
@@ -56,10 +57,41 @@ A job is JSON, like [examples/house.json](examples/house.json). Sizes are whole 
 | `ties.clearance` | how far a tie stays from openings, and the wall's ends and top (at least 1) | 100 |
 | `ties.parts` | what one tie needs | one `wall tie` |
 | `overhang.side`, `overhang.top` | how far the scaffold may pass each end, and the top | 1500, 2000 |
+| `keep_clear` | for each stretch of ground: `name`, `left` (which may be negative), `width` and `headroom` | none, and a `headroom` of 0 |
+| `beams` | for each stock size: `length`, and the `parts` of one bridge | none |
 
 **Don't list standards among a bay's parts.** They're counted for you, as `standard 2000` and so on,
 once for each pair, and a bay that lists one of those names is refused. Under any other name they'd
 be counted again. Put anything else that neighboring bays share in `pair_parts` or `base_parts`.
+
+## Entrances
+No foot stands inside a stretch in `keep_clear`, though one may stand exactly on its edge. A door is
+only kept clear if it's listed there. Stretches may overlap or lie beyond the wall's ends, and the
+first lift is at least as high as the `headroom` of every one.
+
+A pair of standards inside a stretch hangs from a beam at the top of the first lift. That's the
+shortest stock beam that spans the pair's two bays, and the pairs on both sides stand on the ground.
+A hung pair has no base parts, and no standards or pair parts on the first lift. It's tied like any
+other. [examples/drive.json](examples/drive.json) has a drive from 3000 to 7000:
+```
+$ tmp/main examples/drive.json
+4 bays, 3 lifts and 5 ties. Sizes are in mm, from the wall's left end and the ground.
+
+Bays          2500 2500 2500 2500
+Standards at  0 2500 5000 7500 10000
+Lifts         2000 2000 2000
+Decks at      2000 4000 6000
+Overhang      0 left, 0 right, 100 on top
+
+Beam  From  Hung pair    To  Over
+5000  2500       5000  7500  drive
+...
+```
+In JSON, the plan's `beams` is `[{"standard": 2, "length": 5000}]`, where `standard` is the hung
+pair's index.
+
+**A beam's load isn't checked,** and nor is the extra load on the pairs that it rests on. A beam is
+chosen by its length alone.
 
 ## Which layout you get
 The scaffold covers the whole wall. Ties stand in plumb lines, each beside one pair of standards,
@@ -76,10 +108,12 @@ Of equally high spots it takes the nearest to its standard, and of two equally n
 one.
 
 Every mix and order of stock sizes is considered, at every position along the wall. The best has the
-fewest lifts, then the fewest bays, then the least length, then the least height.
+fewest lifts, then the fewest beams, then the fewest bays, then the least length, then the least
+height.
 
-A front of 300 m and 50 floors takes about a second if its windows line up exactly. The search never
-gives up, and these can take minutes or more:
+A front of 300 m and 50 floors takes about a second if its windows line up exactly. One of 60 m and
+ten floors, with ten stretches, takes about a tenth of that, or up to a second if it has no layout.
+The search never gives up, and these can take minutes or more:
 - A tall front whose windows are scattered. One of 20 m and 30 floors, with 150 windows, took 47 s.
 - A very large front whose windows are slightly out of line, if the lifts aren't round sizes. With
   windows up to 30 mm out, the front of 300 m took 53 s and 2.4 GB for lifts of 1981, 1524 and 991,
@@ -105,33 +139,40 @@ fn main() {
   for name, count in plan.parts { Console.print("{count} x {name}") }
 }
 ```
-`Job.from_json` reads a job, `Layout.is_valid_for` judges a layout of your own, `parts.parts_for`
-counts its parts, or fails with `NotInStock` if it has a size that the job doesn't, and `report` puts
-a plan or an obstacle in words.
+`Job.from_json` reads a job, and `report` puts a plan or an obstacle in words. For a layout of your
+own, `Layout.is_valid_for` judges it, `beams.beams_for` finds its beams, and `parts.parts_for` counts
+its parts, or fails with `NotInStock` if it has a size that the job doesn't. Those two fail with
+`UnsupportedPair` if a pair can neither stand nor hang.
 
 ## What's proved and what's tested
 The rules for a layout are stated for the proofs in src/rules.stet, and the claims about a plan are
 at the top of `scaffold.plan`.
 
 **Proved**
-- You're told that no layout works only when none keeps the rules. If openings are blamed, they're
-  among yours, and they'd leave no layout even without the others.
-- A plan's count of each part is the sum of what its bays, its pairs of standards and its ties need,
-  with one more pair of standards than there are bays. No part is listed with 0, and a total is
-  refused only if it doesn't fit in 64 bits.
+- You're told that no layout works only when none keeps the rules, even with beams. If stretches or
+  openings are blamed, they're among yours, and they'd leave no layout even without the others.
+- A plan's count of each part is the sum of what its bays, its pairs of standards, its beams and its
+  ties need, with one more pair of standards than there are bays, and nothing for a hung pair's base
+  or first lift. No part is listed with 0, and a total is refused only if it doesn't fit in 64 bits.
+- A plan lists one beam for each pair that's inside a stretch, from left to right, and no others.
+  Each is the shortest in stock that spans its two bays.
 - A bay's parts never add to the count of `standard 2000` and the like, and a job is refused for
   that only if a bay lists one.
 - `parts_for` never counts a layout with a bay or a lift that isn't in stock, and fails with
-  `NotInStock` for no other.
+  `NotInStock` for no other. Of the rest, it fails with `UnsupportedPair` for exactly those with a
+  pair that can neither stand nor hang.
 - `plan` refuses a job for its openings exactly when one passes the wall's edge.
-- `Layout.is_valid_for` accepts exactly the layouts that keep the rules on stock, cover, overhang
-  and ties. In those, every point of the wall is behind a bay and a lift, and nothing passes the
-  overhang. Every tie has a standard in reach and a deck at its height, and is at least its
-  clearance away from each opening and from the wall's ends and top. There's at least one tie, and
-  every patch of the scaffold that's `across` wide and `up` high has one.
+- `Layout.is_valid_for` accepts exactly the layouts that keep the rules on stock, cover, overhang,
+  stretches and ties. In those, every point of the wall is behind a bay and a lift, and nothing
+  passes the overhang. Every pair inside a stretch is between two that are outside all of them, with
+  a stock beam that spans those two, and no deck is below any stretch's headroom. Every tie has a
+  standard in reach and a deck at its height, and is at least its clearance away from each opening
+  and from the wall's ends and top. There's at least one tie, and every patch of the scaffold that's
+  `across` wide and `up` high has one.
 
 **Checked on every call**
-- A plan passes `is_valid_for`.
+- A plan passes `is_valid_for`. So no foot is in a stretch, the first lift gives the headroom, and
+  every hung pair has a stock beam between two standing pairs.
 - No line of ties could be tied higher by moving it alone.
 - No line could come nearer its standards by moving it alone, unless its top tie were lower.
 - The first and the last pair of standards that can be tied both are. If there's only one spot for
@@ -143,10 +184,10 @@ answer, so it isn't proved that the search ends, or that it never panics.
 
 **Only tested**
 - That a job with a layout gets a plan, and that it's the best. Thousands of tiny jobs are compared
-  with a model that tries every layout, and has its own test of what's valid. Another thousand, of a
+  with a model that tries every layout, and has its own test of what's valid. Two thousand more, of a
   real size, are each built around a layout that the plan has to match or beat.
 - Which obstacle is reported, the overhang or spacing that it says is needed, and that none of the
-  blamed openings could be left out. The model confirms these on tiny jobs.
+  blamed stretches or openings could be left out. The model confirms these on tiny jobs.
 - That an explanation gives every limit that it rests on. On tiny jobs, easing the others never
   makes a layout possible.
 - That a line between the outer two holds the nearest pair, that a line takes the right-hand of two
