@@ -148,6 +148,7 @@ inline fn find_partials(
     row = standard - bay.length + job.overhang.side
     if row < 0 { continue }
     for at in starts[row]..starts[row + 1] {
+      // No run so far is lost, though a better one may have taken its place.
       invariant every i in starts[row]..at {
         i < partials.size and goes_on_from(job, anchorable, here, standard, partials[i])
       }

@@ -284,8 +284,6 @@ pub proof fn no_deck_is_too_low(layout: Layout, job: Job, stretch: Stretch) {
   require layout.is_valid_for(job), job.keep_clear.has(stretch)
 
   claim every y in layout.levels { y == 0 or y >= stretch.headroom }
-
-  rises(layout.levels)
 }
 
 // No tie hangs in the air: each has a standard within reach, and a deck at its height.
