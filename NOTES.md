@@ -1,10 +1,10 @@
 # Notes
 
 ## Open questions about the spec
-1. Should the lifts be reordered just to split the overhang more evenly? The ticket on entrances says
-   "as evenly as all that allows", but also that a job with no stretches gets today's answer, and
-   today the lifts are chosen first. For now they're chosen first for every job, so that a stretch
-   that's nowhere near the scaffold doesn't move it.
+1. Should the lifts be reordered just to split the overhang more evenly? The ticket on entrances
+   says "as evenly as all that allows", but also that a job with no stretches gets today's answer,
+   and today the lifts are chosen first. For now they're chosen first for every job, so that a
+   stretch that's nowhere near the scaffold doesn't move it.
 
 ## Rules that must always hold
 1. Every bay and every lift is a size that I stock.

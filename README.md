@@ -1,8 +1,8 @@
 # Scaffold bay configurator
 
 A library, with a small command, that fits stock scaffold sizes to a straight building front, places
-wall ties clear of its windows and doors, keeps feet out of its entrances, and lists the parts. If no
-arrangement works, it says what's in the way. It checks geometry against your limits, and knows
+wall ties clear of its windows and doors, keeps feet out of its entrances, and lists the parts. If
+no arrangement works, it says what's in the way. It checks geometry against your limits, and knows
 nothing of loads or bracing.
 
 ## The command
@@ -140,9 +140,9 @@ fn main() {
 }
 ```
 `Job.from_json` reads a job, and `report` puts a plan or an obstacle in words. For a layout of your
-own, `Layout.is_valid_for` judges it, `beams.beams_for` finds its beams, and `parts.parts_for` counts
-its parts, or fails with `NotInStock` if it has a size that the job doesn't. Those two fail with
-`UnsupportedPair` if a pair can neither stand nor hang.
+own, `Layout.is_valid_for` judges it, `beams.beams_for` finds its beams, and `parts.parts_for`
+counts its parts, or fails with `NotInStock` if it has a size that the job doesn't. Those two fail
+with `UnsupportedPair` if a pair can neither stand nor hang.
 
 ## What's proved and what's tested
 The rules for a layout are stated for the proofs in src/rules.stet, and the claims about a plan are
@@ -184,8 +184,8 @@ answer, so it isn't proved that the search ends, or that it never panics.
 
 **Only tested**
 - That a job with a layout gets a plan, and that it's the best. Thousands of tiny jobs are compared
-  with a model that tries every layout, and has its own test of what's valid. Two thousand more, of a
-  real size, are each built around a layout that the plan has to match or beat.
+  with a model that tries every layout, and has its own test of what's valid. Two thousand more, of
+  a real size, are each built around a layout that the plan has to match or beat.
 - Which obstacle is reported, the overhang or spacing that it says is needed, and that none of the
   blamed stretches or openings could be left out. The model confirms these on tiny jobs.
 - That an explanation gives every limit that it rests on. On tiny jobs, easing the others never

@@ -64,8 +64,8 @@ echo '{"wall": {"length": 10000000, "height": 5900}, "openings": [], "lifts": [{
   "bays": [{"length": 500, "parts": {}}],
   "ties": {"across": 4000, "up": 4000, "reach": 10000000}}' | expect_answer 0 ' 9996000  9995900  4000'
 
-# Adds stretches to the job on standard input, one every 6 m of its $1 mm, and a beam of $2 mm. Every
-# third is a drive that's wider than any bay.
+# Adds stretches to the job on standard input, one every 6 m of its $1 mm, and a beam of $2 mm.
+# Every third is a drive that's wider than any bay.
 with_entrances() {
   sed '$ s/}$/,/'
   awk -v length_="$1" -v beam="$2" 'BEGIN {
