@@ -1,10 +1,9 @@
 # Notes
 
 ## Open questions about the spec
-1. Should the lifts be reordered just to split the overhang more evenly? The ticket on entrances
-   says "as evenly as all that allows", but also that a job with no stretches gets today's answer,
-   and today the lifts are chosen first. For now they're chosen first for every job, so that a
-   stretch that's nowhere near the scaffold doesn't move it.
+1. Should an end pair lose its only spot to a pair that carries a beam, if that pair could be tied
+   somewhere else, though lower or further off? The ticket says that it wins where they compete. For
+   now an end pair is only left loose if they can't both be tied.
 
 ## Rules that must always hold
 1. Every bay and every lift is a size that I stock.
@@ -22,7 +21,8 @@
     higher lift than it does.
 11. The first and the last pair of standards that can be tied are both tied. A pair can be tied if,
     with the chosen bays and lifts, some spot within its reach could carry a line. If the whole
-    scaffold has just one such spot, the first pair that reaches it has it.
+    scaffold has just one such spot, the first pair that reaches it has it. If there are too few
+    spots to go round, the pairs that carry a beam come first, then the first pair, then the last.
 12. No line of ties could be brought nearer its standards by itself, without breaking a rule or
     lowering its top tie.
 13. No foot stands inside a stretch that I keep clear. A pair strictly inside one hangs, a pair
@@ -30,24 +30,28 @@
 14. Every hung pair is carried by a stock beam between the two pairs next to it, which both stand.
     The beam is the shortest that's at least as long as those two bays together.
 15. The first lift is at least as high as every stretch's headroom, wherever that stretch lies.
+16. Both pairs that a beam rests on are tied. No pair has more than one line.
 
 ## Other rules
 - Lines needn't use the same lifts, so a pattern may be staggered.
 - Where the pair before the last can reach as far along the wall, the last line may stand away from
   its standards, within reach, if that spares a line.
 - Between the outermost ties, standards and lifts that the spacing doesn't need are left untied,
-  but a line that becomes spare once its neighbors have moved stays. The number of ties isn't part
-  of the ranking, and isn't always the least possible.
+  apart from pairs that carry a beam. A line that becomes spare once its neighbors have moved stays.
+  The number of ties isn't part of the ranking, and isn't always the least possible.
 - The bays, the lifts and the number of lines are chosen first. Then lines move to go higher, and
   only then to come nearer their standards.
-- A line only moves for its own sake, and not just to make room for another. Lines that could only
-  go higher or come nearer by moving at the same time stay where they are.
+- A pair that carries a beam takes the spot of a neighboring line whose pair doesn't, if that line
+  can step aside, and the spot ties it higher. It also does so to come nearer, if neither line's top
+  tie is then lower.
+- Otherwise a line only moves for its own sake, and not just to make room for another. Lines that
+  could only go higher or come nearer by moving at the same time stay where they are.
 - A line keeps its pair of standards if another is just as near.
 - Where two lines can each be tied higher, but not both, either may be. A line passes up its nearest
   spot if that would be too far from where a neighbor could otherwise be tied higher too.
 - Spacing is measured where ties meet the wall, and not between the standards that they hold.
 - The overhang is split between the two ends as evenly as the ranking, the stretches, the chosen
-  lifts and their ties allow.
+  lifts and their ties allow. The lifts are chosen first, and aren't reordered to even it.
 - Where two stretches only touch, a pair may stand on the edge that they share.
 - Among layouts that rank equally, the order in which the stock is listed may decide.
 - The search never gives up, however long it takes.
