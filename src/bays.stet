@@ -1,5 +1,6 @@
 // The search along the wall: which bays to use, and which standards to tie. It's told where a line
-// of ties can go, as `anchorable`, a list of spans from left to right that don't overlap.
+// of ties can go, as `anchorable`, a list of spans from left to right that don't overlap. A bearer
+// is a pair of standards that a beam rests on.
 part proofs/bays
 
 import ./ground { mark_stretches }
@@ -33,10 +34,19 @@ pub spec fn is_anchorable(job: Job, anchorable: [Span], layout: Layout) -> Bool 
 }
 
 // A row of bays, given by where its standards are.
-pub data Run { standards: List<Position>, beam_count: Int = 0 } where standards.size >= 2
+pub data Run {
+  standards: List<Position>,
+  hung: Set<Int> = Set(),  // indexes into `standards`
+} where standards.size >= 2
 
 pub fn Run.bay_count(self) -> Int { @standards.size - 1 }
 pub fn Run.length(self) -> Int { @standards[@bay_count()] - @standards[0] }
+pub fn Run.is_bearer(self, pair: Size) -> Bool { @hung.has(pair - 1) or @hung.has(pair + 1) }
+
+fn Run.bearers(self) -> List<Size> {
+  pairs: List<Size> = List.filled_by(@standards.size, pair => pair)
+  pairs.filter(pair => @is_bearer(pair))
+}
 
 // A Position in half the room.
 type Spot = i32 where -max_millimeters <= it <= 2 * max_millimeters
@@ -53,7 +63,10 @@ type Partial {
   // The furthest tie that these standards can have, or `left_end` if they can't have one. A tie's
   // clearance keeps it above 0, and a left end never is.
   support: Spot,
-  previous: Size,  // the partial run that this adds a bay to, if it has any bays
+  // Where this pair's reach starts, past the leftmost spots that the bearers before it can have.
+  free_from: Spot,
+  previous: u32,    // the partial run that this adds a bay to, if it has any bays
+  ends_beam: Bool,  // whether this pair needs a spot, for a beam on its left
 }
 
 // Whether this does as well as `other`, at the same standard, however the run goes on.
@@ -62,6 +75,14 @@ fn Partial.is_as_good_as(self, other: Partial) -> Bool {
     and @last_foot >= other.last_foot
     and (@beam_count, @bay_count, -@left_end)
       <= (other.beam_count, other.bay_count, -other.left_end)
+    and @free_from <= other.free_from
+    and (other.ends_beam or not @ends_beam)
+}
+
+// Where the wall is free for the pairs after this one, or none if it's a bearer with no spot.
+fn Partial.free_after(self, rules: TieRules, anchorable: [Span], starts_beam: Bool) -> Int? {
+  if not starts_beam and not @ends_beam { return Int(@free_from) }
+  (try leftmost_tie(rules, anchorable, @standard, @free_from)) + 1
 }
 
 fn Partial.hangs(self) -> Bool { @last_foot < @standard }
@@ -72,8 +93,12 @@ fn Partial.rank(self, job: Job) -> (Int, Int, Int, Int) {
 }
 
 // Of all the runs that cover the wall, keep its stretches clear and can be tied, returns the one
-// with the fewest beams, then the fewest bays, then the least overhang, then the most even.
-pub fn best_run(job: Job, anchorable: [Span]) -> Run? {
+// with the fewest beams, then the fewest bays, then the least overhang, then the most even. Without
+// `ties_bearers`, only the spacing has to be met.
+//
+// If some lines meet the spacing, and the bearers can each have a spot, then one set of lines does
+// both: a bearer can take over any line that's in its way. So the two are followed separately.
+pub fn best_run(job: Job, anchorable: [Span], ties_bearers: Bool = true) -> Run? {
   claim if are_in_order(anchorable) {
     every layout: Layout {
       if is_anchorable(job, anchorable, layout) { result is not none }
@@ -95,7 +120,7 @@ pub fn best_run(job: Job, anchorable: [Span]) -> Run? {
     invariant keeps_pace(job, anchorable, partials, starts)
 
     hangs = kept_clear[standard + side]
-    find_partials(job, anchorable, partials, starts, i32(standard), hangs, edit here)
+    find_partials(job, anchorable, ties_bearers, partials, starts, i32(standard), hangs, edit here)
     spec old_partials = partials
     spec old_starts = starts
     partials.extend(here)
@@ -109,9 +134,11 @@ pub fn best_run(job: Job, anchorable: [Span]) -> Run? {
     }
   }
 
-  complete = partials[starts[job.wall.length + side]..].filter(
-    partial => not partial.hangs() and can_end_at(job.ties, partial.standard, partial.support)
-  )
+  complete = partials[starts[job.wall.length + side]..].filter(partial => {
+    not partial.hangs()
+      and can_end_at(job.ties, partial.standard, partial.support)
+      and partial.free_after(job.ties, anchorable, starts_beam: false) is not none
+  })
 
   trace_back(partials, try complete.min_by(partial => partial.rank(job)))
 }
@@ -120,6 +147,7 @@ pub fn best_run(job: Job, anchorable: [Span]) -> Run? {
 inline fn find_partials(
   job: Job,
   anchorable: [Span],
+  ties_bearers: Bool,
   partials: [Partial],
   starts: [Size],
   standard: Spot,
@@ -140,7 +168,9 @@ inline fn find_partials(
       bay_count: 0,
       last_foot: standard,
       support,
+      free_from: 0,
       previous: 0,
+      ends_beam: false,
     })
   }
 
@@ -159,6 +189,7 @@ inline fn find_partials(
         continue
       }
 
+      free_from = before.free_after(job.ties, anchorable, ties_bearers and hangs) else continue
       keep_if_useful(edit here, Partial {
         standard,
         left_end: before.left_end,
@@ -166,7 +197,9 @@ inline fn find_partials(
         bay_count: before.bay_count + 1,
         last_foot: if hangs { before.last_foot } else { standard },
         support: i32(furthest_tie(job.ties, anchorable, standard, before.support)),
-        previous: at,
+        free_from: i32(max(free_from, standard - job.ties.reach)),
+        previous: u32(at),
+        ends_beam: ties_bearers and before.hangs(),
       })
     }
   }
@@ -190,13 +223,14 @@ fn keep_if_useful(edit kept: List<Partial>, partial: Partial) {
 }
 
 fn trace_back(partials: [Partial], last: Partial) -> Run {
-  var standards: List<Position> = [last.standard], at = last.previous
-  for _ in 0..last.bay_count {
+  var standards: List<Position> = [last.standard], hung = Set<Int>(), at = last.previous
+  for pair in reverse 0..Int(last.bay_count) {
     standards.push(partials[at].standard)
+    if partials[at].hangs() { hung.add(pair) }
     at = partials[at].previous
   }
 
-  Run { standards: standards.reversed(), beam_count: last.beam_count }
+  Run { standards: standards.reversed(), hung }
 }
 
 fn can_end_at(rules: TieRules, right_end: Position, support: Position) -> Bool {
@@ -221,6 +255,12 @@ fn furthest_tie(
   limit = min(standard + rules.reach, support + rules.across)
   x = last_up_to(anchorable, limit) else return support
   if x >= standard - rules.reach and x > support { x } else { support }
+}
+
+// The first spot from `from` onward that's within this standard's reach.
+fn leftmost_tie(rules: TieRules, anchorable: [Span], standard: Position, from: Int) -> Position? {
+  x = try first_from(anchorable, max(from, standard - rules.reach))
+  if x <= standard + rules.reach { x } else { none }
 }
 
 fn last_up_to(spans: [Span], limit: Int) -> Position? {
@@ -254,8 +294,27 @@ fn Run.furthest_anchors(self, rules: TieRules, anchorable: [Span]) -> List<Ancho
   if can_end_at(rules, @standards[@bay_count()], support) { anchors } else { none }
 }
 
-pub fn Run.can_be_tied(self, rules: TieRules, anchorable: [Span]) -> Bool {
+// The leftmost spot that each of these pairs can have if they're all tied, or none if they can't
+// be.
+fn Run.leftmost_spots(
+  self,
+  rules: TieRules,
+  anchorable: [Span],
+  pairs: [Size],
+) -> Map<Size, Position>? {
+  var spots = Map<Size, Position>(), free_from = 0
+  for pair in pairs {
+    x = try leftmost_tie(rules, anchorable, @standards[pair], free_from)
+    spots[pair] = x
+    free_from = x + 1
+  }
+
+  spots
+}
+
+pub fn Run.can_be_tied(self, rules: TieRules, anchorable: [Span], ties_bearers: Bool) -> Bool {
   @furthest_anchors(rules, anchorable) is not none
+    and (not ties_bearers or @leftmost_spots(rules, anchorable, @bearers()) is not none)
 }
 
 // Ties the first and the last pair that can be tied, and skips those between them that the spacing

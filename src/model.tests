@@ -9,12 +9,13 @@ pub type Rank = (Int, Int, Int, Int, Int)
 
 pub fn best_rank(job: Job) -> Rank? {
   all_runs = runs(job, job.overhang.side).filter(run => is_held_up(job, run))
+  all_bearers = all_runs.map(run => bearers(job, run))
   var ranks = List<Rank>()
   for levels in stacks(job, job.overhang.top) {
     if not gives_headroom(job, levels) { continue }
     lines = possible_lines(job, levels)
-    for run in all_runs {
-      if can_tie_run(job, run, lines) {
+    for i, run in all_runs {
+      if can_tie_run(job, run, lines, all_bearers[i]) {
         ranks.push(
           (
             levels.size - 1,
@@ -69,6 +70,14 @@ pub fn feet(job: Job, standards: [Int]) -> List<Int> {
 
 pub fn beam_count(job: Job, standards: [Int]) -> Int { standards.size - feet(job, standards).size }
 
+// The indexes of the pairs that are next to one that hangs.
+pub fn bearers(job: Job, standards: [Int]) -> List<Int> {
+  standing = feet(job, standards)
+  standing.filter(
+    i => [i - 1, i + 1].any(next => 0 <= next < standards.size and not standing.has(next))
+  )
+}
+
 // Both ends stand, and from each foot to the next there's either one bay, or two under a beam.
 pub fn is_held_up(job: Job, standards: [Int]) -> Bool {
   standing = feet(job, standards)
@@ -104,15 +113,20 @@ pub fn possible_lines(job: Job, levels: [Int]) -> List<Bool> {
   List.filled_by(job.wall.length + 1, x => can_tie_line(job, levels, x))
 }
 
-pub fn can_tie_run(job: Job, standards: [Int], lines: [Bool]) -> Bool {
+// Whether some lines meet the spacing, and hold each of the `required` pairs.
+pub fn can_tie_run(job: Job, standards: [Int], lines: [Bool], required: [Int]) -> Bool {
   across = job.ties.across
-  var reached = List<Int>()
-  for standard in standards {
+  var reached = List<Int>(), may_be_first = true
+  for pair, standard in standards {
     earlier = copy reached
+    if required.has(pair) { reached.clear() }
     for x in standard - job.ties.reach..=standard + job.ties.reach {
-      follows = x - standards[0] <= across or earlier.any(tie => 0 < x - tie <= across)
+      follows =
+        (may_be_first and x - standards[0] <= across) or earlier.any(tie => 0 < x - tie <= across)
       if lines.get(x) == true and follows { reached.push_unique(x) }
     }
+
+    if required.has(pair) { may_be_first = false }
   }
 
   reached.any(tie => standards[standards.size - 1] - tie <= across)
@@ -291,6 +305,36 @@ pub fn close_set_job(seed: u64) -> Job {
   job.bays[0].length = 1 + Int(seed % 5)
   job.ties.reach += Int(seed % 7)
   job
+}
+
+// A job with drains to bridge, a few thin piers and often a long reach, so that pairs compete for
+// spots. Some piers stop short of the top lift.
+pub fn glazed_job(seed: u64) -> Job {
+  var rng = random.new(seed)
+  wall = Wall { length: 8 + rng.below(12), height: 5 }
+
+  var openings = List<Opening>(), left = 0
+  while left < wall.length {
+    width = min(1 + rng.below(4), wall.length - left)
+    bottom = if rng.below(4) == 0 { 3 } else { 0 }
+    openings.push(Opening { name: "{left}", left, bottom, width, height: 5 - bottom })
+    left += width + [1, 2, 2, 2, 3][rng.below(5)]
+  }
+
+  Job {
+    wall,
+    openings,
+    bays: some_sizes(edit rng).first_items(2).map(length => StockBay { length, parts: Map() }),
+    lifts: [StockLift { height: 2 }],
+    ties: TieRules { across: 4 + rng.below(12), up: 4, reach: rng.below(10), clearance: 1 },
+    overhang: Overhang { side: rng.below(4), top: 1 },
+    keep_clear: List.filled_by(1 + rng.below(3), number => Stretch {
+      name: "drain {number}",
+      left: rng.below(wall.length - 3),
+      width: 3 + rng.below(3),
+    }),
+    beams: [StockBeam { length: 14, parts: Map() }],
+  }
 }
 
 fn some_sizes(edit rng: random.Rng) -> List<Int> {

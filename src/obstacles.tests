@@ -152,6 +152,14 @@ test "headroom is blamed with the window that it puts a deck at, or alone if no 
   expect_blamed(job, job.keep_clear)
 }
 
+test "a drive is blamed with the opening that leaves its beam on a pair that can't be tied" {
+  var job = street_front(10000, [stretch("drive", 3000, 7000)], [5000])
+  job.ties.across = 5000
+  stairs = opening("stairs", each(2000, 7000), 0, 1000, 5900)
+  job.openings = [opening("vent", 500, 500, 300, 300), stairs]
+  expect_blamed(job, job.keep_clear, [stairs])
+}
+
 test "only the stretches that are to blame are named" {
   var job = street_front(4500, [stretch("gate", 3200, 4000)])
   job.bays.push(StockBay { length: 2000, parts: Map() })

@@ -98,12 +98,14 @@ test "a job that's built around a layout gets a plan that ranks at least as well
   expect same_frame > 200
 }
 
-// Hangs some of the layout's pairs, and returns how many. It keeps most of the ground between the
-// other pairs clear, with all the headroom that there is, and stocks a beam that only just does.
+// Hangs some of the pairs that are between two tied ones, and returns how many. It keeps most of
+// the ground between the other pairs clear, with all the headroom that there is, and stocks a beam
+// that only just does.
 fn plant_entrances(edit job: Job, layout: Layout, seed: u64) -> Int {
   var rng = random.new(~seed), foot = 0, spans = List<Int>()
+  tied = layout.tie_lines.map(line => Int(line.standard))
   while foot < layout.standards.size - 1 {
-    bays = 1 + rng.below(min(2, layout.standards.size - 1 - foot))
+    bays = if tied.has(foot) and tied.has(foot + 2) and rng.below(8) > 0 { 2 } else { 1 }
     way = stretch("way", layout.standards[foot], layout.standards[foot + bays], layout.levels[1])
     if bays == 2 { spans.push(way.width) }
     if bays == 2 or rng.below(3) > 0 { job.keep_clear.push(way) }
@@ -117,7 +119,7 @@ fn plant_entrances(edit job: Job, layout: Layout, seed: u64) -> Int {
 test "a job that's built around a layout with beams gets a plan that ranks at least as well" {
   set_time_limit(120s)
   var bridged = 0
-  for seed in 0..1000 {
+  for seed in 0..1200 {
     (open_job, layout) = planted(u64(seed))
     var job = copy open_job
     beams = plant_entrances(edit job, layout, u64(seed))

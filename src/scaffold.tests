@@ -290,9 +290,13 @@ test "two beams may rest on one pair" {
   ])
 }
 
-test "a beam may reach past the wall's end, to a pair on the far side of a lane" {
+test "a beam may reach past the wall's end, to a pair across a lane, if that pair can be tied" {
   var job = street_front(5000, [stretch("lane", -2500, 2500)], [5000])
   job.overhang.side = 2500
+  job.ties.reach = each(300, 2599)
+  expect plan(job) fails Obstacle(:cannot_keep_clear(_))
+
+  job.ties.reach = 2600
   Plan { layout, beams, .. } = plan(job)
   expect layout.standards == [-2500, 0, 2500, 5000]
   expect beams == [Beam { standard: 1, length: 5000 }]
@@ -346,4 +350,14 @@ test "with beams too, the parts are those used in putting the scaffold up pair b
   }
 
   expect bridges > 100
+}
+
+test "the bays slide along so that a beam rests on pairs that can be tied" {
+  var job = street_front(9600, [stretch("drive", 3000, 7000)], [5000])
+  job.ties.across = 5000
+  job.overhang.side = 400
+  expect plan(job).layout.standards == [-200, 2300, 4800, 7300, 9800]
+
+  job.openings = [opening("stairs", 1500, 0, 1100, 5900)]
+  expect plan(job).layout.standards == [-100, 2400, 4900, 7400, 9900]
 }

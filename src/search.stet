@@ -38,7 +38,7 @@ type Stack {
 
 // Among equals the taller stack goes first, so that the search finishes one before it starts more.
 fn Stack.rank(self) -> (Int, Int, Int, Int, Int, Int) {
-  (@lift_count, @run.beam_count, @run.bay_count(), @run.length(), @top, -@height)
+  (@lift_count, @run.hung.size, @run.bay_count(), @run.length(), @top, -@height)
 }
 
 fn is_ranked_before(a: Stack, b: Stack) -> Bool { a.rank() < b.rank() }
@@ -65,6 +65,10 @@ pub fn best_layout(job: Job) -> Layout? {
   var queue = Heap.of([ground], is_ranked_before)
   var extended = Map<Int, List<Stack>>(), best_runs = Map<List<Span>, Frozen<Run>?>()
 
+  // The pairs that beams rest on are ignored until the best layout turns out to have a beam. Ruling
+  // out runs any sooner would slow a plan with none, and change which of its equals is found first.
+  var ties_bearers = false
+
   loop {
     invariant every stack in queue.items() { stack.latest_ties.size == strips.size }
     invariant every spans, run in best_runs { run is not none or rules_out(job, spans) }
@@ -83,10 +87,18 @@ pub fn best_layout(job: Job) -> Layout? {
 
     spec rest = queue.items()
     anchorable = anchorable_spans(strips, stack.latest_ties)
-    if not stack.run.can_be_tied(job.ties, anchorable) {
+    is_bridged = stack.height >= job.wall.height and not stack.run.hung.is_empty()
+    if is_bridged
+        and not ties_bearers
+        and stack.run.can_be_tied(job.ties, anchorable, ties_bearers: false) {
+      ties_bearers = true
+      best_runs.clear()
+    }
+
+    if not stack.run.can_be_tied(job.ties, anchorable, ties_bearers) {
       run = best_runs.get_or_insert_by(
         anchorable,
-        () => Frozen.of(try best_run(job, anchorable)),
+        () => Frozen.of(try best_run(job, anchorable, ties_bearers)),
       ) else {
         proof drop_unanchored(job, strips, waiting, rest, stack, extended, anchorable)
         continue
@@ -122,7 +134,7 @@ fn bare_ground(job: Job, strips: [Strip], outlook: Outlook) -> Stack? {
     lifts_so_far: 0,
     grew_from: none,
     latest_ties: untied,
-    run: Frozen.of(try best_run(job, anchorable)),
+    run: Frozen.of(try best_run(job, anchorable, ties_bearers: false)),
     lift_count: outlook.lifts_left,
     top: outlook.top,
   }

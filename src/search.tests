@@ -117,12 +117,39 @@ test "with stretches and beams too, the search finds a layout of the model's bes
   expect bridged > 200 and moved > 200 and restacked > 10 and blocked > 500
 }
 
-// Where the lines would stand if no lift were better to tie than another.
-fn first_anchors(job: Job, layout: Layout) -> List<Anchor> {
-  levels = layout.levels.map(y => Int(y))
-  anchorable = List
+test "where pairs compete for a few spots, the search finds a layout of the model's best rank" {
+  set_time_limit(120s)
+  var bridged = 0, outranked = 0, blocked = 0
+  for seed in 0..7000 {
+    job = model.glazed_job(u64(seed))
+    layout = best_layout(job)
+    expect (seed, layout.map(found => rank_of(job, found))) == (seed, model.best_rank(job))
+
+    loose = best_run(job, model_spans(job, [0, 2, 4, 6]), ties_bearers: false) else continue
+    found = layout else {
+      blocked += 1
+      continue
+    }
+
+    expect found.is_valid_for(job) and model.is_valid(job, found)
+    if rank_of(job, found).1 > 0 { bridged += 1 }
+    if found.standards != loose.standards { outranked += 1 }
+  }
+
+  // Tying the bearers has to change the answer often enough.
+  expect bridged > 1000 and outranked > 100 and blocked > 100
+}
+
+// Where the model says that lines can go.
+fn model_spans(job: Job, levels: [Int]) -> List<Span> {
+  List
     .filled_by(job.wall.length + 1, x => Span { first: x, last: x })
     .filter(span => model.can_tie_line(job, levels, span.first))
+}
+
+// Where the lines would stand if no lift were better to tie than another.
+fn first_anchors(job: Job, layout: Layout) -> List<Anchor> {
+  anchorable = model_spans(job, layout.levels.map(y => Int(y)))
   Run { standards: layout.standards }.anchors(job.ties, anchorable) else panic("it's been tied")
 }
 
@@ -304,8 +331,9 @@ test "no run that ranks as well splits the overhang more evenly" {
         and model.beam_count(job, run) == model.beam_count(job, chosen)
     })
 
-    least =
-      equals.filter(run => model.can_tie_run(job, run, lines)).map(run => unevenness(job, run))
+    least = equals
+      .filter(run => model.can_tie_run(job, run, lines, model.bearers(job, run)))
+      .map(run => unevenness(job, run))
     expect (job, least.min()) == (job, some(unevenness(job, chosen)))
     if unevenness(job, chosen) > 1 { forced_aside += 1 }
   })
