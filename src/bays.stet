@@ -282,12 +282,13 @@ fn first_from(spans: [Span], limit: Int) -> Position? {
 // Where a line of ties meets the wall, and the index of the standard that it holds.
 pub data Anchor { standard: Size, x: Position }
 
-// The furthest tie of each standard that can have one, or none if they can't meet the spacing.
+// The furthest tie of each standard that can add one, or none if they can't meet the spacing. A
+// bearer that can't add one is listed too, with the furthest so far.
 fn Run.furthest_anchors(self, rules: TieRules, anchorable: [Span]) -> List<Anchor>? {
   var anchors = List<Anchor>(), support = @standards[0]
   for index, standard in @standards {
     x = furthest_tie(rules, anchorable, standard, support)
-    if x > support { anchors.push(Anchor { standard: index, x }) }
+    if x > support or @is_bearer(index) { anchors.push(Anchor { standard: index, x }) }
     support = x
   }
 
@@ -304,6 +305,7 @@ fn Run.leftmost_spots(
 ) -> Map<Size, Position>? {
   var spots = Map<Size, Position>(), free_from = 0
   for pair in pairs {
+    if spots.has(pair) { continue }
     x = try leftmost_tie(rules, anchorable, @standards[pair], free_from)
     spots[pair] = x
     free_from = x + 1
@@ -317,17 +319,30 @@ pub fn Run.can_be_tied(self, rules: TieRules, anchorable: [Span], ties_bearers: 
     and (not ties_bearers or @leftmost_spots(rules, anchorable, @bearers()) is not none)
 }
 
-// Ties the first and the last pair that can be tied, and skips those between them that the spacing
-// doesn't need. If there's only one spot, the first pair has it.
+// Ties the bearers, and the first and the last pair that can be tied, and skips the others that the
+// spacing doesn't need. If spots are short, the bearers have them, and then the first pair.
 pub fn Run.anchors(self, rules: TieRules, anchorable: [Span]) -> List<Anchor>? {
   var furthest = try @furthest_anchors(rules, anchorable)
-  anchors = @needed_anchors(rules, anchorable, furthest)
+  bearers = @bearers()
+  required = @leftmost_spots(rules, anchorable, [furthest[0].standard] + bearers) else {
+    furthest.retain(anchor => anchor.standard >= bearers[0])
+    try @leftmost_spots(rules, anchorable, bearers)
+  }
+
+  anchors = @needed_anchors(rules, anchorable, furthest, required)
   end = furthest[furthest.size - 1]
   last_pair = @standards.partition_point(standard => standard - rules.reach <= end.x) - 1
   if last_pair == end.standard { return anchors }
 
   // An earlier pair has taken the furthest spot of all, so its line is handed to the last pair. If
-  // that was the first pair's line, it needs another.
+  // that was a bearer's line or the first pair's, it needs another.
+  if @is_bearer(end.standard) {
+    with_last =
+      @leftmost_spots(rules, anchorable, required.keys() + [last_pair]) else return anchors
+    furthest.push(Anchor { ..end, standard: last_pair })
+    return @needed_anchors(rules, anchorable, furthest, with_last)
+  }
+
   if furthest.size == 1 {
     x = last_up_to(anchorable, end.x - 1) else return anchors
     if x < @standards[end.standard] - rules.reach { return anchors }
@@ -335,35 +350,37 @@ pub fn Run.anchors(self, rules: TieRules, anchorable: [Span]) -> List<Anchor>? {
   }
 
   furthest[furthest.size - 1].standard = last_pair
-  handed_on = @needed_anchors(rules, anchorable, furthest)
+  handed_on = @needed_anchors(rules, anchorable, furthest, required)
   if anchors.size == 1 or handed_on.size == anchors.size { return handed_on }
 
   // That took another line, which may be spared if the last moves only as far as its reach needs.
   low = max(anchors[anchors.size - 1].x, @standards[last_pair] - rules.reach)
   furthest[furthest.size - 1].x = first_from(anchorable, low) else panic("`end` is anchorable")
-  held_back = @needed_anchors(rules, anchorable, furthest)
+  held_back = @needed_anchors(rules, anchorable, furthest, required)
   if held_back.size < handed_on.size { held_back } else { handed_on }
 }
 
-// The first and the last of `furthest`, and those between that the spacing needs. Each tie is as
-// near its standard as the wall and the tie on its right allow, among the spots that are past the
-// furthest tie of any earlier standard.
+// The last of `furthest`, the `required` pairs, and those between that the spacing needs. Each tie
+// is as near its standard as the wall and the tie on its right allow. A required pair's may go back
+// to its leftmost spot, and the others stay past the furthest tie of any earlier standard.
 fn Run.needed_anchors(
   self,
   rules: TieRules,
   anchorable: [Span],
   furthest: [Anchor],
+  required: Map<Size, Position>,
 ) -> List<Anchor> {
   // Going from right to left, any spot up to a standard's furthest can be reached from its left.
   var anchors = List<Anchor>(), held_from: Int = @standards[@bay_count()]
   for i, anchor in reverse furthest {
     needed = held_from - rules.across
-    if 0 < i < furthest.size - 1 and furthest[i - 1].x >= needed { continue }
+    leftmost = required.get(anchor.standard)
+    if leftmost is none and i < furthest.size - 1 and furthest[i - 1].x >= needed { continue }
 
     standard = @standards[anchor.standard]
-    var low = max(needed, standard - rules.reach)
-    if i > 0 { low = max(low, furthest[i - 1].x + 1) }
-    x = nearest(anchorable, standard, low, anchor.x)
+    low = max(max(needed, standard - rules.reach), leftmost else (furthest[i - 1].x + 1))
+    high = last_up_to(anchorable, min(anchor.x, held_from - 1)) else panic("it was left a spot")
+    x = nearest(anchorable, standard, low, high)
     anchors.push(Anchor { ..anchor, x })
     held_from = x
   }

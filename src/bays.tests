@@ -81,7 +81,8 @@ test "the last pair takes over a line without adding one, if it can do so by its
     spots = List.filled_by(run.length() - 1, i => i + 1).filter(_ => rng.below(4) > 0)
     anchorable = spots.map(x => Span { first: x, last: x })
     furthest = run.furthest_anchors(rules, anchorable) else continue
-    before = run.needed_anchors(rules, anchorable, furthest)
+    first = run.leftmost_spots(rules, anchorable, [furthest[0].standard]) else panic("it has a tie")
+    before = run.needed_anchors(rules, anchorable, furthest, first)
     after = run.anchors(rules, anchorable) else panic("the run can be tied")
     expect (seed, after.size >= before.size) == (seed, true)
 

@@ -1,4 +1,5 @@
-import ./samples { blank_wall, opening }
+import ./job { StockBeam }
+import ./samples { blank_wall, opening, stretch }
 import ./strips { cut_into_strips }
 
 // Whether the check passes three bays of 400 with these lines, each a pair's index and its spot.
@@ -30,4 +31,27 @@ test "the last pair may be loose if the first has the only spot, and not if ther
 
   job.ties.clearance = 599
   expect not passes(job, [(1, each(599, 601))])
+}
+
+// Every pair reaches the middle of the wall, which has this many spots from 599 on.
+fn bridged_pier(hung_at: Int, spots: Int) -> Job {
+  var job = blank_wall(1200, 5900, [400], [2000])
+  job.ties.reach = 1200
+  job.openings = [opening("left", 0, 0, 499, 5900), opening("right", 698 + spots, 0, 100, 5900)]
+  job.openings.push(opening("far right", 798 + spots, 0, 402 - spots, 5900))
+  job.keep_clear = [stretch("drain", hung_at - 1, hung_at + 1)]
+  job.beams = [StockBeam { length: 800, parts: Map() }]
+  job
+}
+
+test "an end pair may be loose if the pairs under a beam need every spot, and not if one is over" {
+  spots = each(2, 3)
+  (left, right) = (each(599, 597 + spots), 598 + spots)
+  expect passes(bridged_pier(800, spots), [(1, left), (3, right)]) == (spots == 2)
+  expect passes(bridged_pier(400, spots), [(0, left), (2, right)]) == (spots == 2)
+}
+
+test "an end pair may not be loose for the sake of a line that carries no beam" {
+  expect not passes(bridged_pier(800, 3), [(1, 599), (2, 600), (3, 601)])
+  expect not passes(bridged_pier(400, 3), [(0, 599), (1, 600), (2, 601)])
 }

@@ -199,8 +199,15 @@ pub fn can_come_nearer(job: Job, layout: Layout, index: Size) -> Bool {
   })
 }
 
-// Whether a line has two neighbors, and a pair between theirs that's nearer to it than its own.
-pub fn has_nearer_pair(layout: Layout, index: Size) -> Bool {
+// Whether a line's pair carries a beam.
+pub fn holds_bearer(job: Job, layout: Layout, index: Size) -> Bool {
+  bearers(job, layout.standards.map(x => Int(x))).has(layout.tie_lines[index].standard)
+}
+
+// Whether a line has two neighbors, and a pair between theirs that's nearer to it than its own. A
+// pair that carries a beam keeps its line anyway.
+pub fn has_nearer_pair(job: Job, layout: Layout, index: Size) -> Bool {
+  if holds_bearer(job, layout, index) { return false }
   lines = layout.tie_lines
   offsets = layout.standards.map(standard => (standard - lines[index].x).abs())
   0 < index < lines.size - 1 and any pair, offset in offsets {

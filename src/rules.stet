@@ -103,6 +103,12 @@ pub spec fn hangs_from(job: Job, standards: [Position], pair: Int, length: Int) 
     }
 }
 
+// A beam rests on this pair, since one that's next to it hangs.
+pub spec fn carries_beam(job: Job, standards: [Position], pair: Int) -> Bool {
+  (0 < pair < standards.size and is_kept_clear(job, standards[pair - 1]))
+    or (0 <= pair < standards.size - 1 and is_kept_clear(job, standards[pair + 1]))
+}
+
 // Rule 15.
 pub spec fn gives_headroom(job: Job, first_deck: Int) -> Bool {
   every stretch in job.keep_clear { stretch.headroom <= first_deck }
@@ -144,16 +150,36 @@ pub spec fn has_tied_ends(layout: Layout, job: Job) -> Bool {
   lines = layout.tie_lines
   lines.size > 0 and every line: TieLine {
     if could_hold(layout, job, line) {
-      lines[0].standard <= line.standard
-        and (line.standard <= lines[lines.size - 1].standard or has_one_spot(layout, job))
+      (lines[0].standard <= line.standard or crowds_out_first(layout, job))
+        and (line.standard <= lines[lines.size - 1].standard or crowds_out_last(layout, job))
     }
   }
 }
 
-pub spec fn has_one_spot(layout: Layout, job: Job) -> Bool {
-  every one: TieLine {
-    every other: TieLine {
-      if could_hold(layout, job, one) and could_hold(layout, job, other) { one.x == other.x }
+// The first few lines hold pairs that carry beams, and have every spot of those pairs and of the
+// earlier ones. So an earlier pair could only be tied in place of one of them.
+pub spec fn crowds_out_first(layout: Layout, job: Job) -> Bool {
+  lines = layout.tie_lines
+  any k in 0..lines.size {
+    (every i in 0..=k { carries_beam(job, layout.standards, lines[i].standard) })
+      and leave_no_spot(layout, job, lines[..k + 1], 0, lines[k].standard + 1)
+  }
+}
+
+// The same for the last few lines, but one of them may be the very first, with or without a beam.
+pub spec fn crowds_out_last(layout: Layout, job: Job) -> Bool {
+  lines = layout.tie_lines
+  any k in 0..lines.size {
+    (every i in max(k, 1)..lines.size { carries_beam(job, layout.standards, lines[i].standard) })
+      and leave_no_spot(layout, job, lines[k..], lines[k].standard, layout.standards.size)
+  }
+}
+
+// These lines have every spot from which one of the pairs in `from..to` could be held.
+pub spec fn leave_no_spot(layout: Layout, job: Job, lines: [TieLine], from: Int, to: Int) -> Bool {
+  every other: TieLine {
+    if could_hold(layout, job, other) and from <= other.standard < to {
+      any line in lines { line.x == other.x }
     }
   }
 }

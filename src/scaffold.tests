@@ -361,3 +361,88 @@ test "the bays slide along so that a beam rests on pairs that can be tied" {
   job.openings = [opening("stairs", 1500, 0, 1100, 5900)]
   expect plan(job).layout.standards == [-100, 2400, 4900, 7400, 9900]
 }
+
+// A drive from 3000 to 7000, under the pair at 5000.
+fn drive_front(across: Length) -> Job {
+  var job = street_front(10000, [stretch("drive", 3000, 7000)], [5000])
+  job.ties.across = across
+  job
+}
+
+test "both pairs that a beam rests on are tied, and the hung pair isn't if they meet the spacing" {
+  job = drive_front(across: 5000)
+  expect held(job) == [(0, 100), (2500, 2500), (7500, 7500), (10000, 9900)]
+
+  Plan { layout, parts, beams } = plan(job)
+  expect layout.standards == [0, 2500, 5000, 7500, 10000]
+  expect beams == [Beam { standard: 2, length: 5000 }]
+  expect parts == Map.of_pairs([
+    ("standard 2000", 28),
+    ("transom", 14),
+    ("base jack", 8),
+    ("board", 48),
+    ("beam 5000", 2),
+    ("wall tie", 4),
+  ])
+}
+
+test "the hung pair is tied if the spacing needs it" {
+  expect held(drive_front(across: 4000))
+    == [(0, 100), (2500, 2500), (5000, 5000), (7500, 7500), (10000, 9900)]
+}
+
+test "a pair that carries two beams has one line" {
+  var job = drive_front(across: 8000)
+  job.wall.length = 15000
+  job.keep_clear.push(stretch("second drive", 8000, 12000))
+  expect held(job) == [(0, 100), (2500, 2500), (7500, 7500), (12500, 12500), (15000, 14900)]
+  expect plan(job).parts.get("wall tie") == 5
+}
+
+test "an end pair that carries a beam has one line" {
+  var job = drive_front(across: 10000)
+  job.keep_clear = [stretch("drive", 500, 4500)]
+  expect held(job) == [(0, 100), (5000, 5000), (10000, 9900)]
+  expect plan(job).parts.get("wall tie") == 3
+}
+
+test "the lines beside a beam are tied and counted like any other" {
+  var job = drive_front(across: 5000)
+  job.ties.up = 2000
+  job.ties.parts = Map.of_pairs([("tie tube", 1), ("coupler", 2)])
+  Plan { layout, parts, .. } = plan(job)
+  expect layout.tie_lines.map(line => line.x) == [100, 2500, 7500, 9900]
+  expect layout.tie_lines.all(line => line.heights == [2000, 4000])
+  expect parts.get("tie tube") == 8 and parts.get("coupler") == 16
+}
+
+test "the pairs beside a door that needs no beam get no line of their own" {
+  job = Job { ..drive_front(across: 5000), keep_clear: [stretch("door", 2500, 3500)] }
+  expect plan(job).beams == []
+  expect held(job) == [(0, 100), (5000, 5000), (10000, 9900)]
+}
+
+test "a pair that carries a beam keeps its line, even if another pair is nearer" {
+  var job = drive_front(across: 6000)
+  job.ties.reach = 1500
+  job.openings = [opening("stairs", 1000, 0, 2800, 5900)]
+  expect held(job) == [(0, 100), (2500, 3900), (7500, 7500), (10000, 9900)]
+}
+
+// Every pair reaches the only pier, which has this many spots from 5000 on.
+fn drive_with_pier(spots: Length) -> Job {
+  var job = drive_front(across: 6000)
+  job.ties.reach = 6000
+  job.openings = [
+    opening("left", 0, 0, 4900, 5900),
+    opening("right", 5099 + spots, 0, 4901 - spots, 5900),
+  ]
+  job
+}
+
+test "too few spots go to the pairs that carry a beam, then the first pair, then the last" {
+  expect plan(drive_with_pier(spots: 1)) fails Obstacle(:cannot_keep_clear(_))
+  expect held(drive_with_pier(spots: 2)) == [(2500, 5000), (7500, 5001)]
+  expect held(drive_with_pier(spots: 3)) == [(0, 5000), (2500, 5001), (7500, 5002)]
+  expect held(drive_with_pier(spots: 4)) == [(0, 5000), (2500, 5001), (7500, 5002), (10000, 5003)]
+}

@@ -147,10 +147,16 @@ fn model_spans(job: Job, levels: [Int]) -> List<Span> {
     .filter(span => model.can_tie_line(job, levels, span.first))
 }
 
+fn run_of(job: Job, layout: Layout) -> Run {
+  feet = model.feet(job, layout.standards.map(x => Int(x)))
+  pairs = List.filled_by(layout.standards.size, pair => pair)
+  Run { standards: layout.standards, hung: Set.of(pairs.filter(pair => not feet.has(pair))) }
+}
+
 // Where the lines would stand if no lift were better to tie than another.
 fn first_anchors(job: Job, layout: Layout) -> List<Anchor> {
   anchorable = model_spans(job, layout.levels.map(y => Int(y)))
-  Run { standards: layout.standards }.anchors(job.ties, anchorable) else panic("it's been tied")
+  run_of(job, layout).anchors(job.ties, anchorable) else panic("it's been tied")
 }
 
 // The layout as it was once its lines had moved to go higher, and before any came nearer.
@@ -163,7 +169,7 @@ fn once_raised(job: Job, layout: Layout) -> Layout {
   })
 
   var anchors = first_anchors(job, layout)
-  front = Front { run: Run { standards: layout.standards }, rules: job.ties, strips, top_ties }
+  front = Front { run: run_of(job, layout), rules: job.ties, strips, top_ties }
   front.raise_lines(edit anchors)
   tie_lines = anchors.map(anchor => {
     heights = strips[strip_index_at(strips, anchor.x)].tie_heights(layout.levels, job.ties.up)
@@ -209,7 +215,8 @@ fn for_drawn_layouts(check: fn(Job, Layout, [Bool])) {
 
   close_set = List.filled_by(700, seed => model.close_set_job(u64(seed)))
   with_entrances = List.filled_by(2000, seed => model.entrance_job(u64(seed)))
-  for job in jobs + close_set + with_entrances {
+  glazed = List.filled_by(2000, seed => model.glazed_job(u64(seed)))
+  for job in jobs + close_set + with_entrances + glazed {
     layout = best_layout(job) else continue
     check(job, layout, model.possible_lines(job, layout.levels.map(y => Int(y))))
   }
@@ -224,7 +231,7 @@ test "every line ends up at its highest and then nearest spot, and holds the nea
     for i, line in layout.tie_lines {
       expect (job, i, Int(line.x)) == (job, i, model.best_spot(job, layout, i))
       expect (job, i, line.heights.last()) == (job, i, some(model.top_tie(job, levels, line.x)))
-      expect (job, i, model.has_nearer_pair(layout, i)) == (job, i, false)
+      expect (job, i, model.has_nearer_pair(job, layout, i)) == (job, i, false)
       if line.x != layout.standards[line.standard] { standing_aside += 1 }
     }
   })
@@ -243,7 +250,7 @@ test "coming nearer drops no line, lowers no top tie, and leaves a plan alone if
       expect (job, i, layout.tie_lines[i].heights.any(y => y >= top)) == (job, i, true)
     }
 
-    has_far_pair = any i in 0..before.tie_lines.size { model.has_nearer_pair(before, i) }
+    has_far_pair = any i in 0..before.tie_lines.size { model.has_nearer_pair(job, before, i) }
     has_far_spot = any i in 0..before.tie_lines.size { model.can_come_nearer(job, before, i) }
     if has_far_pair { changed_pair += 1 }
     if has_far_spot { came_nearer += 1 }
@@ -256,9 +263,9 @@ test "coming nearer drops no line, lowers no top tie, and leaves a plan alone if
   expect kept > 500 and came_nearer > 100 and changed_pair > 100
 }
 
-test "the first and the last pair that can be tied both are, unless there's only one spot" {
+test "the first and the last pair that can be tied both are, unless spots are short" {
   set_time_limit(120s)
-  var shared_spot = 0, one_spot = 0, out_of_reach = 0
+  var shared_spot = 0, one_spot = 0, out_of_reach = 0, first_loose = 0, last_loose = 0
   for_drawn_layouts((job, layout, lines) => {
     reach = job.ties.reach
     spots = layout.standards.map(standard => {
@@ -268,7 +275,18 @@ test "the first and the last pair that can be tied both are, unless there's only
     first = spots.find_where(xs => not xs.is_empty()) else panic("a pair is tied")
     last = spots.find_last_where(xs => not xs.is_empty()) else panic("a pair is tied")
     held = layout.tie_lines.map(line => Int(line.standard))
-    if spots.all(xs => xs.all(x => x == spots[first][0])) {
+    standards = layout.standards.map(x => Int(x))
+    var required = model.bearers(job, standards)
+    if not required.is_empty() {
+      for end in [first, last] {
+        if model.can_tie_run(job, standards, lines, required + [end]) { required.push(end) }
+      }
+
+      expect (job, required.all(pair => held.has(pair))) == (job, true)
+      expect (job, held.first(), held.last()) == (job, required.min(), required.max())
+      if held[0] > first { first_loose += 1 }
+      if held[held.size - 1] < last { last_loose += 1 }
+    } else if spots.all(xs => xs.all(x => x == spots[first][0])) {
       expect (job, held) == (job, [first])
       if last > first { one_spot += 1 }
     } else {
@@ -280,6 +298,7 @@ test "the first and the last pair that can be tied both are, unless there's only
   })
 
   expect shared_spot > 20 and one_spot > 5 and out_of_reach > 20
+  expect first_loose > 20 and last_loose > 20
 }
 
 test "below a line's top tie, no tie can be left out" {
@@ -298,13 +317,14 @@ test "below a line's top tie, no tie can be left out" {
   expect lower_ties > 500
 }
 
-test "between the outermost lines, no line can be left out, unless a neighbor has moved" {
+test "between the outermost lines, no line but a bearer's is spare, unless a neighbor has moved" {
   set_time_limit(120s)
   var inner_lines = 0
   for_drawn_layouts((job, layout, _) => {
     xs = layout.tie_lines.map(line => line.x)
     first_xs = first_anchors(job, layout).map(anchor => anchor.x)
     for i in 2..xs.size {
+      if model.holds_bearer(job, layout, i - 1) { continue }
       expect (job, first_xs[i] - first_xs[i - 2] > job.ties.across) == (job, true)
       has_moved = xs[i] != first_xs[i] or xs[i - 2] != first_xs[i - 2]
       expect (job, has_moved or xs[i] - xs[i - 2] > job.ties.across) == (job, true)

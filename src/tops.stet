@@ -68,10 +68,10 @@ pub fn Front.settle_lines(self, edit anchors: [Anchor]) {
 }
 
 // Of the pairs between those of its neighbors, the nearest to a line. It keeps its own if that's as
-// near, and the outer two lines always do.
+// near, and a bearer's line and the outer two always do.
 fn Front.nearest_pair(self, anchors: [Anchor], line: Size) -> Size {
   Anchor { standard: own, x } = anchors[line]
-  if line == 0 or line == anchors.size - 1 { return own }
+  if line == 0 or line == anchors.size - 1 or @run.is_bearer(own) { return own }
 
   first = anchors[line - 1].standard + 1
   last = anchors[line + 1].standard - 1
