@@ -4,8 +4,8 @@ import json { Json }
 import ./beams { UnsupportedPair, beams_for }
 import ./job { Job, Opening, max_millimeters }
 import ./rules {
-  gives_headroom, is_stock_run, is_stock_stack, is_supported, keeps_rules, takes_tie, ties_run,
-  ties_stack,
+  gives_headroom, is_stock_run, is_stock_stack, is_supported, keeps_rules, takes_tie,
+  ties_every_bearer, ties_run, ties_stack,
 }
 
 // Millimeters from the wall's left end or from the ground. An overhang can lie outside the wall.
@@ -53,6 +53,7 @@ pub fn Layout.is_valid_for(self, job: Job) -> Bool {
     and @ties_hold_the_frame(job)
     and @ties_are_in_solid_wall(job)
     and @ties_meet_spacing(job)
+    and @ties_hold_the_beams(job)
 }
 
 pub fn Layout.uses_stock_sizes(self, job: Job) -> Bool {
@@ -92,6 +93,14 @@ fn Layout.ties_hold_the_frame(self, job: Job) -> Bool {
       and (line.x - @standards[line.standard]).abs() <= job.ties.reach
       and line.heights.all(y => y > 0 and @levels.has(y))
   })
+}
+
+fn Layout.ties_hold_the_beams(self, job: Job) -> Bool {
+  claim result == (is_supported(job, @standards) and ties_every_bearer(job, @standards, @tie_lines))
+
+  beams = beams_for(job, @standards) catch UnsupportedPair(_) { return false }
+  tied: Set<Int> = Set.of(@tie_lines.map(line => Int(line.standard)))
+  beams.all(beam => tied.has(beam.standard - 1) and tied.has(beam.standard + 1))
 }
 
 fn Layout.ties_are_in_solid_wall(self, job: Job) -> Bool {

@@ -116,6 +116,16 @@ test "a pair inside a stretch is only valid if it can hang from a stock beam" {
   expect is_valid == (length == 4000)
 }
 
+test "both pairs that a beam rests on have to be tied, and the hung pair doesn't" {
+  hung_at = each(1800, 3800, 5800)
+  is_valid = is_valid_if((job, _) => {
+    job.keep_clear = [stretch("drain", hung_at - 1, hung_at + 1)]
+    job.beams = [StockBeam { length: 4000, parts: Map() }]
+  })
+
+  expect is_valid == (hung_at != 3800)
+}
+
 test "the first lift has to give the headroom of every stretch, however far away" {
   headroom = each(2000, 2001)
   stretches = [stretch("door", 0, 900, 1000), stretch("lane", -9000, -8000, headroom)]

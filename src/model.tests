@@ -143,6 +143,7 @@ pub fn is_valid(job: Job, layout: Layout) -> Bool {
     and stacks(job, job.overhang.top).has(levels)
     and is_held_up(job, standards)
     and gives_headroom(job, levels)
+    and bearers(job, standards).all(pair => held.has(pair))
     and has_gaps_within(-1, held, standards.size, Int.max_value())
     and has_gaps_within(layout.left(), xs, layout.right(), job.ties.across)
     and layout.tie_lines.all(line => {

@@ -10,6 +10,7 @@ pub spec fn keeps_rules(layout: Layout, job: Job) -> Bool {
     and is_supported(job, layout.standards)
     and gives_headroom(job, layout.levels[1])
     and ties_run(job, layout.standards, layout.tie_lines)
+    and ties_every_bearer(job, layout.standards, layout.tie_lines)
     and every line in layout.tie_lines { ties_stack(job, layout.levels, line) }
 }
 
@@ -101,6 +102,15 @@ pub spec fn hangs_from(job: Job, standards: [Position], pair: Int, length: Int) 
     and every beam in job.beams {
       beam.length >= length or standards[pair - 1] + beam.length < standards[pair + 1]
     }
+}
+
+// Rule 16. It's `ties_run` that gives a pair one line at most.
+pub spec fn ties_every_bearer(job: Job, standards: [Position], lines: [TieLine]) -> Bool {
+  every pair in 0..standards.size {
+    if carries_beam(job, standards, pair) {
+      any line in lines { line.standard == pair }
+    }
+  }
 }
 
 // A beam rests on this pair, since one that's next to it hangs.
@@ -302,6 +312,21 @@ pub proof fn no_foot_is_in_a_stretch(layout: Layout, job: Job, stretch: Stretch,
 
   claim any beam in job.beams {
     layout.standards[pair + 1] - layout.standards[pair - 1] <= beam.length
+  }
+}
+
+// No bridge stands free: the pair on each side of one that's over a stretch has a tie of its
+// own, in solid wall and within its reach.
+pub proof fn no_beam_rests_on_a_loose_pair(layout: Layout, job: Job, stretch: Stretch, pair: Int) {
+  require layout.is_valid_for(job), job.keep_clear.has(stretch), 0 <= pair < layout.standards.size
+  require stretch.left < layout.standards[pair] < stretch.left + stretch.width
+
+  claim every foot in [pair - 1, pair + 1] {
+    0 <= foot < layout.standards.size and any line in layout.tie_lines {
+      line.standard == foot
+        and (line.x - layout.standards[foot]).abs() <= job.ties.reach
+        and any y in line.heights { takes_tie(job, line.x, y) }
+    }
   }
 }
 

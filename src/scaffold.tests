@@ -446,3 +446,17 @@ test "too few spots go to the pairs that carry a beam, then the first pair, then
   expect held(drive_with_pier(spots: 3)) == [(0, 5000), (2500, 5001), (7500, 5002)]
   expect held(drive_with_pier(spots: 4)) == [(0, 5000), (2500, 5001), (7500, 5002), (10000, 5003)]
 }
+
+test "a layout of my own is only valid if both pairs under its beam are tied, but it's counted" {
+  job = drive_front(across: 5000)
+  pairs: List<Size> = each([0, 1, 3, 4], [0, 1, 2, 4], [0, 2, 3, 4])
+  xs: List<Position> = [100, 2500, 5000, 7500, 9900]
+  layout = Layout {
+    standards: [0, 2500, 5000, 7500, 10000],
+    levels: [0, 2000, 4000, 6000],
+    tie_lines: pairs.map(standard => TieLine { standard, x: xs[standard], heights: [4000] }),
+  }
+
+  expect layout.is_valid_for(job) == (pairs == [0, 1, 3, 4])
+  expect parts_for(job, layout).get("wall tie") == 4
+}
