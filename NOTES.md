@@ -37,8 +37,9 @@
 - Where the pair before the last can reach as far along the wall, the last line may stand away from
   its standards, within reach, if that spares a line.
 - Between the outermost ties, standards and lifts that the spacing doesn't need are left untied,
-  apart from pairs that carry a beam. A line that becomes spare once its neighbors have moved stays.
-  The number of ties isn't part of the ranking, and isn't always the least possible.
+  apart from pairs that carry a beam. A line that becomes spare once its neighbors have moved stays,
+  unless its pair hangs. The number of ties isn't part of the ranking, and isn't always the least
+  possible.
 - The bays, the lifts and the number of lines are chosen first. Then lines move to go higher, and
   only then to come nearer their standards.
 - A pair that carries a beam takes the spot of a neighboring line whose pair doesn't, if that line

@@ -315,6 +315,23 @@ pub fn close_set_job(seed: u64) -> Job {
   job
 }
 
+// A job whose lines get in each other's way, with drives that are wider than its bay. The spacing
+// is often just short of a beam.
+pub fn bridged_job(seed: u64) -> Job {
+  var job = if seed % 3 == 0 { close_set_job(seed) } else { crowded_job(seed) }
+  var rng = random.new(~seed)
+  bay = job.bays[0].length
+  job.ties.across = max(job.ties.across, 2 * bay - 1 - rng.below(3))
+  job.beams = [StockBeam { length: 2 * bay, parts: Map() }]
+  job.keep_clear = List.filled_by(1 + rng.below(3), number => Stretch {
+    name: "drive {number}",
+    left: rng.below(job.wall.length - bay),
+    width: bay + 1,
+  })
+
+  job
+}
+
 // A job with drains to bridge, a few thin piers and often a long reach, so that pairs compete for
 // spots. Some piers stop short of the top lift.
 pub fn glazed_job(seed: u64) -> Job {

@@ -460,3 +460,11 @@ test "a layout of my own is only valid if both pairs under its beam are tied, bu
   expect layout.is_valid_for(job) == (pairs == [0, 1, 3, 4])
   expect parts_for(job, layout).get("wall tie") == 4
 }
+
+test "the hung pair isn't tied if the lines beside it have moved close enough to do without it" {
+  var job = drive_front(across: 4600)
+  expect held(job).has((5000, 5000))
+
+  job.openings = [opening("left", 1500, 3600, 1100, 1400), opening("right", 7400, 3600, 1100, 1400)]
+  expect held(job) == [(0, 100), (2500, 2700), (7500, 7300), (10000, 9900)]
+}

@@ -260,8 +260,7 @@ fn tie_in(job: Job, strips: [Strip], stack: Stack, levels: [Position]) -> Layout
   anchorable = anchorable_spans(strips, stack.latest_ties)
   var anchors = stack.run.anchors(job.ties, anchorable) else panic("the stack's run can be tied")
   front = Front { run: stack.run.value, rules: job.ties, strips, top_ties: stack.latest_ties }
-  front.raise_lines(edit anchors)
-  front.settle_lines(edit anchors)
+  front.place_lines(edit anchors)
 
   tie_lines = anchors.map(anchor => {
     strip = strips[strip_index_at(strips, anchor.x)]

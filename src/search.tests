@@ -161,6 +161,19 @@ fn first_anchors(job: Job, layout: Layout) -> List<Anchor> {
 
 // The layout as it was once its lines had moved to go higher, and before any came nearer.
 fn once_raised(job: Job, layout: Layout) -> Layout {
+  replayed(job, layout, (front, anchors) => front.raise_lines(edit anchors))
+}
+
+// The layout as it was before any line gave way to a bearer's. With no beam, that's the plan.
+fn once_settled(job: Job, layout: Layout) -> Layout {
+  if run_of(job, layout).hung.is_empty() { return layout }
+  replayed(job, layout, (front, anchors) => {
+    front.raise_lines(edit anchors)
+    front.settle_lines(edit anchors)
+  })
+}
+
+fn replayed(job: Job, layout: Layout, move_lines: fn(Front, edit List<Anchor>)) -> Layout {
   levels = layout.levels.map(y => Int(y))
   strips = cut_into_strips(job)
   top_ties = strips.map(strip => {
@@ -170,7 +183,7 @@ fn once_raised(job: Job, layout: Layout) -> Layout {
 
   var anchors = first_anchors(job, layout)
   front = Front { run: run_of(job, layout), rules: job.ties, strips, top_ties }
-  front.raise_lines(edit anchors)
+  move_lines(front, edit anchors)
   tie_lines = anchors.map(anchor => {
     heights = strips[strip_index_at(strips, anchor.x)].tie_heights(layout.levels, job.ties.up)
     TieLine { standard: anchor.standard, x: anchor.x, heights }
@@ -216,7 +229,8 @@ fn for_drawn_layouts(check: fn(Job, Layout, [Bool])) {
   close_set = List.filled_by(700, seed => model.close_set_job(u64(seed)))
   with_entrances = List.filled_by(2000, seed => model.entrance_job(u64(seed)))
   glazed = List.filled_by(2000, seed => model.glazed_job(u64(seed)))
-  for job in jobs + close_set + with_entrances + glazed {
+  bridged = List.filled_by(2500, seed => model.bridged_job(u64(seed)))
+  for job in jobs + close_set + with_entrances + glazed + bridged {
     layout = best_layout(job) else continue
     check(job, layout, model.possible_lines(job, layout.levels.map(y => Int(y))))
   }
@@ -242,8 +256,8 @@ test "every line ends up at its highest and then nearest spot, and holds the nea
 test "coming nearer drops no line, lowers no top tie, and leaves a plan alone if none has to" {
   set_time_limit(120s)
   var kept = 0, came_nearer = 0, changed_pair = 0
-  for_drawn_layouts((job, layout, _) => {
-    before = once_raised(job, layout)
+  for_drawn_layouts((job, planned, _) => {
+    (before, layout) = (once_raised(job, planned), once_settled(job, planned))
     expect (job, layout.tie_lines.size) == (job, before.tie_lines.size)
     for i, line in before.tie_lines {
       top = line.heights[line.heights.size - 1]
@@ -320,7 +334,8 @@ test "below a line's top tie, no tie can be left out" {
 test "between the outermost lines, no line but a bearer's is spare, unless a neighbor has moved" {
   set_time_limit(120s)
   var inner_lines = 0
-  for_drawn_layouts((job, layout, _) => {
+  for_drawn_layouts((job, planned, _) => {
+    layout = once_settled(job, planned)
     xs = layout.tie_lines.map(line => line.x)
     first_xs = first_anchors(job, layout).map(anchor => anchor.x)
     for i in 2..xs.size {
@@ -333,6 +348,25 @@ test "between the outermost lines, no line but a bearer's is spare, unless a nei
   })
 
   expect inner_lines > 500
+}
+
+test "a hung pair is only tied if the spacing needs it" {
+  set_time_limit(120s)
+  var needed = 0, dropped = 0
+  for_drawn_layouts((job, layout, _) => {
+    hung = run_of(job, layout).hung
+    for i, line in layout.tie_lines {
+      if not hung.has(line.standard) { continue }
+      var without = copy layout
+      without.tie_lines.remove_range(i, i + 1)
+      expect (job, without.is_valid_for(job)) == (job, false)
+      needed += 1
+    }
+
+    dropped += once_settled(job, layout).tie_lines.size - layout.tie_lines.size
+  })
+
+  expect needed > 100 and dropped > 5
 }
 
 fn unevenness(job: Job, standards: [Int]) -> Int {

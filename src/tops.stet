@@ -1,5 +1,6 @@
 // Moves lines of ties along the wall, within their reach, so that they hold the highest lifts that
-// they can, from as near their standards as they can. No line is added or dropped.
+// they can, from as near their standards as they can. No line is added, and one is only dropped
+// next to a bearer, which is a pair that a beam rests on.
 import ./bays { Anchor, Run, Span, nearest }
 import ./job { TieRules }
 import ./layout { Position }
@@ -11,6 +12,26 @@ pub data Front {
   rules: TieRules,
   strips: [Strip],
   top_ties: [Int],  // for each strip, its line's highest tie, or less than 0 if it can't have one
+}
+
+// Raises and settles the lines, and does so again whenever one has been dropped.
+pub fn Front.place_lines(self, edit anchors: List<Anchor>) {
+  loop {
+    @raise_lines(edit anchors)
+    @settle_lines(edit anchors)
+    if not @untie_hung_pairs(edit anchors) { return }
+  }
+}
+
+// Drops a hung pair's line if its bearers' lines meet the spacing. Returns whether it dropped any.
+fn Front.untie_hung_pairs(self, edit anchors: List<Anchor>) -> Bool {
+  count = anchors.size
+  for line in reverse 1..count - 1 {
+    is_spare = anchors[line + 1].x - anchors[line - 1].x <= @rules.across
+    if is_spare and @run.hung.has(anchors[line].standard) { anchors.remove_range(line, line + 1) }
+  }
+
+  anchors.size < count
 }
 
 // Afterward no line could be tied higher by moving it alone. A line only moves if that ties it
