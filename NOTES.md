@@ -42,9 +42,9 @@
   possible.
 - The bays, the lifts and the number of lines are chosen first. Then lines move to go higher, and
   only then to come nearer their standards.
-- A pair that carries a beam takes the spot of a neighboring line whose pair doesn't, if that line
-  can step aside, and the spot ties it higher. It also does so to come nearer, if neither line's top
-  tie is then lower.
+- A pair that carries a beam takes the spot of a neighboring line whose pair doesn't, if that ties
+  it higher, or as high from nearer. That line is then spare, and is dropped. The first or the last
+  line has to step aside instead, and isn't lowered just to let the other come nearer.
 - Otherwise a line only moves for its own sake, and not just to make room for another. Lines that
   could only go higher or come nearer by moving at the same time stay where they are.
 - A line keeps its pair of standards if another is just as near.

@@ -205,6 +205,29 @@ pub fn holds_bearer(job: Job, layout: Layout, index: Size) -> Bool {
   bearers(job, layout.standards.map(x => Int(x))).has(layout.tie_lines[index].standard)
 }
 
+// Whether a line would be tied higher at its neighbor's spot, or else nearer with neither lower, in
+// a valid layout where that neighbor has moved, or has gone if it's not an outer line.
+pub fn could_win_spot(job: Job, layout: Layout, index: Size, rival: Size) -> Bool {
+  levels = layout.levels.map(y => Int(y))
+  (own, other) = (layout.tie_lines[index], layout.tie_lines[rival])
+  standard = layout.standards[own.standard]
+  is_higher = top_tie(job, levels, other.x) > top_tie(job, levels, own.x)
+  is_nearer = top_tie(job, levels, other.x) == top_tie(job, levels, own.x)
+    and (other.x - standard).abs() < (own.x - standard).abs()
+  if (other.x - standard).abs() > job.ties.reach or not (is_higher or is_nearer) { return false }
+
+  var won = copy layout
+  won.tie_lines[index].x = other.x
+  if 0 < rival < layout.tie_lines.size - 1 {
+    won.tie_lines.remove_range(rival, rival + 1)
+    xs = won.tie_lines.map(line => Int(line.x))
+    return has_gaps_within(layout.left(), xs, layout.right(), job.ties.across)
+  }
+
+  free_spots(job, won, rival)
+    .any(x => is_higher or top_tie(job, levels, x) >= top_tie(job, levels, other.x))
+}
+
 // Whether a line has two neighbors, and a pair between theirs that's nearer to it than its own. A
 // pair that carries a beam keeps its line anyway.
 pub fn has_nearer_pair(job: Job, layout: Layout, index: Size) -> Bool {
@@ -360,6 +383,14 @@ pub fn glazed_job(seed: u64) -> Job {
     }),
     beams: [StockBeam { length: 14, parts: Map() }],
   }
+}
+
+// The same as `glazed_job`, but with solid wall below the glass, so that it's the high spots that
+// are few.
+pub fn clerestory_job(seed: u64) -> Job {
+  var job = glazed_job(seed)
+  for edit opening in job.openings { opening = Opening { ..opening, bottom: 3, height: 2 } }
+  job
 }
 
 fn some_sizes(edit rng: random.Rng) -> List<Int> {

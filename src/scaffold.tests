@@ -468,3 +468,22 @@ test "the hung pair isn't tied if the lines beside it have moved close enough to
   job.openings = [opening("left", 1500, 3600, 1100, 1400), opening("right", 7400, 3600, 1100, 1400)]
   expect held(job) == [(0, 100), (2500, 2700), (7500, 7300), (10000, 9900)]
 }
+
+// Bays of 400, with a beam on the pairs at 400 and 1200. At 4000, the first pair and the next both
+// reach only the spot at 300.
+fn narrow_pier_front() -> Job {
+  var job = street_front(2400, [stretch("drain", 700, 900)], [800])
+  job.bays[0].length = 400
+  job.openings = [opening("left", 0, 3600, 200, 1400), opening("right", 400, 3600, 600, 1400)]
+  job
+}
+
+test "a pair that carries a beam wins the only high spot, and the first pair steps aside" {
+  expect tops(narrow_pier_front()) == [(100, 2000), (300, 4000), (1200, 4000), (2300, 4000)]
+}
+
+test "the first pair keeps its only spot, if the pair that carries a beam can be tied elsewhere" {
+  var job = narrow_pier_front()
+  job.openings[0] = opening("left", 0, 0, 200, 5900)
+  expect tops(job) == [(300, 4000), (400, 2000), (1200, 4000), (2300, 4000)]
+}

@@ -230,7 +230,8 @@ fn for_drawn_layouts(check: fn(Job, Layout, [Bool])) {
   with_entrances = List.filled_by(2000, seed => model.entrance_job(u64(seed)))
   glazed = List.filled_by(2000, seed => model.glazed_job(u64(seed)))
   bridged = List.filled_by(2500, seed => model.bridged_job(u64(seed)))
-  for job in jobs + close_set + with_entrances + glazed + bridged {
+  clerestories = List.filled_by(4000, seed => model.clerestory_job(u64(seed)))
+  for job in jobs + close_set + with_entrances + glazed + bridged + clerestories {
     layout = best_layout(job) else continue
     check(job, layout, model.possible_lines(job, layout.levels.map(y => Int(y))))
   }
@@ -367,6 +368,39 @@ test "a hung pair is only tied if the spacing needs it" {
   })
 
   expect needed > 100 and dropped > 5
+}
+
+fn could_a_bearer_win(job: Job, layout: Layout) -> Bool {
+  are_bearers = List.filled_by(layout.tie_lines.size, i => model.holds_bearer(job, layout, i))
+  any i, is_bearer in are_bearers {
+    is_bearer
+      and [i - 1, i + 1].any(
+        rival => are_bearers.get(rival) == false and model.could_win_spot(job, layout, i, rival)
+      )
+  }
+}
+
+// How well a pair is tied: by its top tie, and then by how near its line is.
+fn merit(layout: Layout, pair: Int) -> (Int, Int) {
+  line = layout.tie_lines.first_where(line => line.standard == pair) else panic("it's tied")
+  (line.heights[line.heights.size - 1], -(line.x - layout.standards[pair]).abs())
+}
+
+test "a pair that carries a beam wins a spot that it competes for, and never ends up worse off" {
+  set_time_limit(120s)
+  var contested = 0
+  for_drawn_layouts((job, layout, _) => {
+    expect (job, could_a_bearer_win(job, layout)) == (job, false)
+
+    before = once_settled(job, layout)
+    for pair in model.bearers(job, layout.standards.map(x => Int(x))) {
+      expect (job, merit(layout, pair) >= merit(before, pair)) == (job, true)
+    }
+
+    if could_a_bearer_win(job, before) { contested += 1 }
+  })
+
+  expect contested > 20
 }
 
 fn unevenness(job: Job, standards: [Int]) -> Int {

@@ -14,13 +14,57 @@ pub data Front {
   top_ties: [Int],  // for each strip, its line's highest tie, or less than 0 if it can't have one
 }
 
-// Raises and settles the lines, and does so again whenever one has been dropped.
+// Raises and settles the lines, and does so again whenever one has given way to a bearer's. This
+// ends because each round drops a line, or else leaves a bearer's higher or nearer.
 pub fn Front.place_lines(self, edit anchors: List<Anchor>) {
   loop {
     @raise_lines(edit anchors)
     @settle_lines(edit anchors)
-    if not @untie_hung_pairs(edit anchors) { return }
+    if not @favor_bearers(edit anchors) and not @untie_hung_pairs(edit anchors) { return }
   }
+}
+
+// Offers each other line's spot to the bearers next to it. Returns whether any took one.
+fn Front.favor_bearers(self, edit anchors: List<Anchor>) -> Bool {
+  var has_changed = false
+  for rival in reverse 0..anchors.size {
+    if @run.is_bearer(anchors[rival].standard) { continue }
+    if @take_spot(edit anchors, rival - 1, rival) or @take_spot(edit anchors, rival + 1, rival) {
+      has_changed = true
+    }
+  }
+
+  has_changed
+}
+
+// If `line` is a bearer's, and would be higher or else nearer at its neighbor's spot, it takes it.
+// Then the spacing has no need of that neighbor, but an outer line stays, and has to step aside.
+fn Front.take_spot(self, edit anchors: List<Anchor>, line: Int, rival: Size) -> Bool {
+  if not 0 <= line < anchors.size or not @run.is_bearer(anchors[line].standard) { return false }
+
+  (own, spot) = (anchors[line].x, anchors[rival].x)
+  standard = @run.standards[anchors[line].standard]
+  far_side = @line_or_end(anchors, line + line - rival)
+  is_allowed = (spot - standard).abs() <= @rules.reach and (spot - far_side).abs() <= @rules.across
+  rise = @top_tie_at(spot) - @top_tie_at(own)
+  is_better = rise > 0 or (rise == 0 and (spot - standard).abs() < (own - standard).abs())
+  if not is_allowed or not is_better { return false }
+
+  anchors[line].x = spot
+  if 0 < rival < anchors.size - 1 {
+    anchors.remove_range(rival, rival + 1)
+    return true
+  }
+
+  // Height comes before nearness, so it isn't lowered just to bring the bearer's line nearer.
+  if @highest_spots(anchors, rival).first() is some(aside)
+      and (rise > 0 or @top_tie_at(aside.first) >= @top_tie_at(spot)) {
+    anchors[rival].x = @best_spot(anchors, rival)
+    return true
+  }
+
+  anchors[line].x = own
+  false
 }
 
 // Drops a hung pair's line if its bearers' lines meet the spacing. Returns whether it dropped any.
@@ -120,7 +164,7 @@ fn Front.highest_spots(self, anchors: [Anchor], line: Size) -> List<Span> {
   var spots = List<Span>(), highest = 0
   for i in strip_index_at(@strips, leeway.first)..@strips.size {
     span = @strips[i].span
-    if span.first > leeway.last { break }
+    if max(span.first, leeway.first) > leeway.last { break }
     if @top_ties[i] < highest { continue }
     if @top_ties[i] > highest { spots.clear() }
     highest = @top_ties[i]
@@ -130,19 +174,19 @@ fn Front.highest_spots(self, anchors: [Anchor], line: Size) -> List<Span> {
   spots
 }
 
-// Where a line is within reach, between its neighbors, and within the spacing of both. The end of
-// the run stands in for a neighbor that's missing.
+// Where a line is within reach, between its neighbors, and within the spacing of both.
 fn Front.leeway(self, anchors: [Anchor], line: Size) -> Span {
   standard = @run.standards[anchors[line].standard]
-  left = if line > 0 { anchors[line - 1].x } else { @run.standards[0] }
-  right = if line + 1 < anchors.size {
-    anchors[line + 1].x
-  } else {
-    @run.standards[@run.bay_count()]
-  }
-
+  left = @line_or_end(anchors, line - 1)
+  right = @line_or_end(anchors, line + 1)
   Span {
     first: max(standard - @rules.reach, max(left + 1, right - @rules.across)),
     last: min(standard + @rules.reach, min(right - 1, left + @rules.across)),
   }
+}
+
+// The ends of the run stand in for the lines before the first and after the last.
+fn Front.line_or_end(self, anchors: [Anchor], line: Int) -> Position {
+  if line < 0 { return @run.standards[0] }
+  anchors.get(line)?.x else @run.standards[@run.bay_count()]
 }
