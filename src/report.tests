@@ -80,6 +80,20 @@ test "a drive that's too wide is given with the longest beam" {
   ]
 }
 
+test "an opening that's in the way of a beam's ties is given with the rule that needs them" {
+  var job = street_front(10000, [stretch("drive", 3000, 7000)], [5000])
+  job.ties.across = 5000
+  job.openings = [opening("stairs", 2000, 0, 1000, 5900)]
+  obstacle = obstacle_of(job) else panic("the pair at 2500 can't be tied")
+  expect describe_obstacle(job, obstacle).lines()[1..6] == [
+    "  drive: 3000 to 7000 across",
+    "while ties stay 100 mm clear of this opening:",
+    "  stairs: 2000 to 3000 across, 0 to 5900 up",
+    "The longest beam is 5000 mm, and a beam carries one pair between two that stand.",
+    "Both pairs that a beam rests on have to be tied.",
+  ]
+}
+
 test "each beam has a row, from left to right, that names just the stretches its pair is in" {
   stretches = [
     stretch("way\nout", 5500, 9500),
