@@ -63,10 +63,10 @@ type Partial {
   // The furthest tie that these standards can have, or `left_end` if they can't have one. A tie's
   // clearance keeps it above 0, and a left end never is.
   support: Spot,
-  // Where this pair's reach starts, past the leftmost spots that the bearers before it can have.
-  free_from: Spot,
-  previous: u32,    // the partial run that this adds a bay to, if it has any bays
-  ends_beam: Bool,  // whether this pair needs a spot, for a beam on its left
+  // How much of the wall is used up if each bearer takes its leftmost spot. It's twice the first x
+  // that's left for this pair, plus 1 if the pair has taken that x for a beam on its left.
+  taken: i32,
+  previous: u32,  // the partial run that this adds a bay to, if it has any bays
 }
 
 // Whether this does as well as `other`, at the same standard, however the run goes on.
@@ -75,14 +75,29 @@ fn Partial.is_as_good_as(self, other: Partial) -> Bool {
     and @last_foot >= other.last_foot
     and (@beam_count, @bay_count, -@left_end)
       <= (other.beam_count, other.bay_count, -other.left_end)
-    and @free_from <= other.free_from
-    and (other.ends_beam or not @ends_beam)
+    and @taken <= other.taken
 }
 
-// Where the wall is free for the pairs after this one, or none if it's a bearer with no spot.
-fn Partial.free_after(self, rules: TieRules, anchorable: [Span], starts_beam: Bool) -> Int? {
-  if not starts_beam and not @ends_beam { return Int(@free_from) }
-  (try leftmost_tie(rules, anchorable, @standard, @free_from)) + 1
+// What `taken` becomes at the next pair, or none if that leaves a bearer with no spot.
+fn Partial.taken_at(
+  self,
+  rules: TieRules,
+  anchorable: [Span],
+  next: Position,
+  next_hangs: Bool,
+) -> Int? {
+  has_spot = @taken % 2 == 1
+  var free = (Int(@taken) + 1) / 2
+  if @hangs() {
+    return 2 * (try leftmost_tie(rules, anchorable, next, free)) + 1
+  }
+
+  if next_hangs and not has_spot {
+    free = (try leftmost_tie(rules, anchorable, @standard, free)) + 1
+  }
+
+  // What's out of reach makes no difference, so runs that differ only in that compare as equals.
+  2 * max(free, next - rules.reach)
 }
 
 fn Partial.hangs(self) -> Bool { @last_foot < @standard }
@@ -134,11 +149,9 @@ pub fn best_run(job: Job, anchorable: [Span], ties_bearers: Bool = true) -> Run?
     }
   }
 
-  complete = partials[starts[job.wall.length + side]..].filter(partial => {
-    not partial.hangs()
-      and can_end_at(job.ties, partial.standard, partial.support)
-      and partial.free_after(job.ties, anchorable, starts_beam: false) is not none
-  })
+  complete = partials[starts[job.wall.length + side]..].filter(
+    partial => not partial.hangs() and can_end_at(job.ties, partial.standard, partial.support)
+  )
 
   trace_back(partials, try complete.min_by(partial => partial.rank(job)))
 }
@@ -168,9 +181,8 @@ inline fn find_partials(
       bay_count: 0,
       last_foot: standard,
       support,
-      free_from: 0,
+      taken: 0,
       previous: 0,
-      ends_beam: false,
     })
   }
 
@@ -189,7 +201,11 @@ inline fn find_partials(
         continue
       }
 
-      free_from = before.free_after(job.ties, anchorable, ties_bearers and hangs) else continue
+      var taken = 0
+      if ties_bearers {
+        taken = before.taken_at(job.ties, anchorable, standard, hangs) else continue
+      }
+
       keep_if_useful(edit here, Partial {
         standard,
         left_end: before.left_end,
@@ -197,9 +213,8 @@ inline fn find_partials(
         bay_count: before.bay_count + 1,
         last_foot: if hangs { before.last_foot } else { standard },
         support: i32(furthest_tie(job.ties, anchorable, standard, before.support)),
-        free_from: i32(max(free_from, standard - job.ties.reach)),
+        taken: i32(taken),
         previous: u32(at),
-        ends_beam: ties_bearers and before.hangs(),
       })
     }
   }
