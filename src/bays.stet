@@ -171,6 +171,9 @@ inline fn find_partials(
   proved require hangs == is_kept_clear(job, standard)
   claim is_full_row(job, anchorable, partials, starts, standard, here)
 
+  // This is looked up once, since it's where most runs have their next tie.
+  last_in_reach = last_up_to(anchorable, standard + job.ties.reach)
+
   here.clear()
   if standard <= 0 and not hangs {
     support = i32(furthest_tie(job.ties, anchorable, standard, standard))
@@ -206,13 +209,19 @@ inline fn find_partials(
         taken = before.taken_at(job.ties, anchorable, standard, hangs) else continue
       }
 
+      support = if before.support + job.ties.across >= standard + job.ties.reach {
+        support_after(job.ties, standard, before.support, last_in_reach)
+      } else {
+        furthest_tie(job.ties, anchorable, standard, before.support)
+      }
+
       keep_if_useful(edit here, Partial {
         standard,
         left_end: before.left_end,
         beam_count: before.beam_count + if hangs { 1 } else { 0 },
         bay_count: before.bay_count + 1,
         last_foot: if hangs { before.last_foot } else { standard },
-        support: i32(furthest_tie(job.ties, anchorable, standard, before.support)),
+        support: i32(support),
         taken: i32(taken),
         previous: u32(at),
       })
@@ -268,8 +277,17 @@ fn furthest_tie(
   }
 
   limit = min(standard + rules.reach, support + rules.across)
-  x = last_up_to(anchorable, limit) else return support
-  if x >= standard - rules.reach and x > support { x } else { support }
+  support_after(rules, standard, support, last_up_to(anchorable, limit))
+}
+
+// The spot, if this standard can add a tie there, or else `support`.
+fn support_after(
+  rules: TieRules,
+  standard: Position,
+  support: Position,
+  spot: Position?,
+) -> Position {
+  if spot is some(x) and x >= standard - rules.reach and x > support { x } else { support }
 }
 
 // The first spot from `from` onward that's within this standard's reach.
