@@ -108,6 +108,7 @@ fn can_hold_any(
       last: min(spots.last, layout.standards[pair] + job.ties.reach),
     }
 
+    if in_reach.first > in_reach.last { continue }
     if can_tie_above(job, layout.levels, strips, in_reach, 0) { return true }
   }
 

@@ -84,6 +84,29 @@ front 60000 10 3400 0 '' | with_entrances 60000 6200 | expect_answer 0 ' 3  brid
 front 10000000 2 3400 0 '' | with_entrances 10000000 6200 | expect_answer 0 ' 555  bridge'
 front 60000 10 3400 0 '' | with_entrances 60000 3499 | expect_answer 1 "this stretch can't"
 
+# Prints a job for the longest wall, with a reach of $1 mm, and with every other pair hung, apart
+# from the outer ones. If $2 is 1, it's all glass but for one spot at each pair that carries a beam.
+bridges() {
+  awk -v reach="$1" -v is_glazed="$2" 'BEGIN {
+    print "{\"wall\": {\"length\": 10000000, \"height\": 5900}, \"openings\": ["
+    for (x = 0; is_glazed && x < 10000000; x += 1000) {
+      printf "%s{\"name\": \"glass\", \"left\": %d, ", x ? "," : "", x + 100
+      print "\"bottom\": 0, \"width\": 800, \"height\": 5900}"
+    }
+    print "], \"keep_clear\": ["
+    for (x = 1490; x < 9999000; x += 1000)
+      print (x > 1490 ? "," : "") "{\"name\": \"drain\", \"left\": " x ", \"width\": 20}"
+    print "], \"bays\": [{\"length\": 500, \"parts\": {}}], \"lifts\": [{\"height\": 2000}],"
+    print "\"beams\": [{\"length\": 1000, \"parts\": {}}], \"overhang\": {\"side\": 0},"
+    print "\"ties\": {\"across\": 4000, \"up\": 4000, \"reach\": " reach "}}"
+  }'
+}
+
+# The beams rest on 9,999 pairs. The end pairs are tied too, unless those need every spot.
+bridges 300 0 | expect_answer 0 '10,001 ties'
+bridges 10000000 0 | expect_answer 0 '10,001 ties'
+bridges 1200 1 | expect_answer 0 '9,999 ties'
+
 # Each of these 100,000 stretches covers the whole wall, and mustn't be walked along in turn.
 awk 'BEGIN {
   print "{\"wall\": {\"length\": 10000000, \"height\": 5900}, \"openings\": [], \"keep_clear\": ["
