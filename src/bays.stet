@@ -6,7 +6,9 @@ part proofs/bays
 import ./ground { mark_stretches }
 import ./job { Job, TieRules, max_millimeters }
 import ./layout { Layout, Position, TieLine }
-import ./rules { is_kept_clear, is_stock_run, is_supported, rises, ties_run }
+import ./rules {
+  carries_beam, is_kept_clear, is_stock_run, is_supported, rises, ties_every_bearer, ties_run,
+}
 
 // A piece of wall that includes both of its ends.
 pub data Span { first: Int, last: Int }
@@ -30,6 +32,7 @@ pub spec fn is_anchorable(job: Job, anchorable: [Span], layout: Layout) -> Bool 
   is_stock_run(job, layout.standards)
     and is_supported(job, layout.standards)
     and ties_run(job, layout.standards, layout.tie_lines)
+    and ties_every_bearer(job, layout.standards, layout.tie_lines)
     and every line in layout.tie_lines { covers(anchorable, line.x) }
 }
 
@@ -65,7 +68,7 @@ type Partial {
   support: Spot,
   // How much of the wall is used up if each bearer takes its leftmost spot. It's twice the first x
   // that's left for this pair, plus 1 if the pair has taken that x for a beam on its left.
-  taken: i32,
+  taken: i32 where it >= 0,
   previous: u32,  // the partial run that this adds a bay to, if it has any bays
 }
 
@@ -232,10 +235,12 @@ inline fn find_partials(
 fn has_beam_for(job: Job, span: Int) -> Bool { job.beams.any(beam => beam.length >= span) }
 
 fn keep_if_useful(edit kept: List<Partial>, partial: Partial) {
-  claim has_support(kept, partial.support, partial.last_foot)
+  claim has_support(kept, partial.support, partial.last_foot, partial.taken)
   claim every support: Int {
     every foot: Int {
-      if has_support(old kept, support, foot) { has_support(kept, support, foot) }
+      every taken: Int {
+        if has_support(old kept, support, foot, taken) { has_support(kept, support, foot, taken) }
+      }
     }
   }
 
@@ -292,6 +297,13 @@ fn support_after(
 
 // The first spot from `from` onward that's within this standard's reach.
 fn leftmost_tie(rules: TieRules, anchorable: [Span], standard: Position, from: Int) -> Position? {
+  claim if result is some(x) { x >= from }
+  claim if are_in_order(anchorable) {
+    every x in max(from, standard - rules.reach)..=standard + rules.reach {
+      if covers(anchorable, x) { result is some(found) and found <= x }
+    }
+  }
+
   x = try first_from(anchorable, max(from, standard - rules.reach))
   if x <= standard + rules.reach { x } else { none }
 }
@@ -308,6 +320,12 @@ fn last_up_to(spans: [Span], limit: Int) -> Position? {
 }
 
 fn first_from(spans: [Span], limit: Int) -> Position? {
+  claim if are_in_order(spans) {
+    every span in spans {
+      if span.last >= limit { result is some(x) and x <= max(span.first, limit) }
+    }
+  }
+
   span = try spans.get(spans.partition_point(span => span.last < limit))
   max(span.first, limit)
 }

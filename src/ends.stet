@@ -77,7 +77,13 @@ fn have_every_spot(
   claim if result { leave_no_spot(layout, job, lines, from, to) }
 
   var first = 0
-  for line in lines {
+  for at, line in lines {
+    invariant every other: TieLine {
+      if could_hold(layout, job, other) and from <= other.standard < to and other.x < first {
+        any i in 0..at { lines[i].x == other.x }
+      }
+    }
+
     if can_hold_any(layout, job, strips, from, to, Span { first, last: line.x - 1 }) {
       return false
     }

@@ -330,6 +330,23 @@ pub proof fn no_beam_rests_on_a_loose_pair(layout: Layout, job: Job, stretch: St
   }
 }
 
+// With no beam, the first pair that could be tied always is, and so is the last, unless every line
+// that could hold any pair is at one spot.
+pub proof fn no_end_is_loose_without_a_beam(
+  layout: Layout,
+  job: Job,
+  line: TieLine,
+  other: TieLine,
+) {
+  require has_tied_ends(layout, job), could_hold(layout, job, line), could_hold(layout, job, other)
+  require every x in layout.standards { not is_kept_clear(job, x) }
+
+  spec lines = layout.tie_lines
+
+  claim lines[0].standard <= line.standard
+  claim line.standard <= lines[lines.size - 1].standard or line.x == other.x
+}
+
 // Nothing that's within a stretch's headroom can hit any of the decks.
 pub proof fn no_deck_is_too_low(layout: Layout, job: Job, stretch: Stretch) {
   require layout.is_valid_for(job), job.keep_clear.has(stretch)

@@ -35,6 +35,13 @@ pub fn plan(job: Job) -> Plan {
 
   claim if succeeds { are_beams_of(job, result.layout.standards, result.beams) }
   claim if succeeds {
+    every beam in result.beams {
+      result.layout.tie_lines.any(line => line.standard == beam.standard - 1)
+        and result.layout.tie_lines.any(line => line.standard == beam.standard + 1)
+    }
+  }
+
+  claim if succeeds {
     every name: Text {
       amount(result.parts, name) == needed(job, result.layout, name)
     }

@@ -1,10 +1,12 @@
 // Why `best_run` misses no run. At each standard of any layout that could be anchored, it has a
-// partial run whose ties reach at least as far as the layout's do, and whose last foot is at least
-// as far along.
+// partial run whose ties reach at least as far as the layout's do, whose last foot is at least as
+// far along, and whose bearers have taken no more of the wall.
 part of bays
 
-spec fn has_support(partials: [Partial], support: Int, foot: Int) -> Bool {
-  any partial in partials { partial.support >= support and partial.last_foot >= foot }
+spec fn has_support(partials: [Partial], support: Int, foot: Int, taken: Int) -> Bool {
+  any partial in partials {
+    partial.support >= support and partial.last_foot >= foot and partial.taken <= taken
+  }
 }
 
 // The row has what a run becomes at this standard, unless that leaves it untied or unsupported.
@@ -17,9 +19,11 @@ spec fn goes_on_from(
 ) -> Bool {
   hangs = is_kept_clear(job, standard)
   foot: Int = if hangs { before.last_foot } else { standard }
+  support = furthest_tie(job.ties, anchorable, standard, before.support)
+  taken = before.taken_at(job.ties, anchorable, standard, hangs) else return true
   standard - job.ties.reach - before.support > job.ties.across
     or (before.hangs() and (hangs or not has_beam_for(job, standard - before.last_foot)))
-    or has_support(row, furthest_tie(job.ties, anchorable, standard, before.support), foot)
+    or has_support(row, support, foot, taken)
 }
 
 // The row goes on from each partial run that ends one such bay before it.
@@ -53,7 +57,7 @@ spec fn is_full_row(
   (every partial in here { partial.standard == standard })
     and (standard > 0
       or is_kept_clear(job, standard)
-      or has_support(here, furthest_tie(job.ties, anchorable, standard, standard), standard))
+      or has_support(here, furthest_tie(job.ties, anchorable, standard, standard), standard, 0))
     and every bay in job.bays {
       adds_bay(job, anchorable, partials, starts, standard, here, bay.length)
     }
@@ -88,6 +92,17 @@ spec fn foot_at(job: Job, layout: Layout, j: Int) -> Int {
   }
 }
 
+// What `Partial.taken` would be at the j-th pair, if every one of the layout's lines counted.
+spec fn taken_by(job: Job, layout: Layout, j: Int) -> Int {
+  require 0 <= j < layout.standards.size
+
+  if j > 0 and is_kept_clear(job, layout.standards[j - 1]) {
+    2 * support_before(layout, j + 1) + 1
+  } else {
+    2 * max(max(support_before(layout, j), 0) + 1, layout.standards[j] - job.ties.reach)
+  }
+}
+
 spec fn row_has(
   job: Job,
   partials: [Partial],
@@ -95,6 +110,7 @@ spec fn row_has(
   standard: Int,
   support: Int,
   foot: Int,
+  taken: Int,
 ) -> Bool {
   row = standard + job.overhang.side
   0 <= row < starts.size - 1 and any at in starts[row]..starts[row + 1] {
@@ -102,6 +118,7 @@ spec fn row_has(
       and partials[at].standard == standard
       and partials[at].support >= support
       and partials[at].last_foot >= foot
+      and partials[at].taken <= taken
   }
 }
 
@@ -117,6 +134,7 @@ spec fn keeps_pace_with(job: Job, partials: [Partial], starts: [Size], layout: L
         standard,
         support_before(layout, j + 1),
         foot_at(job, layout, j),
+        taken_by(job, layout, j),
       )
     }
   }
@@ -153,6 +171,36 @@ proof fn pass_standard(job: Job, anchorable: [Span], layout: Layout, j: Int, sup
   rises(layout.standards)
 }
 
+// A bearer's line is in reach, can be anchored, and is past the line before it.
+proof fn hold_bearer(job: Job, anchorable: [Span], layout: Layout, j: Int) {
+  require are_in_order(anchorable), is_anchorable(job, anchorable, layout)
+  require carries_beam(job, layout.standards, j)
+
+  spec x = support_before(layout, j + 1)
+
+  claim covers(anchorable, x) and x > max(support_before(layout, j), 0)
+  claim (x - layout.standards[j]).abs() <= job.ties.reach
+
+  rises(layout.standards)
+}
+
+// A run that has taken no more than the layout has a spot for each bearer, and still has no more.
+proof fn leave_spots(job: Job, anchorable: [Span], layout: Layout, j: Int, before: Partial) {
+  require are_in_order(anchorable), is_anchorable(job, anchorable, layout)
+  require 0 < j < layout.standards.size, before.standard == layout.standards[j - 1]
+  require before.last_foot >= foot_at(job, layout, j - 1)
+  require before.taken <= taken_by(job, layout, j - 1)
+
+  spec standard = layout.standards[j]
+
+  claim before.taken_at(job.ties, anchorable, standard, is_kept_clear(job, standard)) is some(taken)
+    and taken <= taken_by(job, layout, j)
+
+  rises(layout.standards)
+  if carries_beam(job, layout.standards, j - 1) { hold_bearer(job, anchorable, layout, j - 1) }
+  if carries_beam(job, layout.standards, j) { hold_bearer(job, anchorable, layout, j) }
+}
+
 proof fn reach_standard(
   job: Job,
   anchorable: [Span],
@@ -167,7 +215,12 @@ proof fn reach_standard(
   require keeps_pace_with(job, partials, starts, layout)
   require is_full_row(job, anchorable, partials, starts, layout.standards[j], here)
 
-  claim has_support(here, support_before(layout, j + 1), foot_at(job, layout, j))
+  claim has_support(
+    here,
+    support_before(layout, j + 1),
+    foot_at(job, layout, j),
+    taken_by(job, layout, j),
+  )
 
   if j > 0 {
     spec previous = layout.standards[j - 1]
@@ -175,11 +228,18 @@ proof fn reach_standard(
     prove every at in starts[row]..starts[row + 1] {
       if partials[at].support >= support_before(layout, j)
           and partials[at].standard == previous
-          and partials[at].last_foot >= foot_at(job, layout, j - 1) {
-        has_support(here, support_before(layout, j + 1), foot_at(job, layout, j))
+          and partials[at].last_foot >= foot_at(job, layout, j - 1)
+          and partials[at].taken <= taken_by(job, layout, j - 1) {
+        has_support(
+          here,
+          support_before(layout, j + 1),
+          foot_at(job, layout, j),
+          taken_by(job, layout, j),
+        )
       }
     } by {
       pass_standard(job, anchorable, layout, j, partials[at].support)
+      leave_spots(job, anchorable, layout, j, partials[at])
     }
   }
 }
@@ -215,6 +275,7 @@ proof fn keep_pace_with(
         standard,
         support_before(layout, j + 1),
         foot_at(job, layout, j),
+        taken_by(job, layout, j),
       )
     }
   } by {
