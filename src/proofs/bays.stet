@@ -180,8 +180,6 @@ proof fn hold_bearer(job: Job, anchorable: [Span], layout: Layout, j: Int) {
 
   claim covers(anchorable, x) and x > max(support_before(layout, j), 0)
   claim (x - layout.standards[j]).abs() <= job.ties.reach
-
-  rises(layout.standards)
 }
 
 // A run that has taken no more than the layout has a spot for each bearer, and still has no more.
