@@ -40,8 +40,8 @@
   apart from pairs that carry a beam. A line that becomes spare once its neighbors have moved stays,
   unless its pair hangs. The number of ties isn't part of the ranking, and isn't always the least
   possible.
-- The bays, the lifts and the number of lines are chosen first. Then lines move to go higher, and
-  only then to come nearer their standards.
+- The bays, the lifts and the lines are chosen first. Then lines move to go higher, and only then to
+  come nearer their standards. A line is only dropped afterward next to a pair that carries a beam.
 - A pair that carries a beam takes the spot of a neighboring line whose pair doesn't, if that ties
   it higher, or as high from nearer. That line is then spare, and is dropped. The first or the last
   line has to step aside instead, and isn't lowered just to let the other come nearer.

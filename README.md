@@ -71,8 +71,8 @@ first lift is at least as high as the `headroom` of every one.
 
 A pair of standards inside a stretch hangs from a beam at the top of the first lift. That's the
 shortest stock beam that spans the pair's two bays, and the pairs on both sides stand on the ground.
-A hung pair has no base parts, and no standards or pair parts on the first lift. It's tied like any
-other. [examples/drive.json](examples/drive.json) has a drive from 3000 to 7000:
+A hung pair has no base parts, and no standards or pair parts on the first lift.
+[examples/drive.json](examples/drive.json) has a drive from 3000 to 7000:
 ```
 $ tmp/main examples/drive.json
 4 bays, 3 lifts and 5 ties. Sizes are in mm, from the wall's left end and the ground.
@@ -90,6 +90,11 @@ Beam  From  Hung pair    To  Over
 In JSON, the plan's `beams` is `[{"standard": 2, "length": 5000}]`, where `standard` is the hung
 pair's index.
 
+**Both pairs that a beam rests on are tied.** Each has its own line, which is placed and counted
+like any other. A pair has one line at most, even if it's an end pair or carries two beams. These
+lines count toward the spacing, so the hung pair is only tied if they're more than `across` apart.
+If a pair under a beam can't be tied, other bays and lifts are tried, and there may be no layout.
+
 **A beam's load isn't checked,** and nor is the extra load on the pairs that it rests on. A beam is
 chosen by its length alone.
 
@@ -102,6 +107,10 @@ the scaffold's top.
 The first and the last pair of standards that can be tied both are. If the whole scaffold has just
 one spot for a line, the first pair that reaches it has it. Each line between the outer two holds
 the pair nearest to it, of those between its neighbors' pairs.
+
+A pair that carries a beam keeps its line, even if another pair is nearer. It wins a spot that it
+competes for with a pair that carries none, even the first or the last. An end pair is only left
+untied for that if there are too few spots for both.
 
 Within its reach and the spacing from its neighbors, each line stands where its top tie is highest.
 Of equally high spots it takes the nearest to its standard, and of two equally near, the right-hand
@@ -142,7 +151,8 @@ fn main() {
 `Job.from_json` reads a job, and `report` puts a plan or an obstacle in words. For a layout of your
 own, `Layout.is_valid_for` judges it, `beams.beams_for` finds its beams, and `parts.parts_for`
 counts its parts, or fails with `NotInStock` if it has a size that the job doesn't. Those two fail
-with `UnsupportedPair` if a pair can neither stand nor hang.
+with `UnsupportedPair` if a pair can neither stand nor hang. A layout whose beam rests on an untied
+pair isn't valid, but its parts are still counted.
 
 ## What's proved and what's tested
 The rules for a layout are stated for the proofs in src/rules.stet, and the claims about a plan are
@@ -165,18 +175,19 @@ at the top of `scaffold.plan`.
 - `Layout.is_valid_for` accepts exactly the layouts that keep the rules on stock, cover, overhang,
   stretches and ties. In those, every point of the wall is behind a bay and a lift, and nothing
   passes the overhang. Every pair inside a stretch is between two that are outside all of them, with
-  a stock beam that spans those two, and no deck is below any stretch's headroom. Every tie has a
-  standard in reach and a deck at its height, and is at least its clearance away from each opening
-  and from the wall's ends and top. There's at least one tie, and every patch of the scaffold that's
-  `across` wide and `up` high has one.
+  a stock beam that spans those two, and both of those are tied. No deck is below any stretch's
+  headroom. Every tie has a standard in reach and a deck at its height, and is at least its
+  clearance away from each opening and from the wall's ends and top. There's at least one tie, and
+  every patch of the scaffold that's `across` wide and `up` high has one.
 
 **Checked on every call**
 - A plan passes `is_valid_for`. So no foot is in a stretch, the first lift gives the headroom, and
-  every hung pair has a stock beam between two standing pairs.
+  every hung pair has a stock beam between two standing pairs. Both of those are tied, and no pair
+  has two lines.
 - No line of ties could be tied higher by moving it alone.
 - No line could come nearer its standards by moving it alone, unless its top tie were lower.
-- The first and the last pair of standards that can be tied both are. If there's only one spot for
-  a line, the first is.
+- The first and the last pair of standards that can be tied both are, unless spots are too few.
+  Then the pairs that carry a beam come first, and then the first pair.
 
 It's proved that no plan skips these checks, and that one that passes them keeps those rules. If a
 check failed, the program would panic and give no plan. The proofs only cover calls that end in an
@@ -184,14 +195,14 @@ answer, so it isn't proved that the search ends, or that it never panics.
 
 **Only tested**
 - That a job with a layout gets a plan, and that it's the best. Thousands of tiny jobs are compared
-  with a model that tries every layout, and has its own test of what's valid. Two thousand more, of
+  with a model that tries every layout, and has its own test of what's valid. Over 2,000 more, of
   a real size, are each built around a layout that the plan has to match or beat.
 - Which obstacle is reported, the overhang or spacing that it says is needed, and that none of the
   blamed stretches or openings could be left out. The model confirms these on tiny jobs.
 - That an explanation gives every limit that it rests on. On tiny jobs, easing the others never
   makes a layout possible.
 - That a line between the outer two holds the nearest pair, that a line takes the right-hand of two
-  equally good spots, that needless ties are left out, and that the overhang is split evenly. These
-  are tried on thousands of small jobs. A line that becomes spare once its neighbors have moved
-  stays.
+  equally good spots, that a pair that carries a beam wins a better spot from its neighbor, that
+  needless ties are left out, and that the overhang is split evenly. These are tried on thousands of
+  small jobs. A line that becomes spare once its neighbors have moved stays, unless its pair hangs.
 - Reading the job, the names given to standards, and printing the answer.
