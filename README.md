@@ -173,25 +173,30 @@ at the top of `scaffold.plan`.
   pair that can neither stand nor hang.
 - `plan` refuses a job for its openings exactly when one passes the wall's edge.
 - `Layout.is_valid_for` accepts exactly the layouts that keep the rules on stock, cover, overhang,
-  stretches and ties. In those, every point of the wall is behind a bay and a lift, and nothing
-  passes the overhang. Every pair inside a stretch is between two that are outside all of them, with
-  a stock beam that spans those two, and both of those are tied. No deck is below any stretch's
-  headroom. Every tie has a standard in reach and a deck at its height, and is at least its
-  clearance away from each opening and from the wall's ends and top. There's at least one tie, and
-  every patch of the scaffold that's `across` wide and `up` high has one.
+  stretches, and where ties may go and how far apart. In a layout that it accepts:
+  - Every point of the wall is behind a stock bay and a stock lift.
+  - No standard or deck passes the overhang. A beam that's longer than its two bays may.
+  - No foot is in a stretch. A pair that's inside one hangs from a stock beam that's long enough,
+    and the two pairs that the beam rests on stand on the ground and are tied.
+  - No deck is below any stretch's headroom. A beam's depth isn't allowed for.
+  - Every tie has a standard in reach and a deck at its height, and no pair has two lines.
+  - Every tie keeps its clearance from each opening, and from the wall's ends and top.
+  - There's at least one tie, and one in every patch of scaffold `across` wide and `up` high.
 
-**Checked on every call**
-- A plan passes `is_valid_for`. So no foot is in a stretch, the first lift gives the headroom, and
-  every hung pair has a stock beam between two standing pairs. Both of those are tied, and no pair
-  has two lines.
+**Checked on every call of `plan`**
+- The plan passes `is_valid_for`, so all of that holds for it.
 - No line of ties could be tied higher by moving it alone.
 - No line could come nearer its standards by moving it alone, unless its top tie were lower.
-- The first and the last pair of standards that can be tied both are, unless spots are too few.
-  Then the pairs that carry a beam come first, and then the first pair.
+- The first and the last pair of standards that can be tied both are. If there are too few spots,
+  the pairs that carry a beam come first, and then the first pair.
+
+The last three take the plan's bays and lifts as given, so an end pair stays loose if it has no spot
+for a line within reach. `is_valid_for` doesn't check those three: it accepts a layout of your own
+whose end pairs are loose, as long as they carry no beam and the spacing is met.
 
 It's proved that no plan skips these checks, and that one that passes them keeps those rules. If a
-check failed, the program would panic and give no plan. The proofs only cover calls that end in an
-answer, so it isn't proved that the search ends, or that it never panics.
+check failed, the program would panic and give no plan. All of the proofs cover only calls that end
+in an answer, so it isn't proved that the search ends, or that it never panics.
 
 **Only tested**
 - That a job with a layout gets a plan, and that it's the best. Thousands of tiny jobs are compared
