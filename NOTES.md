@@ -31,6 +31,8 @@
     The beam is the shortest that's at least as long as those two bays together.
 15. The first lift is at least as high as every stretch's headroom, wherever that stretch lies.
 16. Both pairs that a beam rests on are tied. No pair has more than one line.
+17. No plan is held by one line of ties if its lifts and its bays, in the same order, could stand
+    elsewhere along the wall with two lines or more, and with no beam.
 
 ## Other rules
 - Lines needn't use the same lifts, so a pattern may be staggered.

@@ -132,6 +132,20 @@ pub fn can_tie_run(job: Job, standards: [Int], lines: [Bool], required: [Int]) -
   reached.any(tie => standards[standards.size - 1] - tie <= across)
 }
 
+// Everywhere that these bays could be, in the same order, and cover the wall within the overhang.
+pub fn positions(job: Job, standards: [Int]) -> List<List<Int>> {
+  List
+    .filled_by(job.overhang.side + 1, over => standards.map(x => x - standards[0] - over))
+    .filter(run => 0 <= run[run.size - 1] - job.wall.length <= job.overhang.side)
+}
+
+// Whether every pair stands, and some lines meet the spacing and hold two of them.
+pub fn can_stand_on_two_lines(job: Job, standards: [Int], lines: [Bool]) -> Bool {
+  beam_count(job, standards) == 0 and any second in 1..standards.size {
+    any first in 0..second { can_tie_run(job, standards, lines, [first, second]) }
+  }
+}
+
 // Judges a layout by looking for its frame among all those that the stock can make.
 pub fn is_valid(job: Job, layout: Layout) -> Bool {
   standards = layout.standards.map(x => Int(x))

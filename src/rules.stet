@@ -221,6 +221,25 @@ pub spec fn is_nearest(layout: Layout, job: Job, index: Int) -> Bool {
   }
 }
 
+// Rule 17.
+pub spec fn has_two_lines_if_possible(layout: Layout, job: Job) -> Bool {
+  layout.tie_lines.size >= 2 or every other: Layout {
+    not (other.levels == layout.levels and stands_on_two_lines(job, layout.standards, other))
+  }
+}
+
+// The layout is valid, with no beam and at least two lines, and has these standards' bays in the
+// same order, wherever along the wall it stands.
+pub spec fn stands_on_two_lines(job: Job, standards: [Position], layout: Layout) -> Bool {
+  keeps_rules(layout, job)
+    and layout.tie_lines.size >= 2
+    and (every x in layout.standards { not is_kept_clear(job, x) })
+    and layout.standards.size == standards.size
+    and every i in 0..standards.size {
+      layout.standards[i] - layout.standards[0] == standards[i] - standards[0]
+    }
+}
+
 // The lemmas below say what a valid layout spares the scaffolder, in other terms than the rules.
 
 // Nobody drills into a window or a door, or even into its edge.

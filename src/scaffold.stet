@@ -8,7 +8,9 @@ import ./parts {
   NotInStock, StandardInBay, TooManyParts, amount, check_bay_parts, counts_standards_once,
   has_standard_in_bay, lists_no_zero, needed, parts_for,
 }
-import ./rules { has_highest_ties, has_nearest_ties, has_no_layout, has_tied_ends }
+import ./rules {
+  has_highest_ties, has_nearest_ties, has_no_layout, has_tied_ends, has_two_lines_if_possible,
+}
 import ./search { best_layout }
 
 pub data Plan { layout: Layout, parts: Parts, beams: List<Beam> }
@@ -33,6 +35,7 @@ pub fn plan(job: Job) -> Plan {
     has_nearest_ties(result.layout, job) and has_tied_ends(result.layout, job)
   }
 
+  claim if succeeds { has_two_lines_if_possible(result.layout, job) }
   claim if succeeds { are_beams_of(job, result.layout.standards, result.beams) }
   claim if succeeds {
     every beam in result.beams {

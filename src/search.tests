@@ -403,6 +403,20 @@ test "a pair that carries a beam wins a spot that it competes for, and never end
   expect contested > 20
 }
 
+test "a plan only has one line of ties if it couldn't stand on two anywhere along the wall" {
+  set_time_limit(120s)
+  var stuck = 0
+  for_drawn_layouts((job, layout, lines) => {
+    if layout.tie_lines.size > 1 { return }
+    positions = model.positions(job, layout.standards.map(x => Int(x)))
+    expect (job, positions.filter(run => model.can_stand_on_two_lines(job, run, lines)))
+      == (job, [])
+    if positions.size > 1 { stuck += 1 }
+  })
+
+  expect stuck > 50
+}
+
 fn unevenness(job: Job, standards: [Int]) -> Int {
   (-standards[0] - (standards[standards.size - 1] - job.wall.length)).abs()
 }
