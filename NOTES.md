@@ -54,7 +54,8 @@
   spot if that would be too far from where a neighbor could otherwise be tied higher too.
 - Spacing is measured where ties meet the wall, and not between the standards that they hold.
 - The overhang is split between the two ends as evenly as the ranking, the stretches, the chosen
-  lifts and their ties allow. The lifts are chosen first, and aren't reordered to even it.
+  lifts and their ties allow, unless the plan has to move for a second line. The lifts are chosen
+  first, and aren't reordered to even it.
 - Where two stretches only touch, a pair may stand on the edge that they share.
 - Among layouts that rank equally, the order in which the stock is listed may decide.
 - The search never gives up, however long it takes.

@@ -120,6 +120,12 @@ Every mix and order of stock sizes is considered, at every position along the wa
 fewest lifts, then the fewest beams, then the fewest bays, then the least length, then the least
 height.
 
+The overhang is split between the ends as evenly as it can be, but a second line of ties comes
+first. If a plan would have one line, and the same lifts and bays, in the same order, could stand
+elsewhere with two or more and no beam, they take the most even of those positions. **If there's
+none, the plan keeps its one line, and the scaffold can twist about it.** Other bays and lifts
+aren't tried for a second line, and nor are other orders of the same ones.
+
 A front of 300 m and 50 floors takes about a second if its windows line up exactly. One of 60 m and
 ten floors, with ten stretches, takes about a tenth of that, or up to a second if it has no layout.
 The search never gives up, and these can take minutes or more:
@@ -161,6 +167,9 @@ at the top of `scaffold.plan`.
 **Proved**
 - You're told that no layout works only when none keeps the rules, even with beams. If stretches or
   openings are blamed, they're among yours, and they'd leave no layout even without the others.
+- A plan only has one line of ties if its lifts and bays, in the same order, couldn't have two
+  anywhere along the wall without a beam. That a plan which moves gets its second line is checked
+  on every call.
 - A plan's count of each part is the sum of what its bays, its pairs of standards, its beams and its
   ties need, with one more pair of standards than there are bays, and nothing for a hung pair's base
   or first lift. No part is listed with 0, and a total is refused only if it doesn't fit in 64 bits.
@@ -208,6 +217,7 @@ in an answer, so it isn't proved that the search ends, or that it never panics.
   makes a layout possible.
 - That a line between the outer two holds the nearest pair, that a line takes the right-hand of two
   equally good spots, that a pair that carries a beam wins a better spot from its neighbor, that
-  needless ties are left out, and that the overhang is split evenly. These are tried on thousands of
-  small jobs. A line that becomes spare once its neighbors have moved stays, unless its pair hangs.
+  needless ties are left out, and that the overhang is split evenly, or as evenly as a second line
+  allows. These are tried on thousands of small jobs. A line that becomes spare once its neighbors
+  have moved stays, unless its pair hangs.
 - Reading the job, the names given to standards, and printing the answer.

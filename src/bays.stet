@@ -7,7 +7,8 @@ import ./ground { mark_stretches }
 import ./job { Job, TieRules, max_millimeters }
 import ./layout { Layout, Position, TieLine }
 import ./rules {
-  carries_beam, is_kept_clear, is_stock_run, is_supported, rises, ties_every_bearer, ties_run,
+  carries_beam, is_kept_clear, is_stock_run, is_supported, rises, stands_on_two_lines,
+  ties_every_bearer, ties_run,
 }
 
 // A piece of wall that includes both of its ends.
@@ -297,7 +298,7 @@ fn support_after(
 
 // The first spot from `from` onward that's within this standard's reach.
 fn leftmost_tie(rules: TieRules, anchorable: [Span], standard: Position, from: Int) -> Position? {
-  claim if result is some(x) { x >= from }
+  claim if result is some(x) { from <= x <= standard + rules.reach }
   claim if are_in_order(anchorable) {
     every x in max(from, standard - rules.reach)..=standard + rules.reach {
       if covers(anchorable, x) { result is some(found) and found <= x }
@@ -368,6 +369,71 @@ fn Run.leftmost_spots(
 pub fn Run.can_be_tied(self, rules: TieRules, anchorable: [Span], ties_bearers: Bool) -> Bool {
   @furthest_anchors(rules, anchorable) is not none
     and (not ties_bearers or @leftmost_spots(rules, anchorable, @bearers()) is not none)
+}
+
+// These standards' bays, in the same order, where they have the most even overhang of all the
+// positions that allow two lines of ties and need no beam.
+pub fn slide_for_two_lines(job: Job, anchorable: [Span], standards: [Position]) -> Run? {
+  claim every layout: Layout {
+    if is_slid_to(job, anchorable, standards, layout, layout.standards[0]) { result is not none }
+  }
+
+  side = job.overhang.side
+  kept_clear = mark_stretches(job)
+  excess = standards[standards.size - 1] - standards[0] - job.wall.length
+
+  var left_ends = List<Int>()
+  for left in max(-side, -excess)..min(0, side - excess) + 1 {
+    invariant every layout: Layout {
+      if is_slid_to(job, anchorable, standards, layout, layout.standards[0]) {
+        layout.standards[0] >= left or not left_ends.is_empty()
+      }
+    }
+
+    stands = not standards.any(x => kept_clear[x - standards[0] + left + side])
+    if stands and allows_two_lines(job, anchorable, standards, left) { left_ends.push(left) }
+  }
+
+  best = try left_ends.min_by(left => (excess + 2 * left).abs())
+  Run { standards: standards.map(x => x - standards[0] + best) }
+}
+
+// Whether these standards, moved so that the first is at `left`, can meet the spacing, and two can
+// each have a spot. Then one set of lines does both, as it does for bearers.
+fn allows_two_lines(job: Job, anchorable: [Span], standards: [Position], left: Position) -> Bool {
+  claim every layout: Layout {
+    if is_slid_to(job, anchorable, standards, layout, left) { result }
+  }
+
+  shift = left - standards[0]
+  var support = left, spots = 0, free_from = 0
+  for pair, standard in standards {
+    invariant every layout: Layout {
+      if is_slid_to(job, anchorable, standards, layout, left) {
+        support >= support_before(layout, pair)
+          and has_as_many_spots(layout, pair, spots, free_from)
+      }
+    }
+
+    spec before = (support, spots, free_from)
+    support = furthest_tie(job.ties, anchorable, standard + shift, support)
+    if leftmost_tie(job.ties, anchorable, standard + shift, free_from) is some(x) {
+      spots += 1
+      free_from = x + 1
+    }
+
+    prove every layout: Layout {
+      if is_slid_to(job, anchorable, standards, layout, left) {
+        support >= support_before(layout, pair + 1)
+          and has_as_many_spots(layout, pair + 1, spots, free_from)
+      }
+    } by {
+      pass_standard(job, anchorable, layout, pair, before.0)
+      take_leftmost(job, anchorable, layout, pair, before.1, before.2)
+    }
+  }
+
+  spots >= 2 and can_end_at(job.ties, standards[standards.size - 1] + shift, support)
 }
 
 // Ties the bearers, and the first and the last pair that can be tied, and skips the others that the

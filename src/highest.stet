@@ -108,7 +108,7 @@ fn room_for(layout: Layout, job: Job, index: Size) -> Span {
 }
 
 // The highest tie that a line in this strip can have, or 0 if there can't be a line.
-fn top_tie(job: Job, levels: [Position], strip: Strip) -> Int {
+pub fn top_tie(job: Job, levels: [Position], strip: Strip) -> Int {
   proved require strip.is_true_to(job)
   claim every line: TieLine {
     if is_stock_stack(job, levels) and ties_stack(job, levels, line) and strip.span.has(line.x) {

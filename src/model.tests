@@ -310,6 +310,18 @@ pub fn entrance_job(seed: u64) -> Job {
   job
 }
 
+// A job whose bays are long beside its wall and its reach, so that one line of ties often does.
+// Half have stretches, which may be in the way of a second.
+pub fn narrow_job(seed: u64) -> Job {
+  var job = if seed % 2 == 0 { entrance_job(seed) } else { tiny_job(seed) }
+  bay = job.wall.length / 2 + 2
+  job.bays = [bay, bay + 3].map(length => StockBay { length, parts: Map() })
+  job.ties.across += bay
+  job.ties.reach /= 2
+  job.overhang.side += 3
+  job
+}
+
 // A longer job, with many small windows near the top, so that lines get in each other's way. It has
 // too many frames to try them all.
 pub fn crowded_job(seed: u64) -> Job {

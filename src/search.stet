@@ -5,14 +5,17 @@
 // it grows. The best-ranked stack is always extended first, so the first to reach the top is best.
 part proofs/search
 
-import ./bays { Run, Span, are_in_order, best_run, covers, is_anchorable }
+import ./bays { Run, Span, are_in_order, best_run, covers, is_anchorable, slide_for_two_lines }
 import ./climb { latest_tie, next_level, passes }
 import ./ends { ties_both_ends }
 import ./job { Job }
 import ./layout { Layout, Position, TieLine }
-import ./highest { ties_highest_lifts, ties_nearest_spots }
+import ./highest { ties_highest_lifts, ties_nearest_spots, top_tie }
 import ./outlooks { Outlook, is_hopeful_at, outlooks_by_height }
-import ./rules { has_highest_ties, has_nearest_ties, has_no_layout, has_tied_ends, keeps_rules }
+import ./rules {
+  has_highest_ties, has_nearest_ties, has_no_layout, has_tied_ends, has_two_lines_if_possible,
+  is_stock_stack, keeps_rules, ties_stack,
+}
 import ./strips { Strip, are_strips_of, cut_into_strips, strip_index_at }
 import ./tops { Front }
 
@@ -57,7 +60,9 @@ pub fn best_layout(job: Job) -> Layout? {
     has_highest_ties(layout, job) and has_nearest_ties(layout, job)
   }
 
-  claim if result is some(layout) { has_tied_ends(layout, job) }
+  claim if result is some(layout) {
+    has_tied_ends(layout, job) and has_two_lines_if_possible(layout, job)
+  }
 
   strips = cut_into_strips(job)
   outlooks = outlooks_by_height(job, strips)
@@ -251,15 +256,62 @@ fn anchorable_spans(strips: [Strip], latest_ties: [Int]) -> List<Span> {
   spans
 }
 
+// A scaffold can twist about a single line of ties, so a second comes before an even overhang.
 fn tie_in(job: Job, strips: [Strip], stack: Stack, levels: [Position]) -> Layout {
   proved require are_strips_of(job, strips)
   claim has_highest_ties(result, job)
     and has_nearest_ties(result, job)
     and has_tied_ends(result, job)
 
-  anchorable = anchorable_spans(strips, stack.latest_ties)
-  var anchors = stack.run.anchors(job.ties, anchorable) else panic("the stack's run can be tied")
-  front = Front { run: stack.run.value, rules: job.ties, strips, top_ties: stack.latest_ties }
+  claim has_two_lines_if_possible(result, job)
+
+  layout = tie_run(job, strips, stack.latest_ties, stack.run.value, levels)
+  if layout.tie_lines.size >= 2 { return layout }
+
+  slid = slide_for_two_lines(job, spans_for_lines(job, strips, levels), layout.standards)
+    else return layout
+  moved = tie_run(job, strips, stack.latest_ties, slid, levels)
+  if moved.tie_lines.size < 2 { panic("the scaffold moved, and has no second line of ties") }
+  moved
+}
+
+// Where a line of ties can go on these lifts. It's worked out from the levels, and not taken from
+// the stack, so that it's proved to leave out no spot.
+fn spans_for_lines(job: Job, strips: [Strip], levels: [Position]) -> List<Span> {
+  proved require are_strips_of(job, strips)
+  claim are_in_order(result)
+  claim every layout: Layout {
+    if keeps_rules(layout, job) and layout.levels == levels { is_anchorable(job, result, layout) }
+  }
+
+  var top_ties = List<Int>()
+  for done, strip in strips {
+    invariant top_ties.size == done and every line: TieLine {
+      every i in 0..done {
+        if is_stock_stack(job, levels)
+            and ties_stack(job, levels, line)
+            and strips[i].span.has(line.x) {
+          top_ties[i] != lost
+        }
+      }
+    }
+
+    top = top_tie(job, levels, strip)
+    top_ties.push(if top > 0 { top } else { lost })
+  }
+
+  anchorable_spans(strips, top_ties)
+}
+
+fn tie_run(job: Job, strips: [Strip], top_ties: [Int], run: Run, levels: [Position]) -> Layout {
+  proved require are_strips_of(job, strips)
+  claim has_highest_ties(result, job)
+    and has_nearest_ties(result, job)
+    and has_tied_ends(result, job)
+
+  anchorable = anchorable_spans(strips, top_ties)
+  var anchors = run.anchors(job.ties, anchorable) else panic("the run can be tied")
+  front = Front { run, rules: job.ties, strips, top_ties }
   front.place_lines(edit anchors)
 
   tie_lines = anchors.map(anchor => {
@@ -268,7 +320,7 @@ fn tie_in(job: Job, strips: [Strip], stack: Stack, levels: [Position]) -> Layout
     TieLine { standard: anchor.standard, x: anchor.x, heights }
   })
 
-  layout = Layout { standards: stack.run.standards, levels, tie_lines }
+  layout = Layout { standards: run.standards, levels, tie_lines }
   if not ties_highest_lifts(layout, job, strips) { panic("a line of ties could be tied higher") }
   if not ties_nearest_spots(layout, job, strips) { panic("a line of ties could stand nearer") }
   if not ties_both_ends(layout, job, strips) { panic("an end pair of standards could be tied") }

@@ -231,7 +231,8 @@ fn for_drawn_layouts(check: fn(Job, Layout, [Bool])) {
   glazed = List.filled_by(2000, seed => model.glazed_job(u64(seed)))
   bridged = List.filled_by(2500, seed => model.bridged_job(u64(seed)))
   clerestories = List.filled_by(4000, seed => model.clerestory_job(u64(seed)))
-  for job in jobs + close_set + with_entrances + glazed + bridged + clerestories {
+  narrow = List.filled_by(2500, seed => model.narrow_job(u64(seed)))
+  for job in jobs + close_set + with_entrances + glazed + bridged + clerestories + narrow {
     layout = best_layout(job) else continue
     check(job, layout, model.possible_lines(job, layout.levels.map(y => Int(y))))
   }
@@ -421,9 +422,9 @@ fn unevenness(job: Job, standards: [Int]) -> Int {
   (-standards[0] - (standards[standards.size - 1] - job.wall.length)).abs()
 }
 
-test "no run that ranks as well splits the overhang more evenly" {
+test "no run that ranks as well splits the overhang more evenly, unless it's moved for a line" {
   set_time_limit(120s)
-  var forced_aside = 0
+  var forced_aside = 0, moved = 0
   for_drawn_layouts((job, layout, lines) => {
     chosen = layout.standards.map(x => Int(x))
     equals = model.runs(job, job.overhang.side).filter(run => {
@@ -433,14 +434,24 @@ test "no run that ranks as well splits the overhang more evenly" {
         and model.beam_count(job, run) == model.beam_count(job, chosen)
     })
 
-    least = equals
-      .filter(run => model.can_tie_run(job, run, lines, model.bearers(job, run)))
-      .map(run => unevenness(job, run))
-    expect (job, least.min()) == (job, some(unevenness(job, chosen)))
-    if unevenness(job, chosen) > 1 { forced_aside += 1 }
+    tied = equals.filter(run => model.can_tie_run(job, run, lines, model.bearers(job, run)))
+    least = tied.map(run => unevenness(job, run)).min() else panic("the plan is among them")
+    if unevenness(job, chosen) == least {
+      if least > 1 { forced_aside += 1 }
+      return
+    }
+
+    // Then these bays have to have been the most even, at a position with just one line.
+    positions = model.positions(job, chosen).filter(run => tied.has(run))
+    on_two = positions.filter(run => model.can_stand_on_two_lines(job, run, lines))
+    expect (job, positions.any(run => unevenness(job, run) == least)) == (job, true)
+    expect (job, on_two.has(chosen)) == (job, true)
+    expect (job, on_two.map(run => unevenness(job, run)).min())
+      == (job, some(unevenness(job, chosen)))
+    moved += 1
   })
 
-  expect forced_aside > 20
+  expect forced_aside > 20 and moved > 50
 }
 
 fn layout_within(memory: Int, job: Job) -> Layout {

@@ -280,3 +280,45 @@ proof fn keep_pace_with(
     reach_standard(job, anchorable, partials, starts, here, layout, j)
   }
 }
+
+// The layout has these standards' bays from `left` on, with no beam, and with two lines or more
+// that are where they can go.
+spec fn is_slid_to(
+  job: Job,
+  anchorable: [Span],
+  standards: [Position],
+  layout: Layout,
+  left: Int,
+) -> Bool {
+  are_in_order(anchorable)
+    and is_anchorable(job, anchorable, layout)
+    and stands_on_two_lines(job, standards, layout)
+    and layout.standards[0] == left
+}
+
+// Taking each pair's leftmost spot has tied as many pairs before the j-th as the layout does, or
+// more, and has used up no more of the wall than that many of its lines do.
+spec fn has_as_many_spots(layout: Layout, j: Int, spots: Int, free_from: Int) -> Bool {
+  lines = layout.tie_lines
+  spots >= lines_before(lines, j) and (spots >= lines.size or free_from <= lines[spots].x)
+}
+
+proof fn take_leftmost(
+  job: Job,
+  anchorable: [Span],
+  layout: Layout,
+  j: Int,
+  spots: Int,
+  free_from: Int,
+) {
+  require are_in_order(anchorable), is_anchorable(job, anchorable, layout)
+  require 0 <= j < layout.standards.size, has_as_many_spots(layout, j, spots, free_from)
+  require 0 <= free_from <= 3 * max_millimeters
+
+  claim match leftmost_tie(job.ties, anchorable, layout.standards[j], free_from) {
+    some(x) => has_as_many_spots(layout, j + 1, spots + 1, x + 1)
+    none => has_as_many_spots(layout, j + 1, spots, free_from)
+  }
+
+  rises(layout.standards)
+}
