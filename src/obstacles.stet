@@ -4,7 +4,7 @@ import json { Json }
 import ./bays { best_run }
 import ./job { Job, Length, Opening, Stretch, TieRules, max_millimeters }
 import ./rules { has_no_layout }
-import ./search { best_layout }
+import ./search { best_layout, may_have_layout }
 import ./strips { cut_into_strips }
 
 pub type Obstacle =
@@ -46,7 +46,11 @@ pub fn find_obstacle(job: Job) -> Obstacle {
   }
 
   // Openings are dropped first, so that none is blamed if the stretches are enough.
-  openings = blocking_openings(job)
+  var openings = List<Opening>()
+  if not job.openings.is_empty() and has_layout(Job { ..job, openings }) {
+    openings = blocking_openings(job)
+  }
+
   :cannot_keep_clear(Clash { stretches: blocking_stretches(Job { ..job, openings }), openings })
 }
 
@@ -113,11 +117,73 @@ fn least_spacing(allowed: Length, works: fn(Length) -> Bool) -> Length? {
   wide_enough
 }
 
+// How hard to try in showing that some openings leave no layout. The quick way may miss that.
+type Effort = quick | full
+
+fn leave_layout(job: Job, openings: [Opening], effort: Effort) -> Bool {
+  claim result or has_no_layout(Job { ..job, openings })
+
+  trial = Job { ..job, openings }
+  match effort {
+    :quick => may_have_layout(trial)
+    :full => has_layout(trial)
+  }
+}
+
+// In the job's order. A search can take minutes if its openings are scattered over a tall wall, as
+// a regular front's are once some have been dropped. So they're first narrowed to one patch of
+// wall, and as far as possible without a search.
 fn blocking_openings(job: Job) -> List<Opening> {
   proved require has_no_layout(job)
   claim are_to_blame(job, job.keep_clear, result)
 
-  needed_among(job.openings, openings => has_layout(Job { ..job, openings }))
+  var patch = copy job.openings
+  for effort in Effort.all {
+    // Narrowing it across leaves fewer strips, which makes each later test cheaper.
+    patch = narrowed(job, patch, effort, opening => opening.left)
+    patch = narrowed(job, patch, effort, opening => opening.bottom)
+  }
+
+  top_first = reordered(job, patch, opening => (-opening.bottom, -opening.left))
+  needed = needed_among(top_first, openings => leave_layout(job, openings, :full))
+  reordered(job, needed, opening => job.openings.find(opening) else panic("it's the job's own"))
+}
+
+// Keeps the openings at the first, the last or the middle half of their places, for as long as one
+// of those blocks every layout. The first is preferred, since near the ground the lifts have the
+// fewest ways round an opening, and so it takes the fewest to block them.
+fn narrowed(
+  job: Job,
+  take suspects: List<Opening>,
+  effort: Effort,
+  place: fn(Opening) -> Int,
+) -> List<Opening> {
+  proved require are_to_blame(job, job.keep_clear, suspects)
+  claim are_to_blame(job, job.keep_clear, result)
+
+  loop {
+    places = Set.of(suspects.map(place)).keys().sorted()
+    dropped = places.size / 2
+    if dropped == 0 { return suspects }
+
+    halves = [0, dropped, dropped / 2].map(from => {
+      (first, last) = (places[from], places[from + places.size - dropped - 1])
+      suspects.filter(opening => first <= place(opening) <= last)
+    })
+
+    suspects = halves.first_where(half => not leave_layout(job, half, effort)) else return suspects
+  }
+}
+
+fn reordered<K: Ordered>(
+  job: Job,
+  take suspects: List<Opening>,
+  key: fn(Opening) -> K,
+) -> List<Opening> {
+  proved require are_to_blame(job, job.keep_clear, suspects)
+  claim are_to_blame(job, job.keep_clear, result)
+
+  suspects.sorted_by(key)
 }
 
 fn blocking_stretches(job: Job) -> List<Stretch> {

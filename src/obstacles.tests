@@ -1,3 +1,4 @@
+import random
 import ./job { StockBay, StockLift }
 import ./model
 import ./samples { blank_wall, opening, street_front, stretch }
@@ -206,4 +207,50 @@ test "the model confirms the stretches that are blamed, and that they're blamed 
   }
 
   expect as_without > 500 and with_openings > 20 and several > 20
+}
+
+// A job with many openings, so that they're narrowed down before any is dropped by itself. Each is
+// listed twice, and in no order.
+fn cluttered_job(seed: u64) -> Job {
+  var job = if seed % 2 == 0 { model.entrance_job(seed) } else { model.tiny_job(seed) }
+  var rng = random.new(seed)
+  for _ in 0..4 + rng.below(20) {
+    (left, bottom) = (rng.below(job.wall.length), rng.below(job.wall.height))
+    job.openings.push(opening("{job.openings.size}", left, bottom, 1, 1))
+  }
+
+  job.openings = job.openings + job.openings
+  rng.shuffle(edit job.openings)
+  job
+}
+
+test "among many openings, those that are blamed are enough, are all needed, and keep their order" {
+  set_time_limit(120s)
+  var several = 0, with_stretches = 0
+  for seed in 0..1500 {
+    job = cluttered_job(u64(seed))
+    if has_layout(job) { continue }
+
+    alone = match find_obstacle(job) {
+      :blocked_by(openings) => Job { ..job, keep_clear: [], openings }
+      :cannot_keep_clear(clash) => Job {
+        ..job,
+        keep_clear: clash.stretches,
+        openings: clash.openings,
+      }
+      else => continue
+    }
+
+    expect (seed, model.best_rank(alone)) == (seed, none)
+    for i in 0..alone.openings.size {
+      expect (seed, is_possible(alone, changed => changed.openings.remove_range(i, i + 1)))
+        == (seed, true)
+    }
+
+    expect alone.openings.filter_map(blamed => job.openings.find(blamed)).is_sorted()
+    if alone.openings.size > 2 { several += 1 }
+    if alone.openings.size > 0 and alone.keep_clear.size > 0 { with_stretches += 1 }
+  }
+
+  expect several > 100 and with_stretches > 10
 }

@@ -124,6 +124,16 @@ pub fn best_layout(job: Job) -> Layout? {
   }
 }
 
+// A quick test that tries no stacks. It's false if the bays don't suit the strips that are left
+// even when each strip may choose its own lifts.
+pub fn may_have_layout(job: Job) -> Bool {
+  claim result or has_no_layout(job)
+
+  strips = cut_into_strips(job)
+  outlooks = outlooks_by_height(job, strips)
+  outlooks.get(0) is some(outlook) and bare_ground(job, strips, outlook) is not none
+}
+
 // The stack with no lifts yet, unless no run could be tied to any stack.
 fn bare_ground(job: Job, strips: [Strip], outlook: Outlook) -> Stack? {
   proved require are_strips_of(job, strips), is_hopeful_at(job, strips, outlook, 0)
