@@ -3,8 +3,9 @@
 import json { Json }
 import ./bays { best_run }
 import ./job { Job, Length, Opening, Stretch, TieRules, max_millimeters }
+import ./layout { Layout }
 import ./rules { has_no_layout }
-import ./search { best_layout, may_have_layout }
+import ./search { best_layout, has_layout_on, may_have_layout }
 import ./strips { cut_into_strips }
 
 pub type Obstacle =
@@ -145,7 +146,7 @@ fn blocking_openings(job: Job) -> List<Opening> {
   }
 
   top_first = reordered(job, patch, opening => (-opening.bottom, -opening.left))
-  needed = needed_among(top_first, openings => leave_layout(job, openings, :full))
+  needed = needed_openings(job, top_first)
   reordered(job, needed, opening => job.openings.find(opening) else panic("it's the job's own"))
 }
 
@@ -173,6 +174,20 @@ fn narrowed(
 
     suspects = halves.first_where(half => not leave_layout(job, half, effort)) else return suspects
   }
+}
+
+// Lifts that suited one trial usually suit the next, so they're tried before a new search.
+fn needed_openings(job: Job, suspects: List<Opening>) -> List<Opening> {
+  proved require are_to_blame(job, job.keep_clear, suspects)
+  claim are_to_blame(job, job.keep_clear, result)
+
+  var latest: Layout? = none
+  needed_among(suspects, openings => {
+    trial = Job { ..job, openings }
+    if latest is some(layout) and has_layout_on(trial, layout.levels) { return true }
+    latest = best_layout(trial) else return false
+    true
+  })
 }
 
 fn reordered<K: Ordered>(

@@ -134,6 +134,11 @@ pub fn may_have_layout(job: Job) -> Bool {
   outlooks.get(0) is some(outlook) and bare_ground(job, strips, outlook) is not none
 }
 
+// Whether some bays can be tied on these lifts, which have to suit the wall and its headroom.
+pub fn has_layout_on(job: Job, levels: [Position]) -> Bool {
+  best_run(job, spans_for_lines(job, cut_into_strips(job), levels)) is not none
+}
+
 // The stack with no lifts yet, unless no run could be tied to any stack.
 fn bare_ground(job: Job, strips: [Strip], outlook: Outlook) -> Stack? {
   proved require are_strips_of(job, strips), is_hopeful_at(job, strips, outlook, 0)
