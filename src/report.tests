@@ -80,6 +80,19 @@ test "a drive that's too wide is given with the longest beam" {
   ]
 }
 
+test "a beam that's too long is given with how long one may be" {
+  var job = street_front(5000, [stretch("drive", 500, 4500)], [8000])
+  job.ties.across = 5000
+  (side, limit) = each((0, 5000), (1499, 7998))
+  job.overhang.side = side
+  obstacle = obstacle_of(job) else panic("the beam doesn't fit")
+  expect describe_obstacle(job, obstacle).lines()[1..4] == [
+    "  drive: 500 to 4500 across",
+    "The longest beam is 8000 mm, and a beam carries one pair between two that stand.",
+    "A beam may be at most {limit} mm long, to lie within the wall and its overhang.",
+  ]
+}
+
 test "an opening that's in the way of a beam's ties is given with the rule that needs them" {
   var job = street_front(10000, [stretch("drive", 3000, 7000)], [5000])
   job.ties.across = 5000

@@ -1,7 +1,7 @@
 import ./job { Distance, Length, StockBay, StockLift }
 import ./layout { Position, TieLine }
 import ./model
-import ./obstacles { Obstacle }
+import ./obstacles { Clash, Obstacle }
 import ./samples { blank_wall, opening, street_front, stretch }
 
 fn one_of(name: Str) -> Parts { Map.of_pairs([("{name}", 1)]) }
@@ -530,4 +530,31 @@ test "a scaffold stays where it is if it has two lines already, or couldn't have
   expect standards_and_lines(blank_wall(2000, 11900, [2500], [2000])) == ([-300, 2200], [1900])
   expect standards_and_lines(blank_wall(9000, 11900, [2500], [2000]))
     == ([-500, 2000, 4500, 7000, 9500], [2000, 4500, 7000])
+}
+
+// The pair at 2500 has to hang, and the only beam is 3000 longer than its two bays.
+fn long_beam_front(side: Distance) -> Job {
+  var job = street_front(5000, [stretch("drive", 500, 4500)], [8000])
+  job.ties.across = 5000
+  job.overhang.side = side
+  job
+}
+
+test "a beam that's longer than the wall and the overhang at both ends carries no pair" {
+  Plan { layout, beams, .. } = plan(long_beam_front(side: 1500))
+  expect layout.standards == [0, 2500, 5000] and beams == [Beam { standard: 1, length: 8000 }]
+
+  job = long_beam_front(side: each(0, 1499))
+  expect plan(job) fails Obstacle(:cannot_keep_clear(_))
+  expect find_obstacle(job) == :cannot_keep_clear(Clash { stretches: job.keep_clear, openings: [] })
+  expect not layout.is_valid_for(job)
+  expect parts_for(job, layout) fails UnsupportedPair { standard: 1 }
+}
+
+test "a beam may stick out toward the middle of the wall, and one that's too long may be listed" {
+  var job = street_front(10000, [stretch("drive", 500, 4500)], each([6000], [10001, 6000]))
+  job.ties.across = 5000
+  Plan { layout, beams, .. } = plan(job)
+  expect layout.standards == [0, 2500, 5000, 7500, 10000]
+  expect beams == [Beam { standard: 1, length: 6000 }]
 }
