@@ -33,6 +33,8 @@
 16. Both pairs that a beam rests on are tied. No pair has more than one line.
 17. No plan is held by one line of ties if its lifts and its bays, in the same order, could stand
     elsewhere along the wall with two lines or more, and with no beam.
+18. No beam in a plan is too long to lie within the overhang that I allow. It can be slid along its
+    pairs, so it fits if it's no longer than the wall plus the overhang at both ends.
 
 ## Other rules
 - Lines needn't use the same lifts, so a pattern may be staggered.

@@ -83,9 +83,15 @@ pub fn is_held_up(job: Job, standards: [Int]) -> Bool {
   standing = feet(job, standards)
   standing.has(0) and standing.has(standards.size - 1) and every i in 1..standing.size {
     bays = standing[i] - standing[i - 1]
-    span = standards[standing[i]] - standards[standing[i - 1]]
-    bays == 1 or (bays == 2 and job.beams.any(beam => beam.length >= span))
+    (from, to) = (standards[standing[i - 1]], standards[standing[i]])
+    bays == 1 or (bays == 2 and job.beams.any(beam => can_lie_on(job, beam.length, from, to)))
   }
+}
+
+// Whether a beam can be put anywhere that it rests on both pairs, and stays within the overhang.
+fn can_lie_on(job: Job, length: Int, from: Int, to: Int) -> Bool {
+  side = job.overhang.side
+  any start in -side..=from { to <= start + length <= job.wall.length + side }
 }
 
 fn gives_headroom(job: Job, levels: [Int]) -> Bool {

@@ -334,6 +334,32 @@ pub proof fn no_foot_is_in_a_stretch(layout: Layout, job: Job, stretch: Stretch,
   }
 }
 
+// No bridge passes the overhang: there's a stock beam that can be slid along the pairs on both
+// sides of a hung one until neither of its ends does.
+pub proof fn no_beam_passes_the_overhang(layout: Layout, job: Job, pair: Int) {
+  require layout.is_valid_for(job), 0 <= pair < layout.standards.size
+  require is_kept_clear(job, layout.standards[pair])
+
+  claim any beam in job.beams {
+    can_lie_within_overhang(job, layout.standards, pair, beam.length)
+  }
+
+  nothing_passes_the_overhang(layout, job)
+}
+
+// Slid as far right as its left pair and the overhang let it go, a beam of this length reaches its
+// right pair, and doesn't pass the overhang on the left.
+pub spec fn can_lie_within_overhang(
+  job: Job,
+  standards: [Position],
+  pair: Int,
+  length: Int,
+) -> Bool {
+  if not 0 < pair < standards.size - 1 { return false }
+  start = min(standards[pair - 1], job.wall.length + job.overhang.side - length)
+  -job.overhang.side <= start and standards[pair + 1] <= start + length
+}
+
 // No bridge stands free: the pair on each side of one that's over a stretch has a tie of its
 // own, in solid wall and within its reach.
 pub proof fn no_beam_rests_on_a_loose_pair(layout: Layout, job: Job, stretch: Stretch, pair: Int) {

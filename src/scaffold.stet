@@ -9,7 +9,8 @@ import ./parts {
   has_standard_in_bay, lists_no_zero, needed, parts_for,
 }
 import ./rules {
-  has_highest_ties, has_nearest_ties, has_no_layout, has_tied_ends, has_two_lines_if_possible,
+  can_lie_within_overhang, has_highest_ties, has_nearest_ties, has_no_layout, has_tied_ends,
+  has_two_lines_if_possible, nothing_passes_the_overhang,
 }
 import ./search { best_layout }
 
@@ -37,6 +38,12 @@ pub fn plan(job: Job) -> Plan {
 
   claim if succeeds { has_two_lines_if_possible(result.layout, job) }
   claim if succeeds { are_beams_of(job, result.layout.standards, result.beams) }
+  claim if succeeds {
+    every beam in result.beams {
+      can_lie_within_overhang(job, result.layout.standards, beam.standard, beam.length)
+    }
+  }
+
   claim if succeeds {
     every beam in result.beams {
       result.layout.tie_lines.any(line => line.standard == beam.standard - 1)
@@ -69,5 +76,6 @@ pub fn plan(job: Job) -> Plan {
     panic("a valid layout is of stock sizes, and each of its pairs stands or hangs")
   }
 
+  proof nothing_passes_the_overhang(layout, job)
   Plan { layout, parts, beams }
 }
