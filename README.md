@@ -95,6 +95,10 @@ like any other. A pair has one line at most, even if it's an end pair or carries
 lines count toward the spacing, so the hung pair is only tied if they're more than `across` apart.
 If a pair under a beam can't be tied, other bays and lifts are tried, and there may be no layout.
 
+**A beam counts toward the overhang.** It can be slid along its pairs, so it fits if it's no longer
+than the wall plus `overhang.side` at both ends. A longer one may be listed, but carries no pair.
+The plan's `Overhang` is measured at the standards, and doesn't say which way a beam sticks out.
+
 **A beam's load isn't checked,** and nor is the extra load on the pairs that it rests on. A beam is
 chosen by its length alone.
 
@@ -174,7 +178,7 @@ at the top of `scaffold.plan`.
   ties need, with one more pair of standards than there are bays, and nothing for a hung pair's base
   or first lift. No part is listed with 0, and a total is refused only if it doesn't fit in 64 bits.
 - A plan lists one beam for each pair that's inside a stretch, from left to right, and no others.
-  Each is the shortest in stock that spans its two bays.
+  Each is the shortest in stock that spans its two bays, and can be slid to lie within the overhang.
 - A bay's parts never add to the count of `standard 2000` and the like, and a job is refused for
   that only if a bay lists one.
 - `parts_for` never counts a layout with a bay or a lift that isn't in stock, and fails with
@@ -184,7 +188,7 @@ at the top of `scaffold.plan`.
 - `Layout.is_valid_for` accepts exactly the layouts that keep the rules on stock, cover, overhang,
   stretches, and where ties may go and how far apart. In a layout that it accepts:
   - Every point of the wall is behind a stock bay and a stock lift.
-  - No standard or deck passes the overhang. A beam that's longer than its two bays may.
+  - No standard or deck passes the overhang, and no beam has to.
   - No foot is in a stretch. A pair that's inside one hangs from a stock beam that's long enough,
     and the two pairs that the beam rests on stand on the ground and are tied.
   - No deck is below any stretch's headroom. A beam's depth isn't allowed for.

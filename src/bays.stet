@@ -233,7 +233,9 @@ inline fn find_partials(
   }
 }
 
-fn has_beam_for(job: Job, span: Int) -> Bool { job.beams.any(beam => beam.length >= span) }
+fn has_beam_for(job: Job, span: Int) -> Bool {
+  job.beams.any(beam => span <= beam.length <= job.longest_beam_allowed())
+}
 
 fn keep_if_useful(edit kept: List<Partial>, partial: Partial) {
   claim has_support(kept, partial.support, partial.last_foot, partial.taken)

@@ -83,5 +83,8 @@ fn shortest_beam(job: Job, standards: [Position], pair: Size) -> Length? {
   left = try standards.get(pair - 1)
   right = try standards.get(pair + 1)
   if not can_stand(job, left) or not can_stand(job, right) { return none }
-  job.beams.map(beam => beam.length).filter(length => length >= right - left).min()
+  job.beams
+    .map(beam => beam.length)
+    .filter(length => right - left <= length <= job.longest_beam_allowed())
+    .min()
 }

@@ -78,6 +78,9 @@ pub data Job {
 
 pub Job is Json
 
+// A beam can be slid along its pairs, so it may use the overhang at both ends.
+pub fn Job.longest_beam_allowed(self) -> Int { @wall.length + 2 * @overhang.side }
+
 pub data OpeningOffWall { name: Text }
 
 OpeningOffWall is Shown {

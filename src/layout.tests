@@ -107,7 +107,7 @@ test "a pair inside a stretch is only valid if it can hang from a stock beam" {
   expect not is_valid_if((job, _) => job.keep_clear = [stretch("door", 1799, 3800)])
 
   (left, right, length) =
-    each((1799, 3800, 4000), (1799, 3800, 3999), (1799, 3801, 9000), (-201, 0, 9000))
+    each((1799, 3800, 4000), (1799, 3800, 3999), (1799, 3801, 8000), (-201, 0, 8000))
   is_valid = is_valid_if((job, _) => {
     job.keep_clear = [stretch("drive", left, right)]
     job.beams = [StockBeam { length, parts: Map() }]

@@ -401,7 +401,7 @@ pub fn glazed_job(seed: u64) -> Job {
     left += width + [1, 2, 2, 2, 3][rng.below(5)]
   }
 
-  Job {
+  var job = Job {
     wall,
     openings,
     bays: some_sizes(edit rng).first_items(2).map(length => StockBay { length, parts: Map() }),
@@ -413,8 +413,10 @@ pub fn glazed_job(seed: u64) -> Job {
       left: rng.below(wall.length - 3),
       width: 3 + rng.below(3),
     }),
-    beams: [StockBeam { length: 14, parts: Map() }],
   }
+
+  job.beams = [StockBeam { length: wall.length + 2 * job.overhang.side, parts: Map() }]
+  job
 }
 
 // The same as `glazed_job`, but with solid wall below the glass, so that it's the high spots that

@@ -143,8 +143,14 @@ fn describe_clash(job: Job, stretches: [Stretch], openings: [Opening]) -> Text {
 fn describe_beam_limit(job: Job) -> Text {
   longest = job.beams.map(beam => beam.length).max()
     else return "There's no beam in stock, so every pair of standards has to stand."
-  "The longest beam is {longest} mm, and a beam carries one pair between two that stand.\n"
-    + "Both pairs that a beam rests on have to be tied."
+  var text =
+    "The longest beam is {longest} mm, and a beam carries one pair between two that stand.\n"
+  allowed = job.longest_beam_allowed()
+  if longest > allowed {
+    text.add("A beam may be at most {allowed} mm long, to lie within the wall and its overhang.\n")
+  }
+
+  text + "Both pairs that a beam rests on have to be tied."
 }
 
 fn clear_of(job: Job, openings: [Opening]) -> Text {

@@ -151,7 +151,7 @@ fn eased(take job: Job, limit: Limit) -> Job {
     :up => job.ties.up += 99
     :reach => job.ties.reach += 20
     :clearance => job.ties.clearance = 1
-    :beam => job.beams = [StockBeam { length: 99, parts: Map() }]
+    :beam => job.beams = [StockBeam { length: job.longest_beam_allowed(), parts: Map() }]
   }
 
   job

@@ -75,7 +75,7 @@ pub spec fn distance_to(opening: Opening, x: Int, y: Int) -> Int {
   max(sideways, upright)
 }
 
-// Rules 13 and 14.
+// Rules 13, 14 and 18.
 pub spec fn is_supported(job: Job, standards: [Position]) -> Bool {
   every i in 0..standards.size {
     if is_kept_clear(job, standards[i]) { can_hang(job, standards, i) }
@@ -90,7 +90,10 @@ pub spec fn can_hang(job: Job, standards: [Position], pair: Int) -> Bool {
   0 < pair < standards.size - 1
     and not is_kept_clear(job, standards[pair - 1])
     and not is_kept_clear(job, standards[pair + 1])
-    and any beam in job.beams { standards[pair - 1] + beam.length >= standards[pair + 1] }
+    and any beam in job.beams {
+      standards[pair - 1] + beam.length >= standards[pair + 1]
+        and beam.length - job.overhang.side <= job.wall.length + job.overhang.side
+    }
 }
 
 // Rules 13 and 14: the pair has to hang, and this is the shortest stock beam over its two bays.
