@@ -90,6 +90,20 @@ test "a bay that lists its standards exits with 2" with scenarios {
   })
 }
 
+test "a lift that lists standards in its pair_parts exits with 2, and says where" with scenarios {
+  job = `{"wall": {"length": 10000, "height": 5900}, "openings": [], "overhang": {"side": 0},`
+    + `"bays": [{"length": 2500, "parts": {}}], "ties": {"across": 4000, "up": 4000},`
+    + `"lifts": [{"height": 1500}, {"height": 2000, "pair_parts": {"NAME": 2}}]}`
+  name = each("standard 2000", "standard 1500")
+  with_tool(() => {
+    expect run_command("-", input: job.replace("NAME", name)) == CommandResult {
+      exit_code: 2,
+      stderr: "scaffold: leave \"{name}\" out of the pair_parts of the lift of 2000, "
+        + "since standards are counted for you\n",
+    }
+  })
+}
+
 test "--json prints the plan or the obstacle on one line" with scenarios {
   small = `{"wall": {"length": 2000, "height": 3000}, "openings": [], "lifts": [{"height": 2000}],`
     + `"bays": [{"length": 2000, "parts": {"board": 4}}], "ties": {"across": 4000, "up": 4000}}`

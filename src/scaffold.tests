@@ -50,6 +50,17 @@ test "a bay that lists its own standards is refused, since they'd be counted twi
   expect plan(job) fails StandardInBay { name: "standard 2000" }
 }
 
+test "a pair's parts may list 0 standards, or extra ones under another name, and a base's any" {
+  var job = street_front(10000, [])
+  job.lifts[0].pair_parts["standard 2000"] = 0
+  expect plan(job).parts.get("standard 2000") == 30
+
+  job.lifts[0].pair_parts = Map.of_pairs([("extra standard 2000", 2)])
+  job.base_parts["standard 2000"] = 2
+  parts = plan(job).parts
+  expect parts.get("extra standard 2000") == 30 and parts.get("standard 2000") == 40
+}
+
 test "an opening in a job that's made in code may touch the wall's edge, but not pass it" {
   var job = blank_wall(7500, 5900, [2500], [2000])
   job.openings = [opening("door", 0, 0, 900, 2100), opening("corner", 7000, 5000, 500, 900)]
