@@ -36,26 +36,37 @@ spec fn of_size(positions: [Position], size: Int) -> Int {
 }
 
 pub spec fn needed(job: Job, layout: Layout, name: Text) -> Int {
-  for_pairs(job, layout, name)
+  for_lifts(job, layout, name)
+    + for_bases(job, layout, name)
     + for_bays(job, layout, name)
     + for_beams(job, layout, name)
     + for_ties(job, layout, name)
 }
 
-// Bays share their standards, so the total of a standard owes nothing to a count by the bay.
+// There are two standards for each pair on each lift, and any extras for the bases, the beams and
+// the ties. Nothing that's listed for a bay or for a lift adds to that.
 pub spec fn counts_standards_once(job: Job, layout: Layout, parts: Parts) -> Bool {
   every lift in job.lifts {
     name = standard_name(lift)
     amount(parts, name)
-      == for_pairs(job, layout, name) + for_beams(job, layout, name) + for_ties(job, layout, name)
+      == for_uprights(job, layout, name)
+        + for_bases(job, layout, name)
+        + for_beams(job, layout, name)
+        + for_ties(job, layout, name)
   }
 }
 
+spec fn for_uprights(job: Job, layout: Layout, name: Text) -> Int {
+  job.lifts.sum(
+    lift => (if name == standard_name(lift) { 2 } else { 0 })
+      * pairs_on_lifts(job, layout, lift.height)
+  )
+}
+
 // A row of bays has one more pair of standards than it has bays. A hung pair has no base.
-spec fn for_pairs(job: Job, layout: Layout, name: Text) -> Int {
+spec fn for_bases(job: Job, layout: Layout, name: Text) -> Int {
   bays = layout.standards.size - 1
-  for_lifts(job, layout, name)
-    + amount(job.base_parts, name) * (bays + 1 - hung_count(job, layout.standards))
+  amount(job.base_parts, name) * (bays + 1 - hung_count(job, layout.standards))
 }
 
 spec fn for_lifts(job: Job, layout: Layout, name: Text) -> Int {
