@@ -63,9 +63,10 @@
 - The search never gives up, however long it takes.
 - Every lift of every bay gets that bay's parts, and stock is never short.
 - Parts with the same name are added together, and a part with a total of 0 isn't listed.
-- Extra standards may be listed for a pair, a base, a beam or a tie, and are added to the count.
-- Only the exact names that are counted, such as `standard 2000`, are refused among a bay's parts.
-  `standard` or `Standard 2000` gets a line of its own, counted by the bay.
+- Extra standards may be listed for a base, a beam or a tie, and are added to the count.
+- Only the exact names that are counted, such as `standard 2000`, are refused among a bay's parts or
+  any lift's `pair_parts`, and a count of 0 isn't. `standard` or `Standard 2000` gets a line of its
+  own, counted by the bay or the pair. If both a bay and a lift list one, the bay is reported.
 - A job is refused if it has an unknown field, a stock size listed twice, an opening that passes the
   wall's edge, or a total too large for 64 bits. Openings may overlap.
 - A layout of my own that lacks the headroom isn't valid, but its parts are still counted.

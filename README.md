@@ -60,9 +60,10 @@ A job is JSON, like [examples/house.json](examples/house.json). Sizes are whole 
 | `keep_clear` | for each stretch of ground: `name`, `left` (which may be negative), `width` and `headroom` | none, and a `headroom` of 0 |
 | `beams` | for each stock size: `length`, and the `parts` of one bridge | none |
 
-**Don't list standards among a bay's parts.** They're counted for you, as `standard 2000` and so on,
-once for each pair, and a bay that lists one of those names is refused. Under any other name they'd
-be counted again. Put anything else that neighboring bays share in `pair_parts` or `base_parts`.
+**Don't list standards among a bay's parts or a lift's `pair_parts`.** They're counted for you, as
+`standard 2000` and so on, once for each pair, and a job that lists one of those names there is
+refused. Under any other name they'd be counted again. Put anything else that neighboring bays share
+in `pair_parts` or `base_parts`.
 
 ## Entrances
 No foot stands inside a stretch in `keep_clear`, though one may stand exactly on its edge. A door is
@@ -141,8 +142,8 @@ The search never gives up, and these can take minutes or more:
 
 ## The library
 `scaffold.plan` takes a `Job`, and returns a `Plan` or fails with an `Obstacle`. It refuses a job
-with `OpeningOffWall`, `StandardInBay` or `TooManyParts`, and does no input or output. From a file
-in src/:
+with `OpeningOffWall`, `StandardInBay`, `StandardInLift` or `TooManyParts`, and does no input or
+output. From a file in src/:
 ```stet
 import ./job { Job, Opening, StockBay, StockLift, TieRules, Wall }
 import ./scaffold
@@ -179,8 +180,8 @@ at the top of `scaffold.plan`.
   or first lift. No part is listed with 0, and a total is refused only if it doesn't fit in 64 bits.
 - A plan lists one beam for each pair that's inside a stretch, from left to right, and no others.
   Each is the shortest in stock that spans its two bays, and can be slid to lie within the overhang.
-- A bay's parts never add to the count of `standard 2000` and the like, and a job is refused for
-  that only if a bay lists one.
+- A bay's parts and a lift's `pair_parts` never add to the count of `standard 2000` and the like,
+  and a job is refused for that only if a bay or a lift lists one.
 - `parts_for` never counts a layout with a bay or a lift that isn't in stock, and fails with
   `NotInStock` for no other. Of the rest, it fails with `UnsupportedPair` for exactly those with a
   pair that can neither stand nor hang.

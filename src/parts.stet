@@ -18,6 +18,15 @@ StandardInBay is Shown {
   }
 }
 
+pub data StandardInLift { name: Text, height: Length }
+
+StandardInLift is Shown {
+  fn text(self) -> Text {
+    "leave \"{@name}\" out of the pair_parts of the lift of {@height}, "
+      + "since standards are counted for you"
+  }
+}
+
 pub data NotInStock {}
 
 NotInStock is Shown {
@@ -124,12 +133,13 @@ pub fn parts_for(job: Job, layout: Layout) -> Parts {
   claim if succeeds { lists_no_zero(result) }
   claim if fails TooManyParts(problem) { needed(job, layout, problem.name) > Int.max_value() }
   claim (fails StandardInBay(_)) == has_standard_in_bay(job)
-  claim if not has_standard_in_bay(job) { (fails NotInStock(_)) == has_unstocked_size(job, layout) }
-  claim if not has_standard_in_bay(job) and not has_unstocked_size(job, layout) {
+  claim if not has_standard_in_bay(job) { (fails StandardInLift(_)) == has_standard_in_lift(job) }
+  claim if not lists_standards(job) { (fails NotInStock(_)) == has_unstocked_size(job, layout) }
+  claim if not lists_standards(job) and not has_unstocked_size(job, layout) {
     (fails UnsupportedPair(_)) == not is_supported(job, layout.standards)
   }
 
-  check_bay_parts(job)
+  check_listed_parts(job)
   if not layout.uses_stock_sizes(job) { fail NotInStock {} }
   beams = beams_for(job, layout.standards)
 
@@ -139,6 +149,7 @@ pub fn parts_for(job: Job, layout: Layout) -> Parts {
   add_beams(edit totals, job, layout, beams)
   add_all(edit totals, job.base_parts, layout.standards.size - beams.size)
   add_all(edit totals, job.ties.parts, layout.tie_count())
+  proof adds_no_standards(job, layout)
   totals
 }
 
@@ -236,15 +247,45 @@ pub spec fn has_standard_in_bay(job: Job) -> Bool {
   }
 }
 
-// A bay's own standards would be added to those counted by pairs, where nobody would see them.
-pub fn check_bay_parts(job: Job) {
-  claim fails == has_standard_in_bay(job)
+pub spec fn has_standard_in_lift(job: Job) -> Bool {
+  any lift in job.lifts {
+    job.lifts.any(other => amount(other.pair_parts, standard_name(lift)) > 0)
+  }
+}
+
+// If no standards are listed, the bays need none, and the lifts need just those that are counted.
+proof fn adds_no_standards(job: Job, layout: Layout) {
+  require not lists_standards(job)
+
+  claim every lift in job.lifts {
+    name = standard_name(lift)
+    for_bays(job, layout, name) == 0
+      and for_lifts(job, layout, name) == for_uprights(job, layout, name)
+  }
+}
+
+spec fn lists_standards(job: Job) -> Bool { has_standard_in_bay(job) or has_standard_in_lift(job) }
+
+// Standards that are listed for a bay or a lift would be added to those that are counted, where
+// nobody would see them.
+pub fn check_listed_parts(job: Job) {
+  claim (fails StandardInBay(_)) == has_standard_in_bay(job)
+  claim fails == lists_standards(job)
 
   for lift in job.lifts {
     name = standard_name(lift)
-    if job.bays.any(bay => (bay.parts.get(name) else 0) > 0) { fail StandardInBay { name } }
+    if job.bays.any(bay => lists(bay.parts, name)) { fail StandardInBay { name } }
+  }
+
+  for lift in job.lifts {
+    name = standard_name(lift)
+    if job.lifts.first_where(other => lists(other.pair_parts, name)) is some(other) {
+      fail StandardInLift { name, height: other.height }
+    }
   }
 }
+
+fn lists(parts: Parts, name: Str) -> Bool { (parts.get(name) else 0) > 0 }
 
 fn standard_name(lift: StockLift) -> Text { "standard {lift.height}" }
 

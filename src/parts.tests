@@ -46,13 +46,17 @@ test "a second bay adds one pair of standards, and not two" {
   expect parts_for(job, layout) == Map.of_pairs([("standard 2000", 6)])
 }
 
-test "standards may be added to a pair, a base or a tie, but not to a bay" {
+test "standards may be added to a base or a tie, but not to a pair or a bay" {
   var job = stocked_job()
   job.bays[0].parts["standard 1500"] = 0
-  job.lifts[1].pair_parts["standard 1500"] = 1
+  job.lifts[1].pair_parts["standard 1500"] = 0
   job.base_parts["standard 1500"] = 2
   job.ties.parts["standard 1500"] = 1
-  expect parts_for(job, sample()).get("standard 1500") == 8 + 4 + 8 + 3
+  expect parts_for(job, sample()).get("standard 1500") == 8 + 8 + 3
+
+  // This is refused even in a lift that the layout doesn't use.
+  job.lifts[2].pair_parts["standard 1500"] = 1
+  expect parts_for(job, sample()) fails StandardInLift { name: "standard 1500", height: 500 }
 
   job.bays[1].parts["standard 1500"] = 1
   expect parts_for(job, sample()) fails StandardInBay { name: "standard 1500" }

@@ -5,8 +5,9 @@ import ./job { Job, OpeningOffWall, Parts }
 import ./layout { Layout }
 import ./obstacles { Obstacle, are_to_blame, find_obstacle }
 import ./parts {
-  NotInStock, StandardInBay, TooManyParts, amount, check_bay_parts, counts_standards_once,
-  has_standard_in_bay, lists_no_zero, needed, parts_for,
+  NotInStock, StandardInBay, StandardInLift, TooManyParts, amount, check_listed_parts,
+  counts_standards_once, has_standard_in_bay, has_standard_in_lift, lists_no_zero, needed,
+  parts_for,
 }
 import ./rules {
   can_lie_within_overhang, has_highest_ties, has_nearest_ties, has_no_layout, has_tied_ends,
@@ -22,6 +23,7 @@ pub Plan is Json
 pub fn plan(job: Job) -> Plan {
   claim (fails OpeningOffWall(_)) == not job.has_openings_on_wall()
   claim if fails StandardInBay(_) { has_standard_in_bay(job) }
+  claim if fails StandardInLift(_) { has_standard_in_lift(job) }
   claim if fails Obstacle(_) { has_no_layout(job) }
   claim if fails Obstacle(:blocked_by(openings)) { are_to_blame(job, [], openings) }
   claim if fails Obstacle(:cannot_keep_clear(clash)) {
@@ -66,7 +68,7 @@ pub fn plan(job: Job) -> Plan {
   }
 
   job.check_openings()
-  check_bay_parts(job)
+  check_listed_parts(job)
   layout = best_layout(job) else fail find_obstacle(job)
 
   // People will stand on this, so the search isn't taken at its word.

@@ -50,6 +50,13 @@ test "a bay that lists its own standards is refused, since they'd be counted twi
   expect plan(job) fails StandardInBay { name: "standard 2000" }
 }
 
+test "a lift that lists standards is refused too, even if there's no layout" {
+  var job = blank_wall(7500, 5900, [2500], [2000])
+  job.ties.up = each(4000, 1)
+  job.lifts[0].pair_parts["standard 2000"] = 2
+  expect plan(job) fails StandardInLift { name: "standard 2000", height: 2000 }
+}
+
 test "a pair's parts may list 0 standards, or extra ones under another name, and a base's any" {
   var job = street_front(10000, [])
   job.lifts[0].pair_parts["standard 2000"] = 0
