@@ -145,6 +145,7 @@ fn blocking_openings(job: Job) -> List<Opening> {
     patch = narrowed(job, patch, effort, opening => opening.bottom)
   }
 
+  // The first are dropped first, so the blame falls on the lowest.
   top_first = reordered(job, patch, opening => (-opening.bottom, -opening.left))
   needed = needed_openings(job, top_first)
   reordered(job, needed, opening => job.openings.find(opening) else panic("it's the job's own"))
@@ -167,7 +168,7 @@ fn narrowed(
     dropped = places.size / 2
     if dropped == 0 { return suspects }
 
-    halves = [0, dropped, dropped / 2].map(from => {
+    halves = Set.of([0, dropped, dropped / 2]).map(from => {
       (first, last) = (places[from], places[from + places.size - dropped - 1])
       suspects.filter(opening => first <= place(opening) <= last)
     })
