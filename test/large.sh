@@ -115,3 +115,8 @@ awk 'BEGIN {
   print "], \"bays\": [{\"length\": 2500, \"parts\": {}}], \"lifts\": [{\"height\": 2000}],"
   print "\"ties\": {\"across\": 4000, \"up\": 4000}}"
 }' | expect_answer 1 'road: 0 to 10000000 across'
+
+# These two bays have 10 km to spare, and are tried at every millimeter of it for a second line.
+echo '{"wall": {"length": 10000000, "height": 5900}, "openings": [], "lifts": [{"height": 2000}],
+  "bays": [{"length": 9999999, "parts": {}}], "overhang": {"side": 10000000},
+  "ties": {"across": 10000000, "up": 4000}}' | expect_answer 0 '2 bays, 3 lifts and 2 ties'
