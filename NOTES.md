@@ -1,9 +1,7 @@
 # Notes
 
 ## Open questions about the spec
-1. Should an end pair lose its only spot to a pair that carries a beam, if that pair could be tied
-   somewhere else, though lower or further off? The ticket says that it wins where they compete. For
-   now an end pair is only left loose if they can't both be tied.
+None.
 
 ## Rules that must always hold
 1. Every bay and every lift is a size that I stock.
@@ -49,6 +47,8 @@
 - A pair that carries a beam takes the spot of a neighboring line whose pair doesn't, if that ties
   it higher, or as high from nearer. That line is then spare, and is dropped. The first or the last
   line has to step aside instead, and isn't lowered just to let the other come nearer.
+- An end pair is only left loose for a pair that carries a beam if they can't both be tied. It keeps
+  its only spot even if the other is then tied lower or further off.
 - Otherwise a line only moves for its own sake, and not just to make room for another. Lines that
   could only go higher or come nearer by moving at the same time stay where they are.
 - A line keeps its pair of standards if another is just as near.
@@ -57,7 +57,7 @@
 - Spacing is measured where ties meet the wall, and not between the standards that they hold.
 - The overhang is split between the two ends as evenly as the ranking, the stretches, the chosen
   lifts and their ties allow, unless the plan has to move for a second line. The lifts are chosen
-  first, and aren't reordered to even it.
+  first, and aren't reordered to even it. Either of two equally even positions may be taken.
 - Where two stretches only touch, a pair may stand on the edge that they share.
 - Among layouts that rank equally, the order in which the stock is listed may decide.
 - The search never gives up, however long it takes.
@@ -75,4 +75,5 @@
   may reveal another.
 - The stretches and openings that are blamed block every layout by themselves, and none can be left
   out of that set. There may be other such sets. No opening is blamed along with stretches if the
-  job's stretches would leave no layout on a blank wall.
+  job's stretches would leave no layout on a blank wall. Both are listed in the job's order.
+- An explanation only says how long a beam may be if the job lists one that's longer.

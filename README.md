@@ -131,14 +131,20 @@ elsewhere with two or more and no beam, they take the most even of those positio
 none, the plan keeps its one line, and the scaffold can twist about it.** Other bays and lifts
 aren't tried for a second line, and nor are other orders of the same ones.
 
-A front of 300 m and 50 floors takes about a second if its windows line up exactly. One of 60 m and
-ten floors, with ten stretches, takes about a tenth of that, or up to a second if it has no layout.
-The search never gives up, and these can take minutes or more:
+A front of 300 m and 50 floors whose windows line up exactly gets its plan within about two seconds.
+With no layout it usually takes one or two, and up to ten if dozens of windows have to be blamed.
+One of 60 m and ten floors, with ten stretches, takes about a tenth of a second. With no layout it
+seldom takes over a second, though the worst of 1,000 took 8 s. The search never gives up, and these
+can take minutes or more:
+- A large regular front that only just has no layout, so that it takes hundreds of windows to block
+  it. One of 300 m, where 830 were blamed over twelve floors, took 34 s.
 - A tall front whose windows are scattered. One of 20 m and 30 floors, with 150 windows, took 47 s.
 - A very large front whose windows are slightly out of line, if the lifts aren't round sizes. With
   windows up to 30 mm out, the front of 300 m took 53 s and 2.4 GB for lifts of 1981, 1524 and 991,
   and under a second for lifts in steps of 500.
 - A large front with both its bays and its lifts given in meters by mistake.
+- A scaffold that's held by one line of ties, and has thousands of bays and tens of meters of
+  overhang. One with 10,000 bays and 50 m took 5 s.
 
 ## The library
 `scaffold.plan` takes a `Job`, and returns a `Plan` or fails with an `Obstacle`. It refuses a job
@@ -225,4 +231,5 @@ in an answer, so it isn't proved that the search ends, or that it never panics.
   needless ties are left out, and that the overhang is split evenly, or as evenly as a second line
   allows. These are tried on thousands of small jobs. A line that becomes spare once its neighbors
   have moved stays, unless its pair hangs.
+- That "no layout" comes within ten seconds on about 30 large fronts, with their lists shuffled.
 - Reading the job, the names given to standards, and printing the answer.
