@@ -164,6 +164,9 @@ fn narrowed(
   claim are_to_blame(job, job.keep_clear, result)
 
   loop {
+    // This is stated because the prover only finds it after a long search, if at all.
+    invariant are_to_blame(job, job.keep_clear, suspects)
+
     places = Set.of(suspects.map(place)).keys().sorted()
     dropped = places.size / 2
     if dropped == 0 { return suspects }
