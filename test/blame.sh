@@ -3,7 +3,7 @@
 # blame takes many searches, and a badly chosen one can take minutes.
 set -eu
 
-# Prints a job for a regular front. Each argument changes one of the settings below, as in `up=3000`.
+# Prints a job for a regular front. Each argument changes a setting below, as in `up=3000`.
 # Unless `order` is 0, it's the seed by which the windows, the bays and the lifts are shuffled.
 front() {
   awk -v wall=300000 -v floors=50 -v storey=3000 -v sill=900 -v pitch=4000 -v width=2900 \
