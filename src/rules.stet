@@ -34,7 +34,7 @@ pub spec fn is_stock_stack(job: Job, levels: [Position]) -> Bool {
     }
 }
 
-// Rules 3, 4 and 7 to 9, along the wall.
+// Rules 3 and 4, along the wall.
 pub spec fn ties_run(job: Job, standards: [Position], lines: [TieLine]) -> Bool {
   standards.size > 0
     and lines.size > 0
@@ -50,7 +50,7 @@ pub spec fn ties_run(job: Job, standards: [Position], lines: [TieLine]) -> Bool 
     }
 }
 
-// Rules 3, 4 and 7 to 9, going up one line.
+// Rules 3 and 4, going up one line.
 pub spec fn ties_stack(job: Job, levels: [Position], line: TieLine) -> Bool {
   heights = line.heights
   levels.size > 0
@@ -75,7 +75,7 @@ pub spec fn distance_to(opening: Opening, x: Int, y: Int) -> Int {
   max(sideways, upright)
 }
 
-// Rules 13, 14 and 18.
+// Rules 10 and 11, and rule 2 for a beam: each pair either stands or can hang.
 pub spec fn is_supported(job: Job, standards: [Position]) -> Bool {
   every i in 0..standards.size {
     if is_kept_clear(job, standards[i]) { can_hang(job, standards, i) }
@@ -96,7 +96,7 @@ pub spec fn can_hang(job: Job, standards: [Position], pair: Int) -> Bool {
     }
 }
 
-// Rules 13 and 14: the pair has to hang, and this is the shortest stock beam over its two bays.
+// Rules 10 and 11: the pair has to hang, and this is the shortest stock beam over its two bays.
 pub spec fn hangs_from(job: Job, standards: [Position], pair: Int, length: Int) -> Bool {
   0 < pair < standards.size - 1
     and is_kept_clear(job, standards[pair])
@@ -107,7 +107,7 @@ pub spec fn hangs_from(job: Job, standards: [Position], pair: Int, length: Int) 
     }
 }
 
-// Rule 16. It's `ties_run` that gives a pair one line at most.
+// Rule 11, on ties.
 pub spec fn ties_every_bearer(job: Job, standards: [Position], lines: [TieLine]) -> Bool {
   every pair in 0..standards.size {
     if carries_beam(job, standards, pair) {
@@ -122,7 +122,7 @@ pub spec fn carries_beam(job: Job, standards: [Position], pair: Int) -> Bool {
     or (0 <= pair < standards.size - 1 and is_kept_clear(job, standards[pair + 1]))
 }
 
-// Rule 15.
+// Rule 10, on headroom.
 pub spec fn gives_headroom(job: Job, first_deck: Int) -> Bool {
   every stretch in job.keep_clear { stretch.headroom <= first_deck }
 }
@@ -132,7 +132,7 @@ pub spec fn has_no_layout(job: Job) -> Bool {
   every layout: Layout { not keeps_rules(layout, job) }
 }
 
-// Rule 10.
+// Rule 7, on height.
 pub spec fn has_highest_ties(layout: Layout, job: Job) -> Bool {
   every index in 0..layout.tie_lines.size { is_highest(layout, job, index) }
 }
@@ -158,7 +158,7 @@ pub spec fn could_replace(layout: Layout, job: Job, index: Int, moved: TieLine) 
     )
 }
 
-// Rule 11.
+// Rule 8.
 pub spec fn has_tied_ends(layout: Layout, job: Job) -> Bool {
   lines = layout.tie_lines
   lines.size > 0 and every line: TieLine {
@@ -205,7 +205,7 @@ pub spec fn could_hold(layout: Layout, job: Job, line: TieLine) -> Bool {
     and ties_stack(job, layout.levels, line)
 }
 
-// Rule 12.
+// Rule 7, on nearness.
 pub spec fn has_nearest_ties(layout: Layout, job: Job) -> Bool {
   every index in 0..layout.tie_lines.size { is_nearest(layout, job, index) }
 }
@@ -224,7 +224,7 @@ pub spec fn is_nearest(layout: Layout, job: Job, index: Int) -> Bool {
   }
 }
 
-// Rule 17.
+// Rule 9.
 pub spec fn has_two_lines_if_possible(layout: Layout, job: Job) -> Bool {
   layout.tie_lines.size >= 2 or every other: Layout {
     not (other.levels == layout.levels and stands_on_two_lines(job, layout.standards, other))
