@@ -132,3 +132,31 @@ test "--json gives a blamed stretch whole, and one with no width exits with 2" w
     }
   })
 }
+
+// A job for a wall of 10000 with no side overhang, bays of 2500 and lifts of 2000.
+fn plain_job(height: Int, openings: [Str]) -> Text {
+  `{"wall": {"length": 10000, "height": `
+    + "{height}"
+    + `}, "overhang": {"side": 0},`
+    + `"bays": [{"length": 2500, "parts": {}}], "lifts": [{"height": 2000}],`
+    + `"ties": {"across": 4000, "up": 4000}, "openings": [`
+    + openings.join(",")
+    + "]}"
+}
+
+test "of two openings that each block a job, the lower is blamed, in either order" with scenarios {
+  lower = `{"name":"lower","left":0,"bottom":1000,"width":10000,"height":4500}`
+  upper = `{"name":"upper","left":0,"bottom":9000,"width":10000,"height":4500}`
+  job = plain_job(15900, each([lower, upper], [upper, lower]))
+  with_tool(() => {
+    expect run_command("--json -", input: job)
+      == CommandResult { exit_code: 1, stdout: `{"obstacle":{"blocked_by":[` + lower + "]}}\n" }
+  })
+}
+
+test "--json gives an obstacle that has no details as just its name" with scenarios {
+  with_tool(() => {
+    expect run_command("--json -", input: plain_job(1800, []))
+      == CommandResult { exit_code: 1, stdout: `{"obstacle":"no_lift_meets_wall"}` + "\n" }
+  })
+}

@@ -68,6 +68,19 @@ test "a pair's parts may list 0 standards, or extra ones under another name, and
   expect parts.get("extra standard 2000") == 30 and parts.get("standard 2000") == 40
 }
 
+test "a name that's only like a counted standard's gets a line of its own" {
+  var job = blank_wall(10000, 5900, [2500], [2000])
+  job.overhang.side = 0
+  job.bays[0].parts["standard"] = 4
+  job.lifts[0].pair_parts["Standard 2000"] = 2
+  expect plan(job).parts == Map.of_pairs([
+    ("standard 2000", 30),
+    ("Standard 2000", 30),
+    ("standard", 48),
+    ("wall tie", 5),
+  ])
+}
+
 test "an opening in a job that's made in code may touch the wall's edge, but not pass it" {
   var job = blank_wall(7500, 5900, [2500], [2000])
   job.openings = [opening("door", 0, 0, 900, 2100), opening("corner", 7000, 5000, 500, 900)]
@@ -254,6 +267,22 @@ test "a pair may stand on the edge of a door" {
   planned = plan(street_front(7500, [stretch("door", 2500, 3500)]))
   expect planned.layout.standards == [0, 2500, 5000, 7500]
   expect planned == plan(street_front(7500, []))
+}
+
+test "a pair stands on the edge that two lanes share, and hangs if they overlap" {
+  (first_lane_end, hangs) = each((5000, false), (5001, true))
+  lanes = [stretch("in", 3000, first_lane_end), stretch("out", 5000, 7000)]
+  Plan { layout, parts, beams } = plan(street_front(10000, lanes, [5000]))
+  expect layout.standards == [0, 2500, 5000, 7500, 10000]
+  expect beams.map(beam => (beam.standard, beam.length)) == if hangs { [(2, 5000)] } else { [] }
+  expect parts.get("standard 2000") == if hangs { 28 } else { 30 }
+}
+
+test "a pair may stand in a door that's among the openings, but isn't kept clear" {
+  var job = street_front(10000, [], [5000])
+  job.openings = [opening("door", 4500, 0, 1000, 2100)]
+  expect plan(job).beams == []
+  expect held(job) == [(0, 100), (2500, 2500), (5000, 5000), (7500, 7500), (10000, 9900)]
 }
 
 test "the bays slide along, no further than they have to, to keep a stretch clear" {
@@ -479,6 +508,23 @@ test "a layout of my own is only valid if both pairs under its beam are tied, bu
   expect parts_for(job, layout).get("wall tie") == 4
 }
 
+test "a layout of my own is valid with loose ends, and is counted even without the headroom" {
+  var job = street_front(10000, [])
+  job.ties.across = 5000
+  layout = Layout {
+    standards: [0, 2500, 5000, 7500, 10000],
+    levels: [0, 2000, 4000, 6000],
+    tie_lines: [TieLine { standard: 2, x: 5000, heights: [2000] }],
+  }
+
+  expect layout.is_valid_for(job)
+
+  job.keep_clear = [stretch("door", 500, 1500, headroom: 2001)]
+  expect not layout.is_valid_for(job)
+  parts = parts_for(job, layout)
+  expect parts.get("standard 2000") == 30 and parts.get("wall tie") == 1
+}
+
 test "the hung pair isn't tied if the lines beside it have moved close enough to do without it" {
   var job = drive_front(across: 4600)
   expect held(job).has((5000, 5000))
@@ -548,6 +594,26 @@ test "a scaffold stays where it is if it has two lines already, or couldn't have
   expect standards_and_lines(blank_wall(2000, 11900, [2500], [2000])) == ([-300, 2200], [1900])
   expect standards_and_lines(blank_wall(9000, 11900, [2500], [2000]))
     == ([-500, 2000, 4500, 7000, 9500], [2000, 4500, 7000])
+}
+
+test "other bays aren't tried for a second line" {
+  job = blank_wall(2000, 5900, [2500, 1000], [2000])
+  expect plan(job).layout.standards == [-300, 2200] and held(job) == [(2200, 1900)]
+
+  short_bays = blank_wall(2000, 5900, [1000], [2000])
+  expect plan(short_bays).layout.standards == [0, 1000, 2000]
+  expect held(short_bays) == [(0, 100), (2000, 1900)]
+}
+
+test "a scaffold moves for a second line, even one that's tied low" {
+  var job = blank_wall(4000, 5900, [2500], [2000])
+  job.openings = [opening("window", 0, 3600, 600, 1400), opening("stairs", 3500, 0, 500, 5900)]
+  layout = plan(job).layout
+  expect layout.standards == [-200, 2300, 4800]
+  expect layout.tie_lines == [
+    TieLine { standard: 0, x: 100, heights: [2000] },
+    TieLine { standard: 1, x: 2300, heights: [4000] },
+  ]
 }
 
 // The pair at 2500 has to hang, and the only beam is 3000 longer than its two bays.

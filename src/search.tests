@@ -54,6 +54,13 @@ test "the bays give way to a tall window" {
   expect layout_for(job).standards.size == 5
 }
 
+test "among layouts that rank equally, the order in which the bays are listed decides" {
+  (first, second, middle) = each((2500, 2000, 2000), (2000, 2500, 2500))
+  var job = blank_wall(4500, 5900, [first, second], [2000])
+  job.overhang.side = 0
+  expect layout_for(job).standards == [0, middle, 4500]
+}
+
 test "there's no layout if nothing fits, or no lift meets the wall" {
   var job = blank_wall(5100, 4000, [2500], [2000])
   job.overhang.side = 1199
