@@ -10,23 +10,7 @@ import ./rules {
   carries_beam, is_kept_clear, is_stock_run, is_supported, rises, stands_on_two_lines,
   ties_every_bearer, ties_run,
 }
-
-// A piece of wall that includes both of its ends.
-pub data Span { first: Int, last: Int }
-
-pub fn Span.has(self, position: Int) -> Bool { @first <= position <= @last }
-
-// From left to right along a wall, with none empty and no overlaps.
-pub spec fn are_in_order(spans: [Span]) -> Bool {
-  every j in 0..spans.size {
-    0 < spans[j].first <= spans[j].last <= max_millimeters
-      and every i in 0..j { spans[i].last < spans[j].first }
-  }
-}
-
-pub spec fn covers(spans: [Span], x: Int) -> Bool {
-  any span in spans { span.has(x) }
-}
+import ./spans { Span, are_in_order, covers, first_from, last_up_to, nearest }
 
 // The layout keeps the rules along the wall, and has its lines where they can go.
 pub spec fn is_anchorable(job: Job, anchorable: [Span], layout: Layout) -> Bool {
@@ -311,28 +295,6 @@ fn leftmost_tie(rules: TieRules, anchorable: [Span], standard: Position, from: I
   if x <= standard + rules.reach { x } else { none }
 }
 
-fn last_up_to(spans: [Span], limit: Int) -> Position? {
-  claim if are_in_order(spans) {
-    every span in spans {
-      if span.first <= limit { result is some(x) and min(span.last, limit) <= x }
-    }
-  }
-
-  span = try spans.get(spans.partition_point(span => span.first <= limit) - 1)
-  min(span.last, limit)
-}
-
-fn first_from(spans: [Span], limit: Int) -> Position? {
-  claim if are_in_order(spans) {
-    every span in spans {
-      if span.last >= limit { result is some(x) and x <= max(span.first, limit) }
-    }
-  }
-
-  span = try spans.get(spans.partition_point(span => span.last < limit))
-  max(span.first, limit)
-}
-
 // Where a line of ties meets the wall, and the index of the standard that it holds.
 pub data Anchor { standard: Size, x: Position }
 
@@ -505,12 +467,4 @@ fn Run.needed_anchors(
   }
 
   anchors.reversed()
-}
-
-// The anchorable spot from `low` to `high` that's nearest to `standard`. `high` has to be one.
-pub fn nearest(anchorable: [Span], standard: Position, low: Int, high: Position) -> Position {
-  ideal = standard.clamp(low, high)
-  right = first_from(anchorable, ideal) else panic("`high` is anchorable")
-  left = last_up_to(anchorable, ideal) else return right
-  if left >= low and ideal - left < right - ideal { left } else { right }
 }

@@ -5,7 +5,7 @@
 // it grows. The best-ranked stack is always extended first, so the first to reach the top is best.
 part proofs/search
 
-import ./bays { Run, Span, are_in_order, best_run, covers, is_anchorable, slide_for_two_lines }
+import ./bays { Run, best_run, is_anchorable, slide_for_two_lines }
 import ./climb { latest_tie, next_level, passes }
 import ./ends { ties_both_ends }
 import ./job { Job }
@@ -16,6 +16,7 @@ import ./rules {
   has_highest_ties, has_nearest_ties, has_no_layout, has_tied_ends, has_two_lines_if_possible,
   is_stock_stack, keeps_rules, ties_stack,
 }
+import ./spans { Span, are_in_order }
 import ./strips { Strip, are_strips_of, cut_into_strips, strip_index_at }
 import ./tops { Front }
 

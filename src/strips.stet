@@ -1,9 +1,9 @@
 // The wall, cut into upright strips at the sides of its openings. A tie can go at the same heights
 // anywhere across one strip, so the search only has to follow each strip, and not each millimeter.
-import ./bays { Span, are_in_order }
 import ./job { Job }
 import ./layout { Position }
 import ./rules { takes_tie }
+import ./spans { Span, are_in_order }
 
 pub type Strip {
   pub readonly span: Span,
