@@ -2,6 +2,8 @@
 import ./job {
   Job, Length, Distance, Offset, Opening, StockBay, StockBeam, StockLift, Stretch, TieRules, Wall,
 }
+import ./layout { Position }
+import ./spans { Span }
 
 // A blank wall with ties every 4 m, and the default reach, clearance and overhang.
 pub fn blank_wall(length: Length, height: Length, bays: [Length], lifts: [Length]) -> Job {
@@ -39,4 +41,8 @@ pub fn street_front(length: Length, keep_clear: [Stretch], beams: [Length] = [])
   job.beams =
     beams.map(size => StockBeam { length: size, parts: Map.of_pairs([("beam {size}", 2)]) })
   job
+}
+
+pub fn spans_of(ends: [(Position, Position)]) -> List<Span> {
+  ends.map(((first, last)) => Span { first, last })
 }

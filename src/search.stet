@@ -5,7 +5,7 @@
 // it grows. The best-ranked stack is always extended first, so the first to reach the top is best.
 part proofs/search
 
-import ./bays { Run, best_run, is_anchorable, slide_for_two_lines }
+import ./bays { best_run }
 import ./climb { latest_tie, next_level, passes }
 import ./ends { ties_both_ends }
 import ./job { Job }
@@ -16,8 +16,11 @@ import ./rules {
   has_highest_ties, has_nearest_ties, has_no_layout, has_tied_ends, has_two_lines_if_possible,
   is_stock_stack, keeps_rules, ties_stack,
 }
+import ./runs { Run, is_anchorable }
 import ./spans { Span, are_in_order }
 import ./strips { Strip, are_strips_of, cut_into_strips, strip_index_at }
+import ./ties/anchors { choose_anchors }
+import ./ties/slide { slide_for_two_lines }
 import ./tops { Front }
 
 // In place of a strip's latest tie, once the strip can't carry a line of ties to the top.
@@ -326,7 +329,7 @@ fn tie_run(job: Job, strips: [Strip], top_ties: [Int], run: Run, levels: [Positi
     and has_tied_ends(result, job)
 
   anchorable = anchorable_spans(strips, top_ties)
-  var anchors = run.anchors(job.ties, anchorable) else panic("the run can be tied")
+  var anchors = choose_anchors(run, job.ties, anchorable) else panic("the run can be tied")
   front = Front { run, rules: job.ties, strips, top_ties }
   front.place_lines(edit anchors)
 

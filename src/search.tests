@@ -1,7 +1,7 @@
 import tasks
-import ./bays { Anchor }
 import ./job { Length }
 import ./model
+import ./runs { Anchor }
 import ./samples { blank_wall, opening }
 
 fn layout_for(job: Job) -> Layout {
@@ -163,7 +163,7 @@ fn run_of(job: Job, layout: Layout) -> Run {
 // Where the lines would stand if no lift were better to tie than another.
 fn first_anchors(job: Job, layout: Layout) -> List<Anchor> {
   anchorable = model_spans(job, layout.levels.map(y => Int(y)))
-  run_of(job, layout).anchors(job.ties, anchorable) else panic("it's been tied")
+  choose_anchors(run_of(job, layout), job.ties, anchorable) else panic("it's been tied")
 }
 
 // The layout as it was once its lines had moved to go higher, and before any came nearer.

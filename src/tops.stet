@@ -1,9 +1,9 @@
 // Moves lines of ties along the wall, within their reach, so that they hold the highest lifts that
 // they can, from as near their standards as they can. No line is added, and one is only dropped
 // next to a bearer, which is a pair that a beam rests on.
-import ./bays { Anchor, Run }
 import ./job { TieRules }
 import ./layout { Position }
+import ./runs { Anchor, Run }
 import ./spans { Span, nearest }
 import ./strips { Strip, strip_index_at }
 

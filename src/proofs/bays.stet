@@ -63,24 +63,6 @@ spec fn is_full_row(
     }
 }
 
-// How many of the lines hold standards before the j-th.
-spec fn lines_before(lines: [TieLine], j: Int) -> Int {
-  opaque
-
-  claim 0 <= result <= lines.size
-  claim result == 0 or lines[result - 1].standard < j
-  claim every i in result..lines.size { lines[i].standard >= j }
-
-  last = lines.last() else return 0
-  if last.standard < j { lines.size } else { lines_before(lines[..lines.size - 1], j) }
-}
-
-// The last tie before the j-th standard, or else the left end.
-spec fn support_before(layout: Layout, j: Int) -> Int {
-  count = lines_before(layout.tie_lines, j)
-  if count == 0 { layout.standards[0] } else { layout.tie_lines[count - 1].x }
-}
-
 // Where the j-th pair stands, or the one before it if it hangs.
 spec fn foot_at(job: Job, layout: Layout, j: Int) -> Int {
   require 0 <= j < layout.standards.size
@@ -156,19 +138,6 @@ proof fn start(job: Job, anchorable: [Span]) {
   } by {
     rises(layout.standards)
   }
-}
-
-// A run that's level with the layout before a standard is level with it after.
-proof fn pass_standard(job: Job, anchorable: [Span], layout: Layout, j: Int, support: Position) {
-  require are_in_order(anchorable), is_anchorable(job, anchorable, layout)
-  require 0 <= j < layout.standards.size, support >= support_before(layout, j)
-
-  spec standard = layout.standards[j]
-
-  claim standard - job.ties.reach - support <= job.ties.across
-  claim furthest_tie(job.ties, anchorable, standard, support) >= support_before(layout, j + 1)
-
-  rises(layout.standards)
 }
 
 // A bearer's line is in reach, can be anchored, and is past the line before it.
@@ -279,46 +248,4 @@ proof fn keep_pace_with(
   } by {
     reach_standard(job, anchorable, partials, starts, here, layout, j)
   }
-}
-
-// The layout has these standards' bays from `left` on, with no beam, and with two lines or more
-// that are where they can go.
-spec fn is_slid_to(
-  job: Job,
-  anchorable: [Span],
-  standards: [Position],
-  layout: Layout,
-  left: Int,
-) -> Bool {
-  are_in_order(anchorable)
-    and is_anchorable(job, anchorable, layout)
-    and stands_on_two_lines(job, standards, layout)
-    and layout.standards[0] == left
-}
-
-// Taking each pair's leftmost spot has tied as many pairs before the j-th as the layout does, or
-// more, and has used up no more of the wall than that many of its lines do.
-spec fn has_as_many_spots(layout: Layout, j: Int, spots: Int, free_from: Int) -> Bool {
-  lines = layout.tie_lines
-  spots >= lines_before(lines, j) and (spots >= lines.size or free_from <= lines[spots].x)
-}
-
-proof fn take_leftmost(
-  job: Job,
-  anchorable: [Span],
-  layout: Layout,
-  j: Int,
-  spots: Int,
-  free_from: Int,
-) {
-  require are_in_order(anchorable), is_anchorable(job, anchorable, layout)
-  require 0 <= j < layout.standards.size, has_as_many_spots(layout, j, spots, free_from)
-  require 0 <= free_from <= 3 * max_millimeters
-
-  claim match leftmost_tie(job.ties, anchorable, layout.standards[j], free_from) {
-    some(x) => has_as_many_spots(layout, j + 1, spots + 1, x + 1)
-    none => has_as_many_spots(layout, j + 1, spots, free_from)
-  }
-
-  rises(layout.standards)
 }
