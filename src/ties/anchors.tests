@@ -38,9 +38,8 @@ test "the last pair takes over a line without adding one, if it can do so by its
     rules = TieRules { across: 2 + rng.below(12), up: 1, reach: rng.below(8) }
     spots = List.filled_by(run.length() - 1, i => i + 1).filter(_ => rng.below(4) > 0)
     anchorable = spots.map(x => Span { first: x, last: x })
-    furthest = run.furthest_anchors(rules, anchorable) else continue
-    first = run.leftmost_spots(rules, anchorable, [furthest[0].standard]) else panic("it has a tie")
-    before = needed_anchors(run, rules, anchorable, furthest, first)
+    shortlist = shortlist_for(run, rules, anchorable) else continue
+    before = shortlist.needed_anchors()
     after = choose_anchors(run, rules, anchorable) else panic("the run can be tied")
     expect (seed, after.size >= before.size) == (seed, true)
 
