@@ -14,6 +14,17 @@ import ./spans { Span, are_in_order, covers, last_up_to }
 // A Position in half the room.
 type Spot = i32 where -max_millimeters <= it <= 2 * max_millimeters
 
+// How much of the wall is used up, as far as one pair, if each bearer takes its leftmost spot. The
+// less that's used up, the earlier it is in the order.
+type Taken {
+  first_free: Spot,  // the first x that earlier pairs have left for this one
+  has_spot: Bool,    // whether this pair has taken that x, for a beam on its left
+}
+
+Taken is Ordered
+
+const nothing_taken = Taken { first_free: 0, has_spot: false }
+
 // The start of a run, as far as one of its standards. There's one or more for each millimeter, so
 // its size decides the search's time and memory.
 type Partial {
@@ -26,9 +37,7 @@ type Partial {
   // The furthest tie that these standards can have, or `left_end` if they can't have one. A tie's
   // clearance keeps it above 0, and a left end never is.
   support: Spot,
-  // How much of the wall is used up if each bearer takes its leftmost spot. It's twice the first x
-  // that's left for this pair, plus 1 if the pair has taken that x for a beam on its left.
-  taken: i32 where it >= 0,
+  taken: Taken,
   previous: u32,  // the partial run that this adds a bay to, if it has any bays
 }
 
@@ -48,19 +57,19 @@ fn Partial.taken_at(
   anchorable: [Span],
   next: Position,
   next_hangs: Bool,
-) -> Int? {
-  has_spot = @taken % 2 == 1
-  var free = (Int(@taken) + 1) / 2
+) -> Taken? {
+  var free = Int(@taken.first_free) + if @taken.has_spot { 1 } else { 0 }
   if @hangs() {
-    return 2 * (try leftmost_tie(rules, anchorable, next, free)) + 1
+    spot = try leftmost_tie(rules, anchorable, next, free)
+    return Taken { first_free: i32(spot), has_spot: true }
   }
 
-  if next_hangs and not has_spot {
+  if next_hangs and not @taken.has_spot {
     free = (try leftmost_tie(rules, anchorable, @standard, free)) + 1
   }
 
   // What's out of reach makes no difference, so runs that differ only in that compare as equals.
-  2 * max(free, next - rules.reach)
+  Taken { first_free: i32(max(free, next - rules.reach)), has_spot: false }
 }
 
 fn Partial.hangs(self) -> Bool { @last_foot < @standard }
@@ -86,8 +95,9 @@ pub fn best_run(job: Job, anchorable: [Span], ties_bearers: Bool = true) -> Run?
   side = job.overhang.side
   kept_clear = mark_stretches(job)
 
-  // The partial runs that end at x are partials[starts[x + side]..starts[x + side + 1]].
-  var partials = List<Partial>(), starts: List<Size> = [0], here = List<Partial>()
+  // The partial runs that end at x are partials[starts[x + side]..starts[x + side + 1]]. Like a
+  // Partial, a start is kept small, since there's one for each millimeter.
+  var partials = List<Partial>(), starts: List<u32> = [0], here = List<Partial>()
   proof start(job, anchorable)
   for standard in -side..job.wall.length + side + 1 {
     invariant starts.size == standard + side + 1 and starts[starts.size - 1] == partials.size
@@ -102,7 +112,7 @@ pub fn best_run(job: Job, anchorable: [Span], ties_bearers: Bool = true) -> Run?
     spec old_partials = partials
     spec old_starts = starts
     partials.extend(here)
-    starts.push(partials.size)
+    starts.push(u32(partials.size))
     prove every layout: Layout {
       if are_in_order(anchorable) and is_anchorable(job, anchorable, layout) {
         keeps_pace_with(job, partials, starts, layout)
@@ -125,7 +135,7 @@ inline fn find_partials(
   anchorable: [Span],
   ties_bearers: Bool,
   partials: [Partial],
-  starts: [Size],
+  starts: [u32],
   standard: Spot,
   hangs: Bool,
   edit here: List<Partial>,
@@ -147,7 +157,7 @@ inline fn find_partials(
       bay_count: 0,
       last_foot: standard,
       support,
-      taken: 0,
+      taken: nothing_taken,
       previous: 0,
     })
   }
@@ -167,7 +177,7 @@ inline fn find_partials(
         continue
       }
 
-      var taken = 0
+      var taken = nothing_taken
       if ties_bearers {
         taken = before.taken_at(job.ties, anchorable, standard, hangs) else continue
       }
@@ -185,7 +195,7 @@ inline fn find_partials(
         bay_count: before.bay_count + 1,
         last_foot: if hangs { before.last_foot } else { standard },
         support: i32(support),
-        taken: i32(taken),
+        taken,
         previous: u32(at),
       })
     }
@@ -200,7 +210,7 @@ fn keep_if_useful(edit kept: List<Partial>, partial: Partial) {
   claim has_support(kept, partial.support, partial.last_foot, partial.taken)
   claim every support: Int {
     every foot: Int {
-      every taken: Int {
+      every taken: Taken {
         if has_support(old kept, support, foot, taken) { has_support(kept, support, foot, taken) }
       }
     }

@@ -3,7 +3,7 @@
 // far along, and whose bearers have taken no more of the wall.
 part of bays
 
-spec fn has_support(partials: [Partial], support: Int, foot: Int, taken: Int) -> Bool {
+spec fn has_support(partials: [Partial], support: Int, foot: Int, taken: Taken) -> Bool {
   any partial in partials {
     partial.support >= support and partial.last_foot >= foot and partial.taken <= taken
   }
@@ -31,7 +31,7 @@ spec fn adds_bay(
   job: Job,
   anchorable: [Span],
   partials: [Partial],
-  starts: [Size],
+  starts: [u32],
   standard: Position,
   here: [Partial],
   bay: Int,
@@ -50,14 +50,19 @@ spec fn is_full_row(
   job: Job,
   anchorable: [Span],
   partials: [Partial],
-  starts: [Size],
+  starts: [u32],
   standard: Position,
   here: [Partial],
 ) -> Bool {
   (every partial in here { partial.standard == standard })
     and (standard > 0
       or is_kept_clear(job, standard)
-      or has_support(here, furthest_tie(job.ties, anchorable, standard, standard), standard, 0))
+      or has_support(
+        here,
+        furthest_tie(job.ties, anchorable, standard, standard),
+        standard,
+        nothing_taken,
+      ))
     and every bay in job.bays {
       adds_bay(job, anchorable, partials, starts, standard, here, bay.length)
     }
@@ -75,24 +80,25 @@ spec fn foot_at(job: Job, layout: Layout, j: Int) -> Int {
 }
 
 // What `Partial.taken` would be at the j-th pair, if every one of the layout's lines counted.
-spec fn taken_by(job: Job, layout: Layout, j: Int) -> Int {
+spec fn taken_by(job: Job, layout: Layout, j: Int) -> Taken {
   require 0 <= j < layout.standards.size
 
   if j > 0 and is_kept_clear(job, layout.standards[j - 1]) {
-    2 * support_before(layout, j + 1) + 1
+    Taken { first_free: i32(support_before(layout, j + 1)), has_spot: true }
   } else {
-    2 * max(max(support_before(layout, j), 0) + 1, layout.standards[j] - job.ties.reach)
+    free = max(max(support_before(layout, j), 0) + 1, layout.standards[j] - job.ties.reach)
+    Taken { first_free: i32(free), has_spot: false }
   }
 }
 
 spec fn row_has(
   job: Job,
   partials: [Partial],
-  starts: [Size],
+  starts: [u32],
   standard: Int,
   support: Int,
   foot: Int,
-  taken: Int,
+  taken: Taken,
 ) -> Bool {
   row = standard + job.overhang.side
   0 <= row < starts.size - 1 and any at in starts[row]..starts[row + 1] {
@@ -104,7 +110,7 @@ spec fn row_has(
   }
 }
 
-spec fn keeps_pace_with(job: Job, partials: [Partial], starts: [Size], layout: Layout) -> Bool {
+spec fn keeps_pace_with(job: Job, partials: [Partial], starts: [u32], layout: Layout) -> Bool {
   opaque
 
   every j, standard in layout.standards {
@@ -122,7 +128,7 @@ spec fn keeps_pace_with(job: Job, partials: [Partial], starts: [Size], layout: L
   }
 }
 
-spec fn keeps_pace(job: Job, anchorable: [Span], partials: [Partial], starts: [Size]) -> Bool {
+spec fn keeps_pace(job: Job, anchorable: [Span], partials: [Partial], starts: [u32]) -> Bool {
   every layout: Layout {
     if are_in_order(anchorable) and is_anchorable(job, anchorable, layout) {
       keeps_pace_with(job, partials, starts, layout)
@@ -172,7 +178,7 @@ proof fn reach_standard(
   job: Job,
   anchorable: [Span],
   partials: [Partial],
-  starts: [Size],
+  starts: [u32],
   here: [Partial],
   layout: Layout,
   j: Int,
@@ -215,11 +221,11 @@ proof fn keep_pace_with(
   job: Job,
   anchorable: [Span],
   partials: [Partial],
-  starts: [Size],
+  starts: [u32],
   standard: Position,
   here: [Partial],
   layout: Layout,
-  more_starts: [Size],
+  more_starts: [u32],
 ) {
   require are_in_order(anchorable), is_anchorable(job, anchorable, layout)
   require starts.size == standard + job.overhang.side + 1,
