@@ -1,11 +1,10 @@
 // The checks that no line of ties could be moved by itself to tie a higher lift, or to tie as high
 // from nearer its standards. They share only the strips with the code that moves lines, and those
 // are proved to agree with the rules.
-import ./climb { climb_to, latest_tie }
 import ./job { Job }
 import ./layout { Layout, Position, TieLine }
 import ./rules {
-  could_replace, has_highest_ties, has_nearest_ties, is_highest, is_nearest, is_stock_stack, rises,
+  could_replace, has_highest_ties, has_nearest_ties, is_highest, is_nearest, is_stock_stack,
   ties_stack,
 }
 import ./spans { Span }
@@ -84,7 +83,7 @@ pub fn can_tie_above(
     }
 
     if max(strips[at].span.first, spots.first) > spots.last { break }
-    if top_tie(job, levels, strips[at]) > height { return true }
+    if strips[at].top_tie(job, levels) > height { return true }
   }
 
   false
@@ -105,37 +104,4 @@ fn room_for(layout: Layout, job: Job, index: Size) -> Span {
     first: max(max(before + 1, after - job.ties.across), standard - job.ties.reach),
     last: min(min(after - 1, before + job.ties.across), standard + job.ties.reach),
   }
-}
-
-// The highest tie that a line in this strip can have, or 0 if there can't be a line.
-pub fn top_tie(job: Job, levels: [Position], strip: Strip) -> Int {
-  proved require strip.is_true_to(job)
-  claim every line: TieLine {
-    if is_stock_stack(job, levels) and ties_stack(job, levels, line) and strip.span.has(line.x) {
-      every y in line.heights { y <= result }
-    }
-  }
-
-  var latest = 0
-  for k in 1..levels.size {
-    invariant every line: TieLine {
-      if is_stock_stack(job, levels) and ties_stack(job, levels, line) and strip.span.has(line.x) {
-        latest_tie(line.heights, levels[k - 1]) <= latest
-      }
-    }
-
-    prove every line: TieLine {
-      if is_stock_stack(job, levels) and ties_stack(job, levels, line) and strip.span.has(line.x) {
-        levels[k] - latest <= job.ties.up
-          and (strip.takes_tie_at(levels[k]) or latest_tie(line.heights, levels[k]) <= latest)
-      }
-    } by {
-      climb_to(job, levels, line, k)
-    }
-
-    if levels[k] - latest > job.ties.up { return 0 }
-    if strip.takes_tie_at(levels[k]) { latest = levels[k] }
-  }
-
-  latest
 }

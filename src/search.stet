@@ -10,7 +10,7 @@ import ./climb { latest_tie, next_level, passes }
 import ./ends { ties_both_ends }
 import ./job { Job }
 import ./layout { Layout, Position, TieLine }
-import ./highest { ties_highest_lifts, ties_nearest_spots, top_tie }
+import ./highest { ties_highest_lifts, ties_nearest_spots }
 import ./outlooks { Outlook, is_hopeful_at, outlooks_by_height }
 import ./rules {
   has_highest_ties, has_nearest_ties, has_no_layout, has_tied_ends, has_two_lines_if_possible,
@@ -18,13 +18,10 @@ import ./rules {
 }
 import ./runs { Run, is_anchorable }
 import ./spans { Span, are_in_order }
-import ./strips { Strip, are_strips_of, cut_into_strips, strip_index_at }
+import ./strips { Strip, are_strips_of, cut_into_strips, no_line, strip_index_at }
 import ./ties/anchors { choose_anchors }
 import ./ties/slide { slide_for_two_lines }
 import ./tops { Front }
-
-// In place of a strip's latest tie, once the strip can't carry a line of ties to the top.
-const lost = -1
 
 // Where a stack is kept, among those that have been extended.
 data Place { height: Position, index: Size }
@@ -34,7 +31,7 @@ type Stack {
   height: Position,
   lifts_so_far: Int,
   grew_from: Place?,
-  // For each strip, the highest level so far that can be tied, which is 0 at first, or `lost`.
+  // For each strip, the highest level so far that can be tied, which is 0 at first, or `no_line`.
   latest_ties: List<Int>,
   // The best run for this stack, or for one that it grew from. That one may no longer fit.
   run: Frozen<Run>,
@@ -151,7 +148,7 @@ fn bare_ground(job: Job, strips: [Strip], outlook: Outlook) -> Stack? {
     if keeps_rules(layout, job) { result is some(stack) and stack.follows(job, strips, layout) }
   }
 
-  untied = outlook.lowest_ties.map(lowest => if lowest > 0 { lost } else { 0 })
+  untied = outlook.lowest_ties.map(lowest => if lowest > 0 { no_line } else { 0 })
   anchorable = anchorable_spans(strips, untied)
   Stack {
     height: 0,
@@ -225,9 +222,9 @@ fn Stack.raised_to(
 
   latest_ties = List.filled_by(strips.size, i => {
     below = @latest_ties[i]
-    if below == lost or height - below > job.ties.up { return lost }
+    if below == no_line or height - below > job.ties.up { return no_line }
     latest = if strips[i].takes_tie_at(height) { height } else { below }
-    if latest < outlook.lowest_ties[i] { lost } else { latest }
+    if latest < outlook.lowest_ties[i] { no_line } else { latest }
   })
 
   lifts_so_far = @lifts_so_far + 1
@@ -253,7 +250,7 @@ fn Stack.levels(self, extended: Map<Int, List<Stack>>) -> List<Position> {
   levels.reversed()
 }
 
-// The strips that aren't lost, with neighbors joined.
+// The strips that can have a line, with neighbors joined.
 fn anchorable_spans(strips: [Strip], latest_ties: [Int]) -> List<Span> {
   claim if are_in_order(strips.map(strip => strip.span)) { joins(strips, latest_ties, result) }
 
@@ -264,8 +261,8 @@ fn anchorable_spans(strips: [Strip], latest_ties: [Int]) -> List<Span> {
         and (spans.size == 0 or (i > 0 and spans[spans.size - 1].last <= strips[i - 1].span.last))
     }
 
-    if latest_ties[i] == lost { continue }
-    if i > 0 and latest_ties[i - 1] != lost {
+    if latest_ties[i] == no_line { continue }
+    if i > 0 and latest_ties[i - 1] != no_line {
       spans[spans.size - 1].last = strip.span.last
     } else {
       spans.push(strip.span)
@@ -310,13 +307,12 @@ fn spans_for_lines(job: Job, strips: [Strip], levels: [Position]) -> List<Span> 
         if is_stock_stack(job, levels)
             and ties_stack(job, levels, line)
             and strips[i].span.has(line.x) {
-          top_ties[i] != lost
+          top_ties[i] != no_line
         }
       }
     }
 
-    top = top_tie(job, levels, strip)
-    top_ties.push(if top > 0 { top } else { lost })
+    top_ties.push(strip.top_tie(job, levels))
   }
 
   anchorable_spans(strips, top_ties)

@@ -185,7 +185,7 @@ fn replayed(job: Job, layout: Layout, move_lines: fn(Front, edit List<Anchor>)) 
   strips = cut_into_strips(job)
   top_ties = strips.map(strip => {
     x = strip.span.first
-    if model.can_tie_line(job, levels, x) { model.top_tie(job, levels, x) } else { lost }
+    if model.can_tie_line(job, levels, x) { model.top_tie(job, levels, x) } else { no_line }
   })
 
   var anchors = first_anchors(job, layout)

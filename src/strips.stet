@@ -1,9 +1,13 @@
 // The wall, cut into upright strips at the sides of its openings. A tie can go at the same heights
 // anywhere across one strip, so the search only has to follow each strip, and not each millimeter.
+import ./climb { climb_to, latest_tie }
 import ./job { Job }
-import ./layout { Position }
-import ./rules { takes_tie }
+import ./layout { Position, TieLine }
+import ./rules { is_stock_stack, takes_tie, ties_stack }
 import ./spans { Span, are_in_order }
+
+// In place of the height of a strip's tie, where the strip can't carry a line of ties to the top.
+pub const no_line = -1
 
 pub type Strip {
   pub readonly span: Span,
@@ -120,6 +124,39 @@ fn widened(start: Int, size: Int, job: Job) -> Span {
 
 pub fn Strip.takes_tie_at(self, height: Int) -> Bool {
   0 < height <= @highest_tie and not @blocked.any(span => span.has(height))
+}
+
+// The highest tie that a line in this strip can have, or `no_line`.
+pub fn Strip.top_tie(self, job: Job, levels: [Position]) -> Int {
+  proved require @is_true_to(job)
+  claim every line: TieLine {
+    if is_stock_stack(job, levels) and ties_stack(job, levels, line) and @span.has(line.x) {
+      every y in line.heights { y <= result }
+    }
+  }
+
+  var latest = 0
+  for k in 1..levels.size {
+    invariant every line: TieLine {
+      if is_stock_stack(job, levels) and ties_stack(job, levels, line) and @span.has(line.x) {
+        latest_tie(line.heights, levels[k - 1]) <= latest
+      }
+    }
+
+    prove every line: TieLine {
+      if is_stock_stack(job, levels) and ties_stack(job, levels, line) and @span.has(line.x) {
+        levels[k] - latest <= job.ties.up
+          and (@takes_tie_at(levels[k]) or latest_tie(line.heights, levels[k]) <= latest)
+      }
+    } by {
+      climb_to(job, levels, line, k)
+    }
+
+    if levels[k] - latest > job.ties.up { return no_line }
+    if @takes_tie_at(levels[k]) { latest = levels[k] }
+  }
+
+  if latest > 0 { latest } else { no_line }
 }
 
 // Ties the highest level that can be tied, and skips those below it that the spacing doesn't need.

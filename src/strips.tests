@@ -23,6 +23,15 @@ test "a wall that's narrower than its clearances has no strips" {
   expect cut_into_strips(blank_wall(200, 4000, [2500], [2000])).size == 1
 }
 
+test "a strip's top tie is at its highest level in solid wall, if a line can be spaced up to it" {
+  job = blank_wall(5000, 9000, [2500], [2000])
+  levels: List<Position> = [0, 2000, 4000, 6000, 8000, 10000]
+  expect strips_with([])[0].top_tie(job, levels) == 8000
+  expect strips_with([opening("band", 0, 7500, 5000, 1000)])[0].top_tie(job, levels) == 6000
+  expect strips_with([opening("band", 0, 3500, 5000, 3000)])[0].top_tie(job, levels) == no_line
+  expect strips_with([opening("band", 0, 0, 5000, 9000)])[0].top_tie(job, [0, 2000]) == no_line
+}
+
 test "ties skip the levels that they can, and step around an opening" {
   levels: List<Position> = [0, 2000, 4000, 6000, 8000, 10000]
   expect strips_with([])[0].tie_heights(levels, 4000) == [4000, 8000]

@@ -5,14 +5,14 @@ import ./job { TieRules }
 import ./layout { Position }
 import ./runs { Anchor, Run }
 import ./spans { Span, nearest }
-import ./strips { Strip, strip_index_at }
+import ./strips { Strip, no_line, strip_index_at }
 
 // Where lines can go, once the bays and the lifts are settled.
 pub data Front {
   run: Run,
   rules: TieRules,
   strips: [Strip],
-  top_ties: [Int],  // for each strip, its line's highest tie, or less than 0 if it can't have one
+  top_ties: [Int],  // for each strip, its line's highest tie, or `no_line`
 }
 
 // Raises and settles the lines, and does so again whenever one has given way to a bearer's. This
@@ -162,11 +162,11 @@ fn Front.can_go_higher(self, anchors: [Anchor], line: Size) -> Bool {
 // The spots in a line's leeway where its top tie is highest, from left to right.
 fn Front.highest_spots(self, anchors: [Anchor], line: Size) -> List<Span> {
   leeway = @leeway(anchors, line)
-  var spots = List<Span>(), highest = 0
+  var spots = List<Span>(), highest = no_line
   for i in strip_index_at(@strips, leeway.first)..@strips.size {
     span = @strips[i].span
     if max(span.first, leeway.first) > leeway.last { break }
-    if @top_ties[i] < highest { continue }
+    if @top_ties[i] == no_line or @top_ties[i] < highest { continue }
     if @top_ties[i] > highest { spots.clear() }
     highest = @top_ties[i]
     spots.push(Span { first: max(span.first, leeway.first), last: min(span.last, leeway.last) })

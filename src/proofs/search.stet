@@ -59,10 +59,10 @@ spec fn includes(spans: [Span], inner: Span) -> Bool {
   any span in spans { span.first <= inner.first and inner.last <= span.last }
 }
 
-// The spans include each strip that isn't lost.
+// The spans include each strip that can have a line.
 spec fn joins(strips: [Strip], latest_ties: [Int], spans: [Span]) -> Bool {
   are_in_order(spans) and every i in 0..strips.size {
-    i < latest_ties.size and (latest_ties[i] == lost or includes(spans, strips[i].span))
+    i < latest_ties.size and (latest_ties[i] == no_line or includes(spans, strips[i].span))
   }
 }
 
