@@ -5,23 +5,20 @@
 // it grows. The best-ranked stack is always extended first, so the first to reach the top is best.
 part proofs/search
 
+import ./anchorable { anchorable_spans, joins, spans_for_lines }
 import ./bays { best_run }
 import ./climb { latest_tie, next_level, passes }
-import ./ends { ties_both_ends }
 import ./job { Job }
-import ./layout { Layout, Position, TieLine }
-import ./highest { ties_highest_lifts, ties_nearest_spots }
+import ./layout { Layout, Position }
 import ./outlooks { Outlook, is_hopeful_at, outlooks_by_height }
 import ./rules {
   has_highest_ties, has_nearest_ties, has_no_layout, has_tied_ends, has_two_lines_if_possible,
-  is_stock_stack, keeps_rules, ties_stack,
+  keeps_rules,
 }
 import ./runs { Run, is_anchorable }
 import ./spans { Span, are_in_order }
-import ./strips { Strip, are_strips_of, cut_into_strips, no_line, strip_index_at }
-import ./ties/anchors { choose_anchors }
-import ./ties/slide { slide_for_two_lines }
-import ./tops { Front }
+import ./strips { Strip, are_strips_of, cut_into_strips, no_line }
+import ./ties/placing { place_ties }
 
 // Where a stack is kept, among those that have been extended.
 data Place { height: Position, index: Size }
@@ -116,7 +113,9 @@ pub fn best_layout(job: Job) -> Layout? {
       continue
     }
 
-    if stack.height >= job.wall.height { return tie_in(job, strips, stack, stack.levels(extended)) }
+    if stack.height >= job.wall.height {
+      return place_ties(job, strips, stack.latest_ties, stack.run.value, stack.levels(extended))
+    }
 
     place = Place { height: stack.height, index: extended.get(stack.height)?.size else 0 }
     stack.queue_next_lifts(place, job, strips, outlooks, edit queue)
@@ -248,96 +247,4 @@ fn Stack.levels(self, extended: Map<Int, List<Stack>>) -> List<Position> {
   }
 
   levels.reversed()
-}
-
-// The strips that can have a line, with neighbors joined.
-fn anchorable_spans(strips: [Strip], latest_ties: [Int]) -> List<Span> {
-  claim if are_in_order(strips.map(strip => strip.span)) { joins(strips, latest_ties, result) }
-
-  var spans = List<Span>()
-  for i, strip in strips {
-    invariant if are_in_order(strips.map(each => each.span)) {
-      are_in_order(spans)
-        and (spans.size == 0 or (i > 0 and spans[spans.size - 1].last <= strips[i - 1].span.last))
-    }
-
-    if latest_ties[i] == no_line { continue }
-    if i > 0 and latest_ties[i - 1] != no_line {
-      spans[spans.size - 1].last = strip.span.last
-    } else {
-      spans.push(strip.span)
-    }
-  }
-
-  spans
-}
-
-// A scaffold can twist about a single line of ties, so a second comes before an even overhang.
-fn tie_in(job: Job, strips: [Strip], stack: Stack, levels: [Position]) -> Layout {
-  proved require are_strips_of(job, strips)
-  claim has_highest_ties(result, job)
-    and has_nearest_ties(result, job)
-    and has_tied_ends(result, job)
-
-  claim has_two_lines_if_possible(result, job)
-
-  layout = tie_run(job, strips, stack.latest_ties, stack.run.value, levels)
-  if layout.tie_lines.size >= 2 { return layout }
-
-  slid = slide_for_two_lines(job, spans_for_lines(job, strips, levels), layout.standards)
-    else return layout
-  moved = tie_run(job, strips, stack.latest_ties, slid, levels)
-  if moved.tie_lines.size < 2 { panic("the scaffold moved, and has no second line of ties") }
-  moved
-}
-
-// Where a line of ties can go on these lifts. It's worked out from the levels, and not taken from
-// the stack, so that it's proved to leave out no spot.
-fn spans_for_lines(job: Job, strips: [Strip], levels: [Position]) -> List<Span> {
-  proved require are_strips_of(job, strips)
-  claim are_in_order(result)
-  claim every layout: Layout {
-    if keeps_rules(layout, job) and layout.levels == levels { is_anchorable(job, result, layout) }
-  }
-
-  var top_ties = List<Int>()
-  for done, strip in strips {
-    invariant top_ties.size == done and every line: TieLine {
-      every i in 0..done {
-        if is_stock_stack(job, levels)
-            and ties_stack(job, levels, line)
-            and strips[i].span.has(line.x) {
-          top_ties[i] != no_line
-        }
-      }
-    }
-
-    top_ties.push(strip.top_tie(job, levels))
-  }
-
-  anchorable_spans(strips, top_ties)
-}
-
-fn tie_run(job: Job, strips: [Strip], top_ties: [Int], run: Run, levels: [Position]) -> Layout {
-  proved require are_strips_of(job, strips)
-  claim has_highest_ties(result, job)
-    and has_nearest_ties(result, job)
-    and has_tied_ends(result, job)
-
-  anchorable = anchorable_spans(strips, top_ties)
-  var anchors = choose_anchors(run, job.ties, anchorable) else panic("the run can be tied")
-  front = Front { run, rules: job.ties, strips, top_ties }
-  front.place_lines(edit anchors)
-
-  tie_lines = anchors.map(anchor => {
-    strip = strips[strip_index_at(strips, anchor.x)]
-    heights = strip.tie_heights(levels, job.ties.up)
-    TieLine { standard: anchor.standard, x: anchor.x, heights }
-  })
-
-  layout = Layout { standards: run.standards, levels, tie_lines }
-  if not ties_highest_lifts(layout, job, strips) { panic("a line of ties could be tied higher") }
-  if not ties_nearest_spots(layout, job, strips) { panic("a line of ties could stand nearer") }
-  if not ties_both_ends(layout, job, strips) { panic("an end pair of standards could be tied") }
-  layout
 }

@@ -1,8 +1,12 @@
 import tasks
 import ./job { Length }
+import ./layout { TieLine }
 import ./model
 import ./runs { Anchor }
 import ./samples { blank_wall, opening }
+import ./strips { strip_index_at }
+import ./ties/anchors { choose_anchors }
+import ./ties/moves { Frame }
 
 fn layout_for(job: Job) -> Layout {
   layout = best_layout(job) else panic("the job has a layout")
@@ -168,19 +172,19 @@ fn first_anchors(job: Job, layout: Layout) -> List<Anchor> {
 
 // The layout as it was once its lines had moved to go higher, and before any came nearer.
 fn once_raised(job: Job, layout: Layout) -> Layout {
-  replayed(job, layout, (front, anchors) => front.raise_lines(edit anchors))
+  replayed(job, layout, (frame, anchors) => frame.raise_lines(edit anchors))
 }
 
 // The layout as it was before any line gave way to a bearer's. With no beam, that's the plan.
 fn once_settled(job: Job, layout: Layout) -> Layout {
   if run_of(job, layout).hung.is_empty() { return layout }
-  replayed(job, layout, (front, anchors) => {
-    front.raise_lines(edit anchors)
-    front.settle_lines(edit anchors)
+  replayed(job, layout, (frame, anchors) => {
+    frame.raise_lines(edit anchors)
+    frame.settle_lines(edit anchors)
   })
 }
 
-fn replayed(job: Job, layout: Layout, move_lines: fn(Front, edit List<Anchor>)) -> Layout {
+fn replayed(job: Job, layout: Layout, move_lines: fn(Frame, edit List<Anchor>)) -> Layout {
   levels = layout.levels.map(y => Int(y))
   strips = cut_into_strips(job)
   top_ties = strips.map(strip => {
@@ -189,8 +193,8 @@ fn replayed(job: Job, layout: Layout, move_lines: fn(Front, edit List<Anchor>)) 
   })
 
   var anchors = first_anchors(job, layout)
-  front = Front { run: run_of(job, layout), rules: job.ties, strips, top_ties }
-  move_lines(front, edit anchors)
+  frame = Frame { run: run_of(job, layout), rules: job.ties, strips, top_ties }
+  move_lines(frame, edit anchors)
   tie_lines = anchors.map(anchor => {
     heights = strips[strip_index_at(strips, anchor.x)].tie_heights(layout.levels, job.ties.up)
     TieLine { standard: anchor.standard, x: anchor.x, heights }

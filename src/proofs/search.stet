@@ -55,17 +55,6 @@ spec fn is_on_track(
   }
 }
 
-spec fn includes(spans: [Span], inner: Span) -> Bool {
-  any span in spans { span.first <= inner.first and inner.last <= span.last }
-}
-
-// The spans include each strip that can have a line.
-spec fn joins(strips: [Strip], latest_ties: [Int], spans: [Span]) -> Bool {
-  are_in_order(spans) and every i in 0..strips.size {
-    i < latest_ties.size and (latest_ties[i] == no_line or includes(spans, strips[i].span))
-  }
-}
-
 // No valid run has its lines within these spans.
 spec fn rules_out(job: Job, spans: [Span]) -> Bool {
   not are_in_order(spans) or every layout: Layout { not is_anchorable(job, spans, layout) }

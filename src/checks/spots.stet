@@ -1,14 +1,14 @@
 // The checks that no line of ties could be moved by itself to tie a higher lift, or to tie as high
 // from nearer its standards. They share only the strips with the code that moves lines, and those
 // are proved to agree with the rules.
-import ./job { Job }
-import ./layout { Layout, Position, TieLine }
-import ./rules {
+import ../job { Job }
+import ../layout { Layout, Position, TieLine }
+import ../rules {
   could_replace, has_highest_ties, has_nearest_ties, is_highest, is_nearest, is_stock_stack,
   ties_stack,
 }
-import ./spans { Span }
-import ./strips { Strip, are_strips_of, strip_index_at }
+import ../spans { Span }
+import ../strips { Strip, are_strips_of, strip_index_at }
 
 pub fn ties_highest_lifts(layout: Layout, job: Job, strips: [Strip]) -> Bool {
   proved require are_strips_of(job, strips)

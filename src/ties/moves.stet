@@ -1,14 +1,14 @@
 // Moves lines of ties along the wall, within their reach, so that they hold the highest lifts that
 // they can, from as near their standards as they can. No line is added, and one is only dropped
 // next to a bearer, which is a pair that a beam rests on.
-import ./job { TieRules }
-import ./layout { Position }
-import ./runs { Anchor, Run }
-import ./spans { Span, nearest }
-import ./strips { Strip, no_line, strip_index_at }
+import ../job { TieRules }
+import ../layout { Position }
+import ../runs { Anchor, Run }
+import ../spans { Span, nearest }
+import ../strips { Strip, no_line, strip_index_at }
 
-// Where lines can go, once the bays and the lifts are settled.
-pub data Front {
+// The scaffold's settled bays, and how high its settled lifts can be tied along the wall.
+pub data Frame {
   run: Run,
   rules: TieRules,
   strips: [Strip],
@@ -17,7 +17,7 @@ pub data Front {
 
 // Raises and settles the lines, and does so again whenever one has given way to a bearer's. This
 // ends because each round drops a line, or else leaves a bearer's higher or nearer.
-pub fn Front.place_lines(self, edit anchors: List<Anchor>) {
+pub fn Frame.move_lines(self, edit anchors: List<Anchor>) {
   loop {
     @raise_lines(edit anchors)
     @settle_lines(edit anchors)
@@ -26,7 +26,7 @@ pub fn Front.place_lines(self, edit anchors: List<Anchor>) {
 }
 
 // Offers each other line's spot to the bearers next to it. Returns whether any took one.
-fn Front.favor_bearers(self, edit anchors: List<Anchor>) -> Bool {
+fn Frame.favor_bearers(self, edit anchors: List<Anchor>) -> Bool {
   var has_changed = false
   for rival in reverse 0..anchors.size {
     if @run.is_bearer(anchors[rival].standard) { continue }
@@ -40,7 +40,7 @@ fn Front.favor_bearers(self, edit anchors: List<Anchor>) -> Bool {
 
 // If `line` is a bearer's, and would be higher or else nearer at its neighbor's spot, it takes it.
 // Then the spacing has no need of that neighbor, but an outer line stays, and has to step aside.
-fn Front.take_spot(self, edit anchors: List<Anchor>, line: Int, rival: Size) -> Bool {
+fn Frame.take_spot(self, edit anchors: List<Anchor>, line: Int, rival: Size) -> Bool {
   if not 0 <= line < anchors.size or not @run.is_bearer(anchors[line].standard) { return false }
 
   (own, spot) = (anchors[line].x, anchors[rival].x)
@@ -69,7 +69,7 @@ fn Front.take_spot(self, edit anchors: List<Anchor>, line: Int, rival: Size) -> 
 }
 
 // Drops a hung pair's line if its bearers' lines meet the spacing. Returns whether it dropped any.
-fn Front.untie_hung_pairs(self, edit anchors: List<Anchor>) -> Bool {
+fn Frame.untie_hung_pairs(self, edit anchors: List<Anchor>) -> Bool {
   count = anchors.size
   for line in reverse 1..count - 1 {
     is_spare = anchors[line + 1].x - anchors[line - 1].x <= @rules.across
@@ -81,7 +81,7 @@ fn Front.untie_hung_pairs(self, edit anchors: List<Anchor>) -> Bool {
 
 // Afterward no line could be tied higher by moving it alone. A line only moves if that ties it
 // higher, and then ends up at the spot nearest to its standard of those that are as high.
-pub fn Front.raise_lines(self, edit anchors: [Anchor]) {
+pub fn Frame.raise_lines(self, edit anchors: [Anchor]) {
   var has_moved = List.filled(anchors.size, false)
   var unsettled: List<Size> = List.filled_by(anchors.size, line => line)
 
@@ -116,7 +116,7 @@ pub fn Front.raise_lines(self, edit anchors: [Anchor]) {
 
 // Afterward each line holds its nearest pair, and is at its best spot. This comes after
 // `raise_lines`, so that coming nearer doesn't take room that a neighbor needs to go higher.
-pub fn Front.settle_lines(self, edit anchors: [Anchor]) {
+pub fn Frame.settle_lines(self, edit anchors: [Anchor]) {
   var unsettled: List<Size> = List.filled_by(anchors.size, line => line)
 
   // This ends because each change leaves a line higher, or else nearer its standard, or else as
@@ -135,7 +135,7 @@ pub fn Front.settle_lines(self, edit anchors: [Anchor]) {
 
 // Of the pairs between those of its neighbors, the nearest to a line. It keeps its own if that's as
 // near, and a bearer's line and the outer two always do.
-fn Front.nearest_pair(self, anchors: [Anchor], line: Size) -> Size {
+fn Frame.nearest_pair(self, anchors: [Anchor], line: Size) -> Size {
   Anchor { standard: own, x } = anchors[line]
   if line == 0 or line == anchors.size - 1 or @run.is_bearer(own) { return own }
 
@@ -147,20 +147,20 @@ fn Front.nearest_pair(self, anchors: [Anchor], line: Size) -> Size {
 }
 
 // Of a line's highest spots, the nearest to its standard, and of two such, the right-hand one.
-fn Front.best_spot(self, anchors: [Anchor], line: Size) -> Position {
+fn Frame.best_spot(self, anchors: [Anchor], line: Size) -> Position {
   spots = @highest_spots(anchors, line)
   standard = @run.standards[anchors[line].standard]
   nearest(spots, standard, spots[0].first, spots[spots.size - 1].last)
 }
 
-fn Front.top_tie_at(self, x: Int) -> Int { @top_ties[strip_index_at(@strips, x)] }
+fn Frame.top_tie_at(self, x: Int) -> Int { @top_ties[strip_index_at(@strips, x)] }
 
-fn Front.can_go_higher(self, anchors: [Anchor], line: Size) -> Bool {
+fn Frame.can_go_higher(self, anchors: [Anchor], line: Size) -> Bool {
   @top_tie_at(@highest_spots(anchors, line)[0].first) > @top_tie_at(anchors[line].x)
 }
 
 // The spots in a line's leeway where its top tie is highest, from left to right.
-fn Front.highest_spots(self, anchors: [Anchor], line: Size) -> List<Span> {
+fn Frame.highest_spots(self, anchors: [Anchor], line: Size) -> List<Span> {
   leeway = @leeway(anchors, line)
   var spots = List<Span>(), highest = no_line
   for i in strip_index_at(@strips, leeway.first)..@strips.size {
@@ -176,7 +176,7 @@ fn Front.highest_spots(self, anchors: [Anchor], line: Size) -> List<Span> {
 }
 
 // Where a line is within reach, between its neighbors, and within the spacing of both.
-fn Front.leeway(self, anchors: [Anchor], line: Size) -> Span {
+fn Frame.leeway(self, anchors: [Anchor], line: Size) -> Span {
   standard = @run.standards[anchors[line].standard]
   left = @line_or_end(anchors, line - 1)
   right = @line_or_end(anchors, line + 1)
@@ -187,7 +187,7 @@ fn Front.leeway(self, anchors: [Anchor], line: Size) -> Span {
 }
 
 // The ends of the run stand in for the lines before the first and after the last.
-fn Front.line_or_end(self, anchors: [Anchor], line: Int) -> Position {
+fn Frame.line_or_end(self, anchors: [Anchor], line: Int) -> Position {
   if line < 0 { return @run.standards[0] }
   anchors.get(line)?.x else @run.standards[@run.bay_count()]
 }

@@ -1,6 +1,6 @@
-import ./job { StockBeam }
-import ./samples { blank_wall, opening, stretch }
-import ./strips { cut_into_strips }
+import ../job { StockBeam }
+import ../samples { blank_wall, opening, stretch }
+import ../strips { cut_into_strips }
 
 // Whether the check passes three bays of 400 with these lines, each a pair's index and its spot.
 fn passes(job: Job, lines: [(Size, Int)]) -> Bool {

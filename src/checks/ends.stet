@@ -1,13 +1,13 @@
 // The check that the first and the last pair of standards that can be tied both are, if there are
 // spots enough. It shares only the strips with the code that chooses the pairs.
-import ./highest { can_tie_above }
-import ./job { Job }
-import ./layout { Layout, TieLine }
-import ./rules {
+import ../job { Job }
+import ../layout { Layout, TieLine }
+import ../rules {
   carries_beam, could_hold, crowds_out_first, crowds_out_last, has_tied_ends, leave_no_spot,
 }
-import ./spans { Span }
-import ./strips { Strip, are_strips_of }
+import ../spans { Span }
+import ../strips { Strip, are_strips_of }
+import ./spots { can_tie_above }
 
 pub fn ties_both_ends(layout: Layout, job: Job, strips: [Strip]) -> Bool {
   proved require are_strips_of(job, strips)

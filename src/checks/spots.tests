@@ -1,8 +1,8 @@
 import random
-import ./model
-import ./samples { blank_wall, opening }
-import ./search { best_layout }
-import ./strips { cut_into_strips }
+import ../model
+import ../samples { blank_wall, opening }
+import ../search { best_layout }
+import ../strips { cut_into_strips }
 
 fn passes(layout: Layout, job: Job) -> Bool {
   ties_highest_lifts(layout, job, cut_into_strips(job))
