@@ -6,7 +6,7 @@ import ./job { Job, TieRules, max_millimeters }
 import ./layout { Layout, Position }
 import ./rules { carries_beam, is_kept_clear, rises }
 import ./runs {
-  Run, can_end_at, furthest_tie, is_anchorable, leftmost_tie, pass_standard, support_after,
+  Demand, Run, can_end_at, furthest_tie, is_anchorable, leftmost_tie, pass_standard, support_after,
   support_before,
 }
 import ./spans { Span, are_in_order, covers, last_up_to }
@@ -17,8 +17,8 @@ type Spot = i32 where -max_millimeters <= it <= 2 * max_millimeters
 // How much of the wall is used up, as far as one pair, if each bearer takes its leftmost spot. The
 // less that's used up, the earlier it is in the order.
 type Taken {
-  first_free: Spot,  // the first x that earlier pairs have left for this one
-  has_spot: Bool,    // whether this pair has taken that x, for a beam on its left
+  first_free: i32 where it >= 0,  // the first x that earlier pairs have left for this one
+  has_spot: Bool,                 // whether this pair has taken that x, for a beam on its left
 }
 
 Taken is Ordered
@@ -79,13 +79,12 @@ fn Partial.rank(self, job: Job) -> (Int, Int, Int, Int) {
   (@beam_count, @bay_count, @standard - @left_end, unevenness)
 }
 
-// Of all the runs that cover the wall, keep its stretches clear and can be tied, returns the one
-// with the fewest beams, then the fewest bays, then the least overhang, then the most even. Without
-// `ties_bearers`, only the spacing has to be met.
+// Of all the runs that cover the wall, keep its stretches clear and meet the demand, returns the
+// one with the fewest beams, then the fewest bays, then the least overhang, then the most even.
 //
 // If some lines meet the spacing, and the bearers can each have a spot, then one set of lines does
 // both: a bearer can take over any line that's in its way. So the two are followed separately.
-pub fn best_run(job: Job, anchorable: [Span], ties_bearers: Bool = true) -> Run? {
+pub fn best_run(job: Job, anchorable: [Span], demand: Demand = :spacing_and_bearers) -> Run? {
   claim if are_in_order(anchorable) {
     every layout: Layout {
       if is_anchorable(job, anchorable, layout) { result is not none }
@@ -108,7 +107,7 @@ pub fn best_run(job: Job, anchorable: [Span], ties_bearers: Bool = true) -> Run?
     invariant keeps_pace(job, anchorable, partials, starts)
 
     hangs = kept_clear[standard + side]
-    find_partials(job, anchorable, ties_bearers, partials, starts, i32(standard), hangs, edit here)
+    find_partials(job, anchorable, demand, partials, starts, i32(standard), hangs, edit here)
     spec old_partials = partials
     spec old_starts = starts
     partials.extend(here)
@@ -133,7 +132,7 @@ pub fn best_run(job: Job, anchorable: [Span], ties_bearers: Bool = true) -> Run?
 inline fn find_partials(
   job: Job,
   anchorable: [Span],
-  ties_bearers: Bool,
+  demand: Demand,
   partials: [Partial],
   starts: [u32],
   standard: Spot,
@@ -178,7 +177,7 @@ inline fn find_partials(
       }
 
       var taken = nothing_taken
-      if ties_bearers {
+      if demand == :spacing_and_bearers {
         taken = before.taken_at(job.ties, anchorable, standard, hangs) else continue
       }
 

@@ -35,9 +35,12 @@ pub fn Run.bearers(self) -> List<Size> {
 // Where a line of ties meets the wall, and the index of the standard that it holds.
 pub data Anchor { standard: Size, x: Position }
 
-pub fn Run.can_be_tied(self, rules: TieRules, anchorable: [Span], ties_bearers: Bool) -> Bool {
+// What a run's lines have to do: meet the spacing, or also hold every bearer.
+pub type Demand = spacing | spacing_and_bearers
+
+pub fn Run.meets(self, demand: Demand, rules: TieRules, anchorable: [Span]) -> Bool {
   @furthest_anchors(rules, anchorable) is not none
-    and (not ties_bearers or @leftmost_spots(rules, anchorable, @bearers()) is not none)
+    and (demand == :spacing or @leftmost_spots(rules, anchorable, @bearers()) is not none)
 }
 
 // The furthest tie of each standard that can add one, or none if they can't meet the spacing. A

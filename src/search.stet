@@ -15,7 +15,7 @@ import ./rules {
   has_highest_ties, has_nearest_ties, has_no_layout, has_tied_ends, has_two_lines_if_possible,
   keeps_rules,
 }
-import ./runs { Run, is_anchorable }
+import ./runs { Demand, Run, is_anchorable }
 import ./spans { Span, are_in_order }
 import ./strips { Strip, are_strips_of, cut_into_strips, no_line }
 import ./ties/placing { place_ties }
@@ -50,6 +50,11 @@ fn Stack.is_as_good_as(self, other: Stack) -> Bool {
     and every i in 0..@latest_ties.size { @latest_ties[i] >= other.latest_ties[i] }
 }
 
+type Search {
+  queue: Heap<Stack>,               // the stacks that are waiting, with the best-ranked first
+  extended: Map<Int, List<Stack>>,  // those that have had lifts added, by height
+}
+
 // Returns the valid layout with the fewest lifts, then the fewest beams, then the fewest bays, then
 // the least length, then the least height. Returns none only if no layout is valid.
 pub fn best_layout(job: Job) -> Layout? {
@@ -65,63 +70,96 @@ pub fn best_layout(job: Job) -> Layout? {
   strips = cut_into_strips(job)
   outlooks = outlooks_by_height(job, strips)
   ground = try bare_ground(job, strips, try outlooks.get(0))
-  var queue = Heap.of([ground], is_ranked_before)
-  var extended = Map<Int, List<Stack>>(), best_runs = Map<List<Span>, Frozen<Run>?>()
+  var search = Search { queue: Heap(), extended: Map() }
 
-  // The pairs that beams rest on are ignored until the best layout turns out to have a beam. Ruling
+  // The pairs that beams rest on are ignored unless the best stack turns out to have a beam. Ruling
   // out runs any sooner would slow a plan with none, and change which of its equals is found first.
-  var ties_bearers = false
+  var best = try search.reach_top(ground, job, strips, outlooks, :spacing)
+  if not best.run.hung.is_empty() {
+    best = try search.reach_top(best, job, strips, outlooks, :spacing_and_bearers)
+  }
 
+  place_ties(job, strips, best.latest_ties, best.run.value, best.levels(search.extended))
+}
+
+// Goes on from `stack`, which ranks no worse than any in the queue, and returns the first stack
+// that reaches the top with a run that meets the demand.
+fn Search.reach_top(
+  edit self,
+  take stack: Stack,
+  job: Job,
+  strips: [Strip],
+  outlooks: Map<Int, Outlook>,
+  demand: Demand,
+) -> Stack? {
+  proved require are_strips_of(job, strips), @is_sound(job, strips, stack)
+  proved require every height: Int { is_hopeful_at(job, strips, outlooks.get(height), height) }
+  claim if result is some(found) { @is_sound(job, strips, found) } else { has_no_layout(job) }
+
+  var best_runs = Map<List<Span>, Frozen<Run>?>()
   loop {
-    invariant every stack in queue.items() { stack.latest_ties.size == strips.size }
     invariant every spans, run in best_runs { run is not none or rules_out(job, spans) }
 
     // This is why the queue can only run empty if there's no layout.
-    invariant is_on_track(job, strips, queue.items(), extended)
+    invariant @is_sound(job, strips, stack)
 
-    spec waiting = queue.items()
-    spec earlier = extended
-    stack = try queue.pop(is_ranked_before)
-    spec popped = stack
-    if is_beaten(extended, stack) {
-      proof drop_beaten(job, strips, waiting, queue.items(), stack, extended)
-      continue
-    }
-
-    spec rest = queue.items()
-    anchorable = anchorable_spans(strips, stack.latest_ties)
-    is_bridged = stack.height >= job.wall.height and not stack.run.hung.is_empty()
-    if is_bridged
-        and not ties_bearers
-        and stack.run.can_be_tied(job.ties, anchorable, ties_bearers: false) {
-      ties_bearers = true
-      best_runs.clear()
-    }
-
-    if not stack.run.can_be_tied(job.ties, anchorable, ties_bearers) {
-      run = best_runs.get_or_insert_by(
-        anchorable,
-        () => Frozen.of(try best_run(job, anchorable, ties_bearers)),
-      ) else {
-        proof drop_unanchored(job, strips, waiting, rest, stack, extended, anchorable)
-        continue
+    spec waiting = @queue.items() + [stack]
+    if is_beaten(@extended, stack) {
+      proof drop_beaten(job, strips, waiting, @queue.items(), stack, @extended)
+    } else {
+      anchorable = anchorable_spans(strips, stack.latest_ties)
+      if stack.run.meets(demand, job.ties, anchorable) {
+        if stack.height >= job.wall.height { return stack }
+        @add_lifts_to(stack, job, strips, outlooks)
+      } else if cached_best_run(edit best_runs, job, anchorable, demand) is some(run) {
+        spec (before, again) = (stack, Stack { ..stack, run })
+        @queue.push(Stack { ..stack, run }, is_ranked_before)
+        proof requeue(job, strips, waiting, @queue.items(), before, again, @extended)
+      } else {
+        proof drop_unanchored(job, strips, waiting, @queue.items(), stack, @extended, anchorable)
       }
-
-      spec again = Stack { ..stack, run }
-      queue.push(Stack { ..stack, run }, is_ranked_before)
-      proof requeue(job, strips, waiting, queue.items(), popped, again, extended)
-      continue
     }
 
-    if stack.height >= job.wall.height {
-      return place_ties(job, strips, stack.latest_ties, stack.run.value, stack.levels(extended))
-    }
-
-    place = Place { height: stack.height, index: extended.get(stack.height)?.size else 0 }
-    stack.queue_next_lifts(place, job, strips, outlooks, edit queue)
-    extended.get_or_insert(stack.height, []).push(stack)
-    proof extend(job, strips, waiting, queue.items(), popped, earlier, extended)
+    spec rest = @queue.items()
+    prove is_on_track(job, strips, rest, @extended)
+    stack = try @queue.pop(is_ranked_before)
+    proof take_out(job, strips, rest, @queue.items(), stack, @extended)
   }
+}
+
+// Many stacks leave the same spans, and so have the same best run.
+fn cached_best_run(
+  edit best_runs: Map<List<Span>, Frozen<Run>?>,
+  job: Job,
+  anchorable: List<Span>,
+  demand: Demand,
+) -> Frozen<Run>? {
+  proved require every spans, run in best_runs { run is not none or rules_out(job, spans) }
+  claim every spans, run in best_runs { run is not none or rules_out(job, spans) }
+  claim result is not none or rules_out(job, anchorable)
+
+  best_runs.get_or_insert_by(anchorable, () => Frozen.of(try best_run(job, anchorable, demand)))
+}
+
+// Queues the stack with each lift that could go on it, and keeps it among the extended.
+fn Search.add_lifts_to(
+  edit self,
+  take stack: Stack,
+  job: Job,
+  strips: [Strip],
+  outlooks: Map<Int, Outlook>,
+) {
+  proved require are_strips_of(job, strips), @is_sound(job, strips, stack)
+  proved require stack.height < job.wall.height
+  proved require every height: Int { is_hopeful_at(job, strips, outlooks.get(height), height) }
+  claim is_on_track(job, strips, @queue.items(), @extended)
+  claim @fits(strips)
+
+  spec (waiting, earlier, current) = (@queue.items() + [stack], @extended, stack)
+  place = Place { height: stack.height, index: @extended.get(stack.height)?.size else 0 }
+  stack.queue_next_lifts(place, job, strips, outlooks, edit @queue)
+  @extended.get_or_insert(stack.height, []).push(stack)
+  proof extend(job, strips, waiting, @queue.items(), current, earlier, @extended)
 }
 
 // A quick test that tries no stacks. It's false if the bays don't suit the strips that are left
@@ -154,7 +192,7 @@ fn bare_ground(job: Job, strips: [Strip], outlook: Outlook) -> Stack? {
     lifts_so_far: 0,
     grew_from: none,
     latest_ties: untied,
-    run: Frozen.of(try best_run(job, anchorable, ties_bearers: false)),
+    run: Frozen.of(try best_run(job, anchorable, :spacing)),
     lift_count: outlook.lifts_left,
     top: outlook.top,
   }

@@ -136,7 +136,7 @@ test "where pairs compete for a few spots, the search finds a layout of the mode
     layout = best_layout(job)
     expect (seed, layout.map(found => rank_of(job, found))) == (seed, model.best_rank(job))
 
-    loose = best_run(job, model_spans(job, [0, 2, 4, 6]), ties_bearers: false) else continue
+    loose = best_run(job, model_spans(job, [0, 2, 4, 6]), :spacing) else continue
     found = layout else {
       blocked += 1
       continue

@@ -84,7 +84,7 @@ spec fn taken_by(job: Job, layout: Layout, j: Int) -> Taken {
   require 0 <= j < layout.standards.size
 
   if j > 0 and is_kept_clear(job, layout.standards[j - 1]) {
-    Taken { first_free: i32(support_before(layout, j + 1)), has_spot: true }
+    Taken { first_free: i32(max(support_before(layout, j + 1), 0)), has_spot: true }
   } else {
     free = max(max(support_before(layout, j), 0) + 1, layout.standards[j] - job.ties.reach)
     Taken { first_free: i32(free), has_spot: false }

@@ -55,6 +55,21 @@ spec fn is_on_track(
   }
 }
 
+// The search is on track, counting the stack that has been taken from its queue.
+spec fn Search.is_sound(self, job: Job, strips: [Strip], taken: Stack) -> Bool {
+  is_on_track(job, strips, @queue.items() + [taken], @extended)
+    and @fits(strips)
+    and taken.latest_ties.size == strips.size
+}
+
+// Each stack has a latest tie for each strip.
+spec fn Search.fits(self, strips: [Strip]) -> Bool {
+  (every stack in @queue.items() { stack.latest_ties.size == strips.size })
+    and every _, rivals in @extended {
+      every rival in rivals { rival.latest_ties.size == strips.size }
+    }
+}
+
 // No valid run has its lines within these spans.
 spec fn rules_out(job: Job, spans: [Span]) -> Bool {
   not are_in_order(spans) or every layout: Layout { not is_anchorable(job, spans, layout) }
@@ -72,6 +87,20 @@ proof fn anchor(
   require keeps_rules(layout, job), keeps_up(strips, latest_ties, layout, height)
 
   claim is_anchorable(job, spans, layout)
+}
+
+proof fn take_out(
+  job: Job,
+  strips: [Strip],
+  before: [Stack],
+  after: [Stack],
+  stack: Stack,
+  extended: Map<Int, List<Stack>>,
+) {
+  require is_on_track(job, strips, before, extended)
+  require every other in before { other == stack or after.has(other) }
+
+  claim is_on_track(job, strips, after + [stack], extended)
 }
 
 // Each lemma from here on covers one way for a round of the search to end.
