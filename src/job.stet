@@ -1,5 +1,6 @@
-// What the scaffolder supplies: the building front, the stock and the rules for ties. Lengths are
-// whole millimeters, measured from the wall's left end and from the ground.
+// What the scaffolder supplies: the building front, the stock and the rules for ties, with the
+// checks that refuse a mistaken job. Lengths are whole millimeters, measured from the wall's left
+// end and from the ground.
 import json { Json }
 
 // Ten kilometers. The search keeps a table with a row for each millimeter of the wall, so a length
@@ -13,6 +14,8 @@ pub type Quantity = Int where it >= 0
 
 // How many of each part, by name.
 pub type Parts = Map<Text, Quantity>
+
+pub spec fn amount(parts: Parts, name: Text) -> Int { parts.get(name) else 0 }
 
 pub data Wall { length: Length, height: Length }
 
@@ -37,6 +40,9 @@ pub data StockBay { length: Length, parts: Parts }
 
 // `pair_parts` is what goes with one pair of standards on one lift, such as a transom.
 pub data StockLift { height: Length, pair_parts: Parts = Map() }
+
+// The name under which this lift's standards are counted.
+pub fn standard_name(lift: StockLift) -> Text { "standard {lift.height}" }
 
 // `parts` is what one bridge needs.
 pub data StockBeam { length: Length, parts: Parts }
@@ -64,6 +70,8 @@ pub type StockLifts = List<StockLift>
 pub type StockBeams = List<StockBeam>
   where all_differ(it.map(beam => beam.length)), "must have no length twice"
 
+fn all_differ(sizes: [Length]) -> Bool { Set.of(sizes).size == sizes.size }
+
 pub data Job {
   wall: Wall,
   openings: List<Opening>,
@@ -81,19 +89,17 @@ pub Job is Json
 // A beam can be slid along its pairs, so it may use the overhang at both ends.
 pub fn Job.longest_beam_allowed(self) -> Int { @wall.length + 2 * @overhang.side }
 
-pub data OpeningOffWall { name: Text }
-
-OpeningOffWall is Shown {
-  fn text(self) -> Text { "the opening \"{@name}\" doesn't fit on the wall" }
-}
-
-fn all_differ(sizes: [Length]) -> Bool { Set.of(sizes).size == sizes.size }
-
 // An unknown field is refused, since a misspelled "clearance" would silently take the default.
 pub fn Job.from_json(source: [u8]) -> Job {
   job = json.decode_strict<Job>(source)
   job.check_openings()
   job
+}
+
+pub data OpeningOffWall { name: Text }
+
+OpeningOffWall is Shown {
+  fn text(self) -> Text { "the opening \"{@name}\" doesn't fit on the wall" }
 }
 
 // An opening that passes the wall's edge has a wrong measurement, so a tie could land in the real
@@ -109,5 +115,59 @@ pub fn Job.check_openings(self) {
 pub spec fn Job.has_openings_on_wall(self) -> Bool {
   every opening in @openings {
     opening.width <= @wall.length - opening.left and opening.height <= @wall.height - opening.bottom
+  }
+}
+
+pub data StandardInBay { name: Text }
+
+StandardInBay is Shown {
+  fn text(self) -> Text {
+    "leave \"{@name}\" out of each bay's parts, since standards are counted for you"
+  }
+}
+
+pub data StandardInLift { name: Text, height: Length }
+
+StandardInLift is Shown {
+  fn text(self) -> Text {
+    "leave \"{@name}\" out of the pair_parts of the lift of {@height}, "
+      + "since standards are counted for you"
+  }
+}
+
+// Standards that are listed for a bay or a lift would be added to those that are counted, where
+// nobody would see them.
+pub fn Job.check_listed_parts(self) {
+  claim (fails StandardInBay(_)) == has_standard_in_bay(self)
+  claim fails == lists_standards(self)
+
+  for lift in @lifts {
+    name = standard_name(lift)
+    if @bays.any(bay => lists(bay.parts, name)) { fail StandardInBay { name } }
+  }
+
+  for lift in @lifts {
+    name = standard_name(lift)
+    if @lifts.first_where(other => lists(other.pair_parts, name)) is some(other) {
+      fail StandardInLift { name, height: other.height }
+    }
+  }
+}
+
+fn lists(parts: Parts, name: Str) -> Bool { (parts.get(name) else 0) > 0 }
+
+pub spec fn lists_standards(job: Job) -> Bool {
+  has_standard_in_bay(job) or has_standard_in_lift(job)
+}
+
+pub spec fn has_standard_in_bay(job: Job) -> Bool {
+  any lift in job.lifts {
+    job.bays.any(bay => amount(bay.parts, standard_name(lift)) > 0)
+  }
+}
+
+pub spec fn has_standard_in_lift(job: Job) -> Bool {
+  any lift in job.lifts {
+    job.lifts.any(other => amount(other.pair_parts, standard_name(lift)) > 0)
   }
 }

@@ -1,30 +1,24 @@
-// The parts list for a layout.
+// Counts the parts for a layout.
 import ./beams { Beam, UnsupportedPair, beam_count, beams_for, hung_count }
-import ./job { Job, Length, Parts, Quantity, StockLift }
+import ./job as jobs {
+  Job, Length, Parts, Quantity, amount, has_standard_in_bay, has_standard_in_lift, lists_standards,
+  standard_name,
+}
 import ./layout { Layout, Position }
+import ./needs {
+  adds_no_standards, counts_standards_once, for_bays, for_beams, for_lifts, for_one_pair, needed,
+  of_size, pairs_on_lifts,
+}
 import ./rules { is_supported }
+
+// These come from checking the job, but callers import them from here.
+pub type StandardInBay = jobs.StandardInBay
+pub type StandardInLift = jobs.StandardInLift
 
 pub data TooManyParts { name: Text }
 
 TooManyParts is Shown {
   fn text(self) -> Text { "the total for \"{@name}\" is too large to count" }
-}
-
-pub data StandardInBay { name: Text }
-
-StandardInBay is Shown {
-  fn text(self) -> Text {
-    "leave \"{@name}\" out of each bay's parts, since standards are counted for you"
-  }
-}
-
-pub data StandardInLift { name: Text, height: Length }
-
-StandardInLift is Shown {
-  fn text(self) -> Text {
-    "leave \"{@name}\" out of the pair_parts of the lift of {@height}, "
-      + "since standards are counted for you"
-  }
 }
 
 pub data NotInStock {}
@@ -33,83 +27,8 @@ NotInStock is Shown {
   fn text(self) -> Text { "the layout has a bay or a lift that isn't in stock" }
 }
 
-pub spec fn amount(parts: Parts, name: Text) -> Int { parts.get(name) else 0 }
-
 pub spec fn lists_no_zero(parts: Parts) -> Bool {
   every _, count in parts { count > 0 }
-}
-
-// How many of the bays or the lifts between these positions have this size.
-spec fn of_size(positions: [Position], size: Int) -> Int {
-  range_list(1, positions.size).count(i => positions[i] - positions[i - 1] == size)
-}
-
-pub spec fn needed(job: Job, layout: Layout, name: Text) -> Int {
-  for_lifts(job, layout, name)
-    + for_bases(job, layout, name)
-    + for_bays(job, layout, name)
-    + for_beams(job, layout, name)
-    + for_ties(job, layout, name)
-}
-
-// There are two standards for each pair on each lift, and any extras for the bases, the beams and
-// the ties. Nothing that's listed for a bay or for a lift adds to that.
-pub spec fn counts_standards_once(job: Job, layout: Layout, parts: Parts) -> Bool {
-  every lift in job.lifts {
-    name = standard_name(lift)
-    amount(parts, name)
-      == for_uprights(job, layout, name)
-        + for_bases(job, layout, name)
-        + for_beams(job, layout, name)
-        + for_ties(job, layout, name)
-  }
-}
-
-spec fn for_uprights(job: Job, layout: Layout, name: Text) -> Int {
-  job.lifts.sum(
-    lift => (if name == standard_name(lift) { 2 } else { 0 })
-      * pairs_on_lifts(job, layout, lift.height)
-  )
-}
-
-// A row of bays has one more pair of standards than it has bays. A hung pair has no base.
-spec fn for_bases(job: Job, layout: Layout, name: Text) -> Int {
-  bays = layout.standards.size - 1
-  amount(job.base_parts, name) * (bays + 1 - hung_count(job, layout.standards))
-}
-
-spec fn for_lifts(job: Job, layout: Layout, name: Text) -> Int {
-  job.lifts.sum(lift => for_one_pair(lift, name) * pairs_on_lifts(job, layout, lift.height))
-}
-
-// How many pairs there are on all the lifts of this height. The first lift lacks the hung ones.
-spec fn pairs_on_lifts(job: Job, layout: Layout, height: Int) -> Int {
-  opaque
-
-  claim result >= 0
-
-  is_first = layout.levels[0] + height == layout.levels[1]
-  layout.standards.size * of_size(layout.levels, height)
-    - if is_first { hung_count(job, layout.standards) } else { 0 }
-}
-
-spec fn for_bays(job: Job, layout: Layout, name: Text) -> Int {
-  lifts = layout.levels.size - 1
-  job.bays.sum(bay => amount(bay.parts, name) * (lifts * of_size(layout.standards, bay.length)))
-}
-
-spec fn for_beams(job: Job, layout: Layout, name: Text) -> Int {
-  claim result >= 0
-
-  job.beams.sum(beam => amount(beam.parts, name) * beam_count(job, layout.standards, beam.length))
-}
-
-spec fn for_ties(job: Job, layout: Layout, name: Text) -> Int {
-  amount(job.ties.parts, name) * layout.tie_lines.sum(line => line.heights.size)
-}
-
-spec fn for_one_pair(lift: StockLift, name: Text) -> Int {
-  amount(lift.pair_parts, name) + if name == standard_name(lift) { 2 } else { 0 }
 }
 
 spec fn has_size_outside(positions: [Position], stock: [Length]) -> Bool {
@@ -139,7 +58,7 @@ pub fn parts_for(job: Job, layout: Layout) -> Parts {
     (fails UnsupportedPair(_)) == not is_supported(job, layout.standards)
   }
 
-  check_listed_parts(job)
+  job.check_listed_parts()
   if not layout.uses_stock_sizes(job) { fail NotInStock {} }
   beams = beams_for(job, layout.standards)
 
@@ -240,54 +159,6 @@ fn add_beams(edit totals: Parts, job: Job, layout: Layout, beams: [Beam]) {
     add_all(edit totals, stock.parts, beams.count(beam => beam.length == stock.length))
   }
 }
-
-pub spec fn has_standard_in_bay(job: Job) -> Bool {
-  any lift in job.lifts {
-    job.bays.any(bay => amount(bay.parts, standard_name(lift)) > 0)
-  }
-}
-
-pub spec fn has_standard_in_lift(job: Job) -> Bool {
-  any lift in job.lifts {
-    job.lifts.any(other => amount(other.pair_parts, standard_name(lift)) > 0)
-  }
-}
-
-// If no standards are listed, the bays need none, and the lifts need just those that are counted.
-proof fn adds_no_standards(job: Job, layout: Layout) {
-  require not lists_standards(job)
-
-  claim every lift in job.lifts {
-    name = standard_name(lift)
-    for_bays(job, layout, name) == 0
-      and for_lifts(job, layout, name) == for_uprights(job, layout, name)
-  }
-}
-
-spec fn lists_standards(job: Job) -> Bool { has_standard_in_bay(job) or has_standard_in_lift(job) }
-
-// Standards that are listed for a bay or a lift would be added to those that are counted, where
-// nobody would see them.
-pub fn check_listed_parts(job: Job) {
-  claim (fails StandardInBay(_)) == has_standard_in_bay(job)
-  claim fails == lists_standards(job)
-
-  for lift in job.lifts {
-    name = standard_name(lift)
-    if job.bays.any(bay => lists(bay.parts, name)) { fail StandardInBay { name } }
-  }
-
-  for lift in job.lifts {
-    name = standard_name(lift)
-    if job.lifts.first_where(other => lists(other.pair_parts, name)) is some(other) {
-      fail StandardInLift { name, height: other.height }
-    }
-  }
-}
-
-fn lists(parts: Parts, name: Str) -> Bool { (parts.get(name) else 0) > 0 }
-
-fn standard_name(lift: StockLift) -> Text { "standard {lift.height}" }
 
 fn count_gaps(positions: [Position], size: Int) -> Quantity {
   claim result == of_size(positions, size)

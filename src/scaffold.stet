@@ -1,14 +1,14 @@
 // The library's entry point: plans a scaffold for a straight building front.
 import json { Json }
 import ./beams { Beam, UnsupportedPair, are_beams_of, beams_for }
-import ./job { Job, OpeningOffWall, Parts }
-import ./layout { Layout }
-import ./obstacles { Obstacle, are_to_blame, find_obstacle }
-import ./parts {
-  NotInStock, StandardInBay, StandardInLift, TooManyParts, amount, check_listed_parts,
-  counts_standards_once, has_standard_in_bay, has_standard_in_lift, lists_no_zero, needed,
-  parts_for,
+import ./job {
+  Job, OpeningOffWall, Parts, StandardInBay, StandardInLift, amount, has_standard_in_bay,
+  has_standard_in_lift,
 }
+import ./layout { Layout }
+import ./needs { counts_standards_once, needed }
+import ./obstacles { Obstacle, are_to_blame, find_obstacle }
+import ./parts { NotInStock, TooManyParts, lists_no_zero, parts_for }
 import ./rules {
   can_lie_within_overhang, has_highest_ties, has_nearest_ties, has_no_layout, has_tied_ends,
   has_two_lines_if_possible, nothing_passes_the_overhang,
@@ -68,7 +68,7 @@ pub fn plan(job: Job) -> Plan {
   }
 
   job.check_openings()
-  check_listed_parts(job)
+  job.check_listed_parts()
   layout = best_layout(job) else fail find_obstacle(job)
 
   // People will stand on this, so the search isn't taken at its word.
