@@ -121,13 +121,14 @@ fn least_spacing(allowed: Length, works: fn(Length) -> Bool) -> Length? {
 // How hard to try in showing that some openings leave no layout. The quick way may miss that.
 type Effort = quick | full
 
-fn leave_layout(job: Job, openings: [Opening], effort: Effort) -> Bool {
-  claim result or has_no_layout(Job { ..job, openings })
+// Whether these openings, without the job's others, are shown to leave no layout.
+fn is_blocked_by(job: Job, openings: [Opening], effort: Effort) -> Bool {
+  claim if result { has_no_layout(Job { ..job, openings }) }
 
   trial = Job { ..job, openings }
   match effort {
-    :quick => may_have_layout(trial)
-    :full => has_layout(trial)
+    :quick => not may_have_layout(trial)
+    :full => not has_layout(trial)
   }
 }
 
@@ -146,9 +147,24 @@ fn blocking_openings(job: Job) -> List<Opening> {
   }
 
   // The first are dropped first, so the blame falls on the lowest.
-  top_first = reordered(job, patch, opening => (-opening.bottom, -opening.left))
+  proof blame_in_any_order(job, patch)
+  top_first = patch.sorted_by(opening => (-opening.bottom, -opening.left))
   needed = needed_openings(job, top_first)
-  reordered(job, needed, opening => job.openings.find(opening) else panic("it's the job's own"))
+
+  proof blame_in_any_order(job, needed)
+  needed.sorted_by(opening => job.openings.find(opening) else panic("it's the job's own"))
+}
+
+// Sorting the openings makes no difference to whether they're to blame.
+proof fn blame_in_any_order(job: Job, suspects: List<Opening>) {
+  require are_to_blame(job, job.keep_clear, suspects)
+
+  claim every sorted: List<Opening> {
+    if suspects.all(opening => sorted.has(opening))
+        and sorted.all(opening => suspects.has(opening)) {
+      are_to_blame(job, job.keep_clear, sorted)
+    }
+  }
 }
 
 // Keeps the openings at the first, the last or the middle half of their places, for as long as one
@@ -164,20 +180,28 @@ fn narrowed(
   claim are_to_blame(job, job.keep_clear, result)
 
   loop {
-    // This is stated because the prover only finds it after a long search, if at all.
-    invariant are_to_blame(job, job.keep_clear, suspects)
-
-    places = Set.of(suspects.map(place)).keys().sorted()
-    dropped = places.size / 2
-    if dropped == 0 { return suspects }
-
-    halves = Set.of([0, dropped, dropped / 2]).map(from => {
-      (first, last) = (places[from], places[from + places.size - dropped - 1])
-      suspects.filter(opening => first <= place(opening) <= last)
-    })
-
-    suspects = halves.first_where(half => not leave_layout(job, half, effort)) else return suspects
+    halves = halves_of(suspects, place)
+    suspects = halves.first_where(half => is_blocked_by(job, half, effort)) else return suspects
   }
+}
+
+// The openings at the first, the last and the middle half of their places, if there are several.
+fn halves_of(openings: [Opening], place: fn(Opening) -> Int) -> List<List<Opening>> {
+  claim every half in result {
+    every opening in half { openings.has(opening) }
+  }
+
+  places = Set.of(openings.map(place)).keys().sorted()
+  dropped = places.size / 2
+  if dropped == 0 { return [] }
+
+  var halves = List<List<Opening>>()
+  for from in Set.of([0, dropped, dropped / 2]) {
+    (first, last) = (places[from], places[from + places.size - dropped - 1])
+    halves.push(openings.filter(opening => first <= place(opening) <= last))
+  }
+
+  halves
 }
 
 // Lifts that suited one trial usually suit the next, so they're tried before a new search.
@@ -192,17 +216,6 @@ fn needed_openings(job: Job, suspects: List<Opening>) -> List<Opening> {
     latest = best_layout(trial) else return false
     true
   })
-}
-
-fn reordered<K: Ordered>(
-  job: Job,
-  take suspects: List<Opening>,
-  key: fn(Opening) -> K,
-) -> List<Opening> {
-  proved require are_to_blame(job, job.keep_clear, suspects)
-  claim are_to_blame(job, job.keep_clear, result)
-
-  suspects.sorted_by(key)
 }
 
 fn blocking_stretches(job: Job) -> List<Stretch> {
