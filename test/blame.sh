@@ -3,53 +3,11 @@
 # blame takes many searches, and a badly chosen one can take minutes.
 set -eu
 
-# Prints a job for a regular front. Each argument changes a setting below, as in `up=3000`.
-# Unless `order` is 0, it's the seed by which the windows, the bays and the lifts are shuffled.
-front() {
-  awk -v wall=300000 -v floors=50 -v storey=3000 -v sill=900 -v pitch=4000 -v width=2900 \
-    -v height=1400 -v bays=3070,2570,2070 -v across=4000 -v up=2000 -v order=0 '
-    function below(n) { order = (order * 75 + 74) % 65537; return order % n }
-    function print_list(name, items, count, format,    i, j, item) {
-      for (i = count; is_shuffled && i > 1; i--) {
-        j = 1 + below(i); item = items[i]; items[i] = items[j]; items[j] = item
-      }
-      printf "\"%s\": [\n", name
-      for (i = 1; i <= count; i++) printf "%s" format "\n", (i > 1 ? "," : ""), items[i]
-      print "],"
-    }
-    END {
-      is_shuffled = order > 0
-      for (floor = 0; floor < floors; floor++)
-        for (x = 600; x + width < wall; x += pitch)
-          windows[++count] = sprintf("\"left\": %d, \"bottom\": %d", x, floor * storey + sill)
-      printf "{\"wall\": {\"length\": %d, \"height\": %d},\n", wall, floors * storey + 700
-      size = "\"width\": " width ", \"height\": " height
-      print_list("openings", windows, count, "{\"name\": \"window\", %s, " size "}")
-      print_list("bays", lengths, split(bays, lengths, ","), "{\"length\": %d, \"parts\": {}}")
-      print_list("lifts", heights, split("1981,1524,991", heights, ","), "{\"height\": %d}")
-      printf "\"ties\": {\"across\": %d, \"up\": %d}}\n", across, up
-    }' "$@" /dev/null
-}
-
-# Answers the job on standard input within ten seconds of processor time, which doesn't count
-# waiting on a busy machine. Saves the answer in the file out, and the exit code in the file code.
-answer() {
-  code=0
-  (ulimit -t 10; exec "$PROGRAM" - > out) || code=$?
-  echo "$code" > code
-}
-
-# Expects the last answer to have the exit code $1 and the text $2. $3 names the job.
-check() {
-  if [ "$(cat code)" != "$1" ] || ! grep -qF -- "$2" out; then
-    echo "$3: expected exit code $1 and '$2', but got $(cat code): $(head -c 500 out)"
-    exit 1
-  fi
-}
+cpu_seconds=10
+. "$(dirname "$0")/fronts.sh"
 
 expect_blame() {
-  front "$@" | answer
-  check 1 '  window: ' "the front with $*"
+  front "$@" | expect_no_layout '  window: ' "the front with $*"
 }
 
 for order in 0 1 2; do
@@ -59,8 +17,7 @@ for order in 0 1 2; do
   expect_blame order=$order width=2400 pitch=3300 sill=600 across=3000
 done
 
-front up=4000 | answer
-check 0 '98 bays, 82 lifts and 4,518 ties' 'the front with up=4000'
+front up=4000 | expect_plan '98 bays, 82 lifts and 4,518 ties' 'the front with up=4000'
 
 # Sets $drawn to one of its arguments.
 seed=1
@@ -85,7 +42,7 @@ for order in $(seq 24); do
 
   front $settings | answer
   [ "$(cat code)" != 0 ] || continue
-  check 1 '  window: ' "the front with $settings"
+  check_answer 1 '  window: ' "the front with $settings"
   blamed=$((blamed + 1))
 done
 
@@ -114,6 +71,6 @@ scattered_front() {
 
 # Blaming the atrium mustn't wait for a layout of the floors below it, or of those above.
 for height in 0 45000 85000; do
-  scattered_front $height | answer
-  check 1 'atrium: 9000 to 14000 across' "the front with an atrium at $height"
+  scattered_front $height |
+    expect_no_layout 'atrium: 9000 to 14000 across' "the front with an atrium at $height"
 done
