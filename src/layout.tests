@@ -1,4 +1,5 @@
 import random
+import ./drawn
 import ./job { Overhang, StockBeam }
 import ./model
 import ./samples { blank_wall, opening, stretch }
@@ -163,7 +164,7 @@ test "the check agrees with the model on layouts that are nearly right" {
   set_time_limit(120s)
   var valid = 0, invalid = 0
   for seed in 0..1500 {
-    planned_job = if seed < 600 { model.tiny_job(u64(seed)) } else { model.entrance_job(u64(seed)) }
+    planned_job = if seed < 600 { drawn.tiny_job(u64(seed)) } else { drawn.entrance_job(u64(seed)) }
     planned = best_layout(planned_job) else continue
     var rng = random.new(u64(seed))
     for _ in 0..30 {

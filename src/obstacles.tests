@@ -1,4 +1,5 @@
 import random
+import ./drawn
 import ./job { StockBay, StockLift }
 import ./model
 import ./samples { blank_wall, opening, street_front, stretch }
@@ -67,7 +68,7 @@ test "the model confirms each obstacle" {
   wide = 99
   var blocked = 0
   for seed in 0..1500 {
-    job = model.tiny_job(u64(seed))
+    job = drawn.tiny_job(u64(seed))
     if has_layout(job) { continue }
 
     // These lifts always fit and can be tied, so only the bays can be at fault.
@@ -177,7 +178,7 @@ test "the model confirms the stretches that are blamed, and that they're blamed 
   set_time_limit(120s)
   var as_without = 0, with_openings = 0, several = 0
   for seed in 0..4000 {
-    job = model.entrance_job(u64(seed))
+    job = drawn.entrance_job(u64(seed))
     if has_layout(job) { continue }
 
     open_ground = Job { ..job, keep_clear: [] }
@@ -212,7 +213,7 @@ test "the model confirms the stretches that are blamed, and that they're blamed 
 // A job with many openings, so that they're narrowed down before any is dropped by itself. Each is
 // listed twice, and in no order.
 fn cluttered_job(seed: u64) -> Job {
-  var job = if seed % 2 == 0 { model.entrance_job(seed) } else { model.tiny_job(seed) }
+  var job = if seed % 2 == 0 { drawn.entrance_job(seed) } else { drawn.tiny_job(seed) }
   var rng = random.new(seed)
   for _ in 0..4 + rng.below(20) {
     (left, bottom) = (rng.below(job.wall.length), rng.below(job.wall.height))

@@ -77,7 +77,7 @@ test "a layout with a bay or a lift that isn't in stock is refused, and not coun
 }
 
 // The sample's second pair hangs from the beam of 5000.
-fn bridged_job() -> Job {
+fn stocked_job_with_drive() -> Job {
   var job = stocked_job()
   job.keep_clear = [stretch("drive", 500, 4000)]
   job.beams = [
@@ -88,7 +88,7 @@ fn bridged_job() -> Job {
 }
 
 test "a hung pair has a beam, in place of its base and what it would have on the first lift" {
-  expect parts_for(bridged_job(), sample()) == Map.of_pairs([
+  expect parts_for(stocked_job_with_drive(), sample()) == Map.of_pairs([
     ("standard 2000", 14),
     ("standard 1500", 8 + 3),
     ("transom", 11),
@@ -100,13 +100,14 @@ test "a hung pair has a beam, in place of its base and what it would have on the
     ("wall tie", 3),
   ])
 
-  short_first = parts_for(bridged_job(), Layout { ..sample(), levels: [0, 1500, 3500, 5500] })
+  short_first =
+    parts_for(stocked_job_with_drive(), Layout { ..sample(), levels: [0, 1500, 3500, 5500] })
   expect short_first.get("standard 2000") == 16 and short_first.get("standard 1500") == 6 + 3
   expect short_first.get("clip") == 6 + 9 + 30
 }
 
 test "a total isn't refused for what a hung pair would have added to it" {
-  var job = bridged_job()
+  var job = stocked_job_with_drive()
   job.base_parts["shim"] = Int.max_value() / 3
   expect parts_for(job, sample()).get("shim") == Int.max_value() - 1
 
@@ -115,7 +116,7 @@ test "a total isn't refused for what a hung pair would have added to it" {
 }
 
 test "a layout isn't counted if a pair can neither stand nor hang" {
-  expect parts_for(Job { ..bridged_job(), beams: [] }, sample()) fails UnsupportedPair {
+  expect parts_for(Job { ..stocked_job_with_drive(), beams: [] }, sample()) fails UnsupportedPair {
     standard: 1,
   }
 }

@@ -3,6 +3,7 @@
 import random
 import ./job { Job, Length, Opening, Overhang, StockBeam, TieRules }
 import ./layout { Layout, Position, TieLine }
+import ./model
 import ./samples { blank_wall, opening, stretch }
 import ./scaffold
 
@@ -78,10 +79,6 @@ fn planted(seed: u64) -> (Job, Layout) {
   (job, layout)
 }
 
-fn rank_of(layout: Layout) -> (Int, Int, Int, Int) {
-  (layout.levels.size, layout.standards.size, layout.right() - layout.left(), layout.top())
-}
-
 test "a job that's built around a layout gets a plan that ranks at least as well" {
   set_time_limit(120s)
   var same_frame = 0
@@ -90,7 +87,7 @@ test "a job that's built around a layout gets a plan that ranks at least as well
     expect (seed, layout.is_valid_for(job)) == (seed, true)
 
     found = scaffold.plan(job).layout
-    expect (seed, rank_of(found) <= rank_of(layout)) == (seed, true)
+    expect (seed, model.rank_of(job, found) <= model.rank_of(job, layout)) == (seed, true)
     if found.standards == layout.standards and found.levels == layout.levels { same_frame += 1 }
   }
 
@@ -126,8 +123,9 @@ test "a job that's built around a layout with beams gets a plan that ranks at le
     expect (seed, layout.is_valid_for(job)) == (seed, true)
 
     found = scaffold.plan(job)
-    rank = (found.layout.levels.size, found.beams.size, rank_of(found.layout))
-    expect (seed, rank <= (layout.levels.size, beams, rank_of(layout))) == (seed, true)
+    expect (seed, model.rank_of(job, found.layout) <= model.rank_of(job, layout)) == (seed, true)
+    expect (seed, model.beam_count(job, layout.standards)) == (seed, beams)
+    expect (seed, model.beam_count(job, found.layout.standards)) == (seed, found.beams.size)
     if not found.beams.is_empty() { bridged += 1 }
   }
 

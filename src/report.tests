@@ -1,5 +1,5 @@
+import ./drawn
 import ./job { StockBeam }
-import ./model
 import ./obstacles { Clash }
 import ./samples { blank_wall, opening, street_front, stretch }
 
@@ -161,7 +161,7 @@ test "an explanation stays true, however far the limits that it doesn't give are
   set_time_limit(120s)
   var explained = 0, untrue = List<(Int, Text)>()
   for seed in 0..3000 {
-    var job = if seed < 1500 { model.tiny_job(u64(seed)) } else { model.entrance_job(u64(seed)) }
+    var job = if seed < 1500 { drawn.tiny_job(u64(seed)) } else { drawn.entrance_job(u64(seed)) }
     obstacle = obstacle_of(job) else continue
     words = describe_obstacle(job, obstacle)
     for limit in Limit.all {

@@ -1,3 +1,4 @@
+import ./drawn
 import ./job { Distance, Length, StockBay, StockLift }
 import ./layout { Position, TieLine }
 import ./model
@@ -7,7 +8,7 @@ import ./samples { blank_wall, opening, street_front, stretch }
 fn one_of(name: Str) -> Parts { Map.of_pairs([("{name}", 1)]) }
 
 test "the parts are those used in putting the scaffold up bay by bay" (seed: u64) {
-  var job = model.tiny_job(seed)
+  var job = drawn.tiny_job(seed)
   for edit bay in job.bays { bay.parts = one_of("deck {bay.length}") }
   for edit lift in job.lifts { lift.pair_parts = one_of("transom") }
   job.base_parts = one_of("sole board")
@@ -359,7 +360,7 @@ test "the first lift gives the headroom, even of a stretch that's far from the w
 test "with beams too, the parts are those used in putting the scaffold up pair by pair" {
   var bridges = 0
   for seed in 0..3000 {
-    var job = model.entrance_job(u64(seed))
+    var job = drawn.entrance_job(u64(seed))
     for edit bay in job.bays { bay.parts = one_of("deck {bay.length}") }
     for edit lift in job.lifts { lift.pair_parts = one_of("transom {lift.height}") }
     for edit beam in job.beams { beam.parts = one_of("beam {beam.length}") }
@@ -367,7 +368,7 @@ test "with beams too, the parts are those used in putting the scaffold up pair b
     job.ties.parts = Map()
     Plan { layout, parts, beams } = plan(job) catch Obstacle(_) { continue }
 
-    standards = layout.standards.map(x => Int(x))
+    standards = layout.standards
     var used: Parts = Map(), put_up = List<Beam>()
     for pair, x in standards {
       stands = model.feet(job, standards).has(pair)

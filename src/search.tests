@@ -1,4 +1,5 @@
 import tasks
+import ./drawn
 import ./job { Length }
 import ./layout { TieLine }
 import ./model
@@ -73,28 +74,17 @@ test "there's no layout if nothing fits, or no lift meets the wall" {
   expect best_layout(blank_wall(5000, 2100, [2500], [2000])) is not none
 }
 
-fn rank_of(job: Job, layout: Layout) -> model.Rank {
-  beams = model.beam_count(job, layout.standards.map(x => Int(x)))
-  (
-    layout.levels.size - 1,
-    beams,
-    layout.standards.size - 1,
-    layout.right() - layout.left(),
-    layout.top(),
-  )
-}
-
 test "the search finds a valid layout of the best rank, whenever the model finds any" {
   set_time_limit(120s)
   var solved = 0, changed_by_openings = 0
   for seed in 0..4000 {
-    job = model.tiny_job(u64(seed))
+    job = drawn.tiny_job(u64(seed))
     layout = best_layout(job)
-    expect (seed, layout.map(found => rank_of(job, found))) == (seed, model.best_rank(job))
+    expect (seed, layout.map(found => model.rank_of(job, found))) == (seed, model.best_rank(job))
     if layout is some(found) {
       expect found.is_valid_for(job) and model.is_valid(job, found)
       solved += 1
-      if rank_of(job, layout_for(Job { ..job, openings: [] })) != rank_of(job, found) {
+      if model.rank_of(job, layout_for(Job { ..job, openings: [] })) != model.rank_of(job, found) {
         changed_by_openings += 1
       }
     }
@@ -108,9 +98,9 @@ test "with stretches and beams too, the search finds a layout of the model's bes
   set_time_limit(120s)
   var bridged = 0, moved = 0, restacked = 0, blocked = 0
   for seed in 0..6000 {
-    job = model.entrance_job(u64(seed))
+    job = drawn.entrance_job(u64(seed))
     layout = best_layout(job)
-    expect (seed, layout.map(found => rank_of(job, found))) == (seed, model.best_rank(job))
+    expect (seed, layout.map(found => model.rank_of(job, found))) == (seed, model.best_rank(job))
 
     plain = best_layout(Job { ..job, keep_clear: [] }) else continue
     found = layout else {
@@ -119,7 +109,7 @@ test "with stretches and beams too, the search finds a layout of the model's bes
     }
 
     expect found.is_valid_for(job) and model.is_valid(job, found)
-    if rank_of(job, found).1 > 0 { bridged += 1 }
+    if model.rank_of(job, found).1 > 0 { bridged += 1 }
     if found.standards != plain.standards { moved += 1 }
     if found.levels != plain.levels { restacked += 1 }
   }
@@ -132,9 +122,9 @@ test "where pairs compete for a few spots, the search finds a layout of the mode
   set_time_limit(120s)
   var bridged = 0, outranked = 0, blocked = 0
   for seed in 0..7000 {
-    job = model.glazed_job(u64(seed))
+    job = drawn.glazed_job(u64(seed))
     layout = best_layout(job)
-    expect (seed, layout.map(found => rank_of(job, found))) == (seed, model.best_rank(job))
+    expect (seed, layout.map(found => model.rank_of(job, found))) == (seed, model.best_rank(job))
 
     loose = best_run(job, model_spans(job, [0, 2, 4, 6]), :spacing) else continue
     found = layout else {
@@ -143,7 +133,7 @@ test "where pairs compete for a few spots, the search finds a layout of the mode
     }
 
     expect found.is_valid_for(job) and model.is_valid(job, found)
-    if rank_of(job, found).1 > 0 { bridged += 1 }
+    if model.rank_of(job, found).1 > 0 { bridged += 1 }
     if found.standards != loose.standards { outranked += 1 }
   }
 
@@ -152,21 +142,21 @@ test "where pairs compete for a few spots, the search finds a layout of the mode
 }
 
 // Where the model says that lines can go.
-fn model_spans(job: Job, levels: [Int]) -> List<Span> {
+fn model_spans(job: Job, levels: [Position]) -> List<Span> {
   List
     .filled_by(job.wall.length + 1, x => Span { first: x, last: x })
     .filter(span => model.can_tie_line(job, levels, span.first))
 }
 
 fn run_of(job: Job, layout: Layout) -> Run {
-  feet = model.feet(job, layout.standards.map(x => Int(x)))
+  feet = model.feet(job, layout.standards)
   pairs = List.filled_by(layout.standards.size, pair => pair)
   Run { standards: layout.standards, hung: Set.of(pairs.filter(pair => not feet.has(pair))) }
 }
 
 // Where the lines would stand if no lift were better to tie than another.
 fn first_anchors(job: Job, layout: Layout) -> List<Anchor> {
-  anchorable = model_spans(job, layout.levels.map(y => Int(y)))
+  anchorable = model_spans(job, layout.levels)
   choose_anchors(run_of(job, layout), job.ties, anchorable) else panic("it's been tied")
 }
 
@@ -185,7 +175,7 @@ fn once_settled(job: Job, layout: Layout) -> Layout {
 }
 
 fn replayed(job: Job, layout: Layout, move_lines: fn(Frame, edit List<Anchor>)) -> Layout {
-  levels = layout.levels.map(y => Int(y))
+  levels = layout.levels
   strips = cut_into_strips(job)
   top_ties = strips.map(strip => {
     x = strip.span.first
@@ -207,11 +197,11 @@ test "at first a line only moves to tie a higher lift, and to the nearest spot t
   set_time_limit(120s)
   var moved = 0
   for seed in 0..3000 {
-    job = if seed % 2 == 0 { model.tiny_job(u64(seed)) } else { model.crowded_job(u64(seed)) }
+    job = if seed % 2 == 0 { drawn.tiny_job(u64(seed)) } else { drawn.crowded_job(u64(seed)) }
     layout = once_raised(job, best_layout(job) else continue)
     expect layout.is_valid_for(job)
 
-    levels = layout.levels.map(y => Int(y))
+    levels = layout.levels
     anchors = first_anchors(job, layout)
     expect layout.tie_lines.map(line => line.standard) == anchors.map(anchor => anchor.standard)
     for i, line in layout.tie_lines {
@@ -232,20 +222,20 @@ test "at first a line only moves to tie a higher lift, and to the nearest spot t
 // Checks the layouts of each kind of job in turn, with where the model says that lines can go.
 fn for_drawn_layouts(check: fn(Job, Layout, [Bool])) {
   jobs = List.filled_by(3600, seed => match seed % 3 {
-    0 => model.tiny_job(u64(seed))
-    1 => model.crowded_job(u64(seed))
-    else => model.slotted_job(u64(seed))
+    0 => drawn.tiny_job(u64(seed))
+    1 => drawn.crowded_job(u64(seed))
+    else => drawn.slotted_job(u64(seed))
   })
 
-  close_set = List.filled_by(700, seed => model.close_set_job(u64(seed)))
-  with_entrances = List.filled_by(2000, seed => model.entrance_job(u64(seed)))
-  glazed = List.filled_by(2000, seed => model.glazed_job(u64(seed)))
-  bridged = List.filled_by(2500, seed => model.bridged_job(u64(seed)))
-  clerestories = List.filled_by(4000, seed => model.clerestory_job(u64(seed)))
-  narrow = List.filled_by(2500, seed => model.narrow_job(u64(seed)))
+  close_set = List.filled_by(700, seed => drawn.close_set_job(u64(seed)))
+  with_entrances = List.filled_by(2000, seed => drawn.entrance_job(u64(seed)))
+  glazed = List.filled_by(2000, seed => drawn.glazed_job(u64(seed)))
+  bridged = List.filled_by(2500, seed => drawn.crowded_job_with_drives(u64(seed)))
+  clerestories = List.filled_by(4000, seed => drawn.clerestory_job(u64(seed)))
+  narrow = List.filled_by(2500, seed => drawn.narrow_job(u64(seed)))
   for job in jobs + close_set + with_entrances + glazed + bridged + clerestories + narrow {
     layout = best_layout(job) else continue
-    check(job, layout, model.possible_lines(job, layout.levels.map(y => Int(y))))
+    check(job, layout, model.possible_lines(job, layout.levels))
   }
 }
 
@@ -254,7 +244,7 @@ test "every line ends up at its highest and then nearest spot, and holds the nea
   var standing_aside = 0
   for_drawn_layouts((job, layout, _) => {
     expect layout.is_valid_for(job)
-    levels = layout.levels.map(y => Int(y))
+    levels = layout.levels
     for i, line in layout.tie_lines {
       expect (job, i, Int(line.x)) == (job, i, model.best_spot(job, layout, i))
       expect (job, i, line.heights.last()) == (job, i, some(model.top_tie(job, levels, line.x)))
@@ -302,7 +292,7 @@ test "the first and the last pair that can be tied both are, unless spots are sh
     first = spots.find_where(xs => not xs.is_empty()) else panic("a pair is tied")
     last = spots.find_last_where(xs => not xs.is_empty()) else panic("a pair is tied")
     held = layout.tie_lines.map(line => Int(line.standard))
-    standards = layout.standards.map(x => Int(x))
+    standards = layout.standards
     var required = model.bearers(job, standards)
     if not required.is_empty() {
       for end in [first, last] {
@@ -333,7 +323,7 @@ test "below a line's top tie, no tie can be left out" {
   var lower_ties = 0
   for_drawn_layouts((job, layout, _) => {
     for line in layout.tie_lines {
-      supports = [0] + line.heights.map(y => Int(y))
+      supports = [0] + line.heights
       for i in 2..supports.size {
         expect (job, supports[i] - supports[i - 2] > job.ties.up) == (job, true)
         lower_ties += 1
@@ -405,7 +395,7 @@ test "a pair that carries a beam wins a spot that it competes for, and never end
     expect (job, could_a_bearer_win(job, layout)) == (job, false)
 
     before = once_settled(job, layout)
-    for pair in model.bearers(job, layout.standards.map(x => Int(x))) {
+    for pair in model.bearers(job, layout.standards) {
       expect (job, merit(layout, pair) >= merit(before, pair)) == (job, true)
     }
 
@@ -420,7 +410,7 @@ test "a plan only has one line of ties if it couldn't stand on two anywhere alon
   var stuck = 0
   for_drawn_layouts((job, layout, lines) => {
     if layout.tie_lines.size > 1 { return }
-    positions = model.positions(job, layout.standards.map(x => Int(x)))
+    positions = model.positions(job, layout.standards)
     expect (job, positions.filter(run => model.can_stand_on_two_lines(job, run, lines)))
       == (job, [])
     if positions.size > 1 { stuck += 1 }
@@ -429,7 +419,7 @@ test "a plan only has one line of ties if it couldn't stand on two anywhere alon
   expect stuck > 50
 }
 
-fn unevenness(job: Job, standards: [Int]) -> Int {
+fn unevenness(job: Job, standards: [Position]) -> Int {
   (-standards[0] - (standards[standards.size - 1] - job.wall.length)).abs()
 }
 
@@ -437,7 +427,7 @@ test "no run that ranks as well splits the overhang more evenly, unless it's mov
   set_time_limit(120s)
   var forced_aside = 0, moved = 0
   for_drawn_layouts((job, layout, lines) => {
-    chosen = layout.standards.map(x => Int(x))
+    chosen = layout.standards
     equals = model.runs(job, job.overhang.side).filter(run => {
       run.size == chosen.size
         and run[run.size - 1] - run[0] == layout.right() - layout.left()

@@ -1,12 +1,9 @@
 import random
+import ../drawn
 import ../model
 import ../samples { blank_wall, opening }
 import ../search { best_layout }
 import ../strips { cut_into_strips }
-
-fn passes(layout: Layout, job: Job) -> Bool {
-  ties_highest_lifts(layout, job, cut_into_strips(job))
-}
 
 test "a low line is refused if solid wall is in reach at the next lift, and not if it's 1 mm out" {
   layout = Layout {
@@ -19,16 +16,16 @@ test "a low line is refused if solid wall is in reach at the next lift, and not 
   var job = blank_wall(5000, 5900, [2500], [2000])
   job.openings = [opening("window", left, 3600, 1200, 1400)]
   expect layout.is_valid_for(job)
-  expect passes(layout, job) == is_highest
+  expect ties_highest_lifts(layout, job, cut_into_strips(job)) == is_highest
 }
 
 test "the checks agree with the model on plans that have one line put somewhere else" {
   set_time_limit(120s)
   var passed = 0, refused = 0, only_too_far = 0
   for seed in 0..1500 {
-    job = if seed % 2 == 0 { model.tiny_job(u64(seed)) } else { model.crowded_job(u64(seed)) }
+    job = if seed % 2 == 0 { drawn.tiny_job(u64(seed)) } else { drawn.crowded_job(u64(seed)) }
     var layout = best_layout(job) else continue
-    levels = layout.levels.map(y => Int(y))
+    levels = layout.levels
 
     var rng = random.new(u64(seed))
     index = rng.below(layout.tie_lines.size)
@@ -41,7 +38,7 @@ test "the checks agree with the model on plans that have one line put somewhere 
       model.top_tie(job, levels, model.best_spot(job, layout, i)) == line.heights.max()
     }
 
-    expect (seed, passes(layout, job)) == (seed, are_highest)
+    expect (seed, ties_highest_lifts(layout, job, cut_into_strips(job))) == (seed, are_highest)
     if are_highest { passed += 1 } else { refused += 1 }
 
     are_nearest = every i in 0..layout.tie_lines.size { not model.can_come_nearer(job, layout, i) }
