@@ -2,6 +2,7 @@
 // calls none of the planner's code.
 import ./job { Job }
 import ./layout { Layout, Position }
+import ./spans { Span }
 
 // Lifts, beams, bays, length and height, in the order that they count.
 pub type Rank = (Int, Int, Int, Int, Int)
@@ -117,6 +118,13 @@ pub fn can_tie_line(job: Job, levels: [Position], x: Int) -> Bool {
 // For each x, whether a line of ties can go there.
 pub fn possible_lines(job: Job, levels: [Position]) -> List<Bool> {
   List.filled_by(job.wall.length + 1, x => can_tie_line(job, levels, x))
+}
+
+// Where lines can go, as a span for each spot.
+pub fn possible_spans(job: Job, levels: [Position]) -> List<Span> {
+  List
+    .filled_by(job.wall.length + 1, x => Span { first: x, last: x })
+    .filter(span => can_tie_line(job, levels, span.first))
 }
 
 // Whether some lines meet the spacing, and hold each of the `required` pairs.
