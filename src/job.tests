@@ -1,4 +1,6 @@
 import tasks
+import ./samples { blank_wall, opening, street_front }
+import ./scaffold { plan }
 
 const valid = """
   \{
@@ -71,4 +73,64 @@ test "a damaged job is read or refused, with no panic or hang" (position: u16, n
   tasks.isolated(limits: tasks.Limits { cpu: :total(1s), memory: 1 << 28 }, () => {
     _ = Job.from_json(source) catch _ { return }
   })
+}
+
+test "an opening in a job that's made in code may touch the wall's edge, but not pass it" {
+  var job = blank_wall(7500, 5900, [2500], [2000])
+  job.openings = [opening("door", 0, 0, 900, 2100), opening("corner", 7000, 5000, 500, 900)]
+  expect plan(job) succeeds
+
+  job.openings[1] = each(
+    opening("corner", 7000, 5000, 501, 900),
+    opening("corner", 7000, 5000, 500, 901),
+    opening("corner", 70000, 5000, 500, 900),
+  )
+  expect plan(job) fails OpeningOffWall { name: "corner" }
+
+  // The mistake is named even if there's no layout.
+  job.ties.up = 1
+  expect plan(job) fails OpeningOffWall { name: "corner" }
+}
+
+test "a bay that lists its own standards is refused, since they'd be counted twice" {
+  var job = blank_wall(7500, 5900, [2500], [2000])
+  expect plan(job).parts.get("standard 2000") == 24
+
+  job.bays[0].parts = Map.of_pairs([("standard 2000", 4)])
+  expect plan(job) fails StandardInBay { name: "standard 2000" }
+
+  // The mistake is named even if there's no layout.
+  job.ties.up = 1
+  expect plan(job) fails StandardInBay { name: "standard 2000" }
+}
+
+test "a lift that lists standards is refused too, even if there's no layout" {
+  var job = blank_wall(7500, 5900, [2500], [2000])
+  job.ties.up = each(4000, 1)
+  job.lifts[0].pair_parts["standard 2000"] = 2
+  expect plan(job) fails StandardInLift { name: "standard 2000", height: 2000 }
+}
+
+test "a pair's parts may list 0 standards, or extra ones under another name, and a base's any" {
+  var job = street_front(10000, [])
+  job.lifts[0].pair_parts["standard 2000"] = 0
+  expect plan(job).parts.get("standard 2000") == 30
+
+  job.lifts[0].pair_parts = Map.of_pairs([("extra standard 2000", 2)])
+  job.base_parts["standard 2000"] = 2
+  parts = plan(job).parts
+  expect parts.get("extra standard 2000") == 30 and parts.get("standard 2000") == 40
+}
+
+test "a name that's only like a counted standard's gets a line of its own" {
+  var job = blank_wall(10000, 5900, [2500], [2000])
+  job.overhang.side = 0
+  job.bays[0].parts["standard"] = 4
+  job.lifts[0].pair_parts["Standard 2000"] = 2
+  expect plan(job).parts == Map.of_pairs([
+    ("standard 2000", 30),
+    ("Standard 2000", 30),
+    ("standard", 48),
+    ("wall tie", 5),
+  ])
 }

@@ -2,7 +2,8 @@ import random
 import ./drawn
 import ./job { Overhang, StockBeam }
 import ./model
-import ./samples { blank_wall, opening, stretch }
+import ./parts { parts_for }
+import ./samples { blank_wall, drive_front, opening, street_front, stretch }
 import ./search { best_layout }
 
 // The sample layout meets every limit of this job exactly, so one millimeter more breaks a rule.
@@ -177,4 +178,35 @@ test "the check agrees with the model on layouts that are nearly right" {
   }
 
   expect valid > 1000 and invalid > 1000
+}
+
+test "a layout of my own is only valid if both pairs under its beam are tied, but it's counted" {
+  job = drive_front(across: 5000)
+  pairs: List<Size> = each([0, 1, 3, 4], [0, 1, 2, 4], [0, 2, 3, 4])
+  xs: List<Position> = [100, 2500, 5000, 7500, 9900]
+  layout = Layout {
+    standards: [0, 2500, 5000, 7500, 10000],
+    levels: [0, 2000, 4000, 6000],
+    tie_lines: pairs.map(standard => TieLine { standard, x: xs[standard], heights: [4000] }),
+  }
+
+  expect layout.is_valid_for(job) == (pairs == [0, 1, 3, 4])
+  expect parts_for(job, layout).get("wall tie") == 4
+}
+
+test "a layout of my own is valid with loose ends, and is counted even without the headroom" {
+  var job = street_front(10000, [])
+  job.ties.across = 5000
+  layout = Layout {
+    standards: [0, 2500, 5000, 7500, 10000],
+    levels: [0, 2000, 4000, 6000],
+    tie_lines: [TieLine { standard: 2, x: 5000, heights: [2000] }],
+  }
+
+  expect layout.is_valid_for(job)
+
+  job.keep_clear = [stretch("door", 500, 1500, headroom: 2001)]
+  expect not layout.is_valid_for(job)
+  parts = parts_for(job, layout)
+  expect parts.get("standard 2000") == 30 and parts.get("wall tie") == 1
 }

@@ -2,7 +2,7 @@ import random
 import ./drawn
 import ./job { StockBay, StockLift }
 import ./model
-import ./samples { blank_wall, opening, street_front, stretch }
+import ./samples { blank_wall, drive_front, opening, street_front, stretch }
 import ./scaffold { plan }
 
 test "stock that doesn't fit says how much overhang it needs" {
@@ -132,7 +132,7 @@ fn expect_blamed(job: Job, stretches: List<Stretch>, openings: List<Opening> = [
 test "a stretch is blamed if a pair in it has no beam, or no standing pair on one side" {
   job = each(
     street_front(7500, [stretch("door", 2499, 3500)]),
-    street_front(10000, [stretch("drive", 3000, 7000)], [4999]),
+    drive_front(beams: [4999]),
     street_front(10000, [stretch("yard", 2000, 5500)], [8000]),
     street_front(10000, [stretch("corner", -100, 100)], [8000]),
   )
@@ -155,8 +155,7 @@ test "headroom is blamed with the window that it puts a deck at, or alone if no 
 }
 
 test "a drive is blamed with the opening that leaves its beam on a pair that can't be tied" {
-  var job = street_front(10000, [stretch("drive", 3000, 7000)], [5000])
-  job.ties.across = 5000
+  var job = drive_front(across: 5000)
   stairs = opening("stairs", each(2000, 7000), 0, 1000, 5900)
   job.openings = [opening("vent", 500, 500, 300, 300), stairs]
   expect_blamed(job, job.keep_clear, [stairs])

@@ -1,6 +1,10 @@
-import ./job { Length, StockBeam }
+import ./drawn
+import ./job { StockBeam }
 import ./layout { TieLine }
+import ./model
+import ./obstacles { Obstacle }
 import ./samples { blank_wall, stretch }
+import ./scaffold { Plan, plan }
 
 fn stocked_job() -> Job {
   var job = blank_wall(7000, 5500, [2500, 2000, 1000], [2000, 1500, 500])
@@ -150,4 +154,81 @@ test "a list has a deck for every bay and standards for every lift, whatever the
   expect parts.get("deck") == (standards.size - 1) * (levels.size - 1)
   expect stock.sum(size => parts.get("standard {size}") else 0)
     == 2 * standards.size * (levels.size - 1)
+}
+
+fn one_of(name: Str) -> Parts { Map.of_pairs([("{name}", 1)]) }
+
+test "the parts are those used in putting the scaffold up bay by bay" (seed: u64) {
+  var job = drawn.tiny_job(seed)
+  for edit bay in job.bays { bay.parts = one_of("deck {bay.length}") }
+  for edit lift in job.lifts { lift.pair_parts = one_of("transom") }
+  job.base_parts = one_of("sole board")
+
+  Plan { layout, parts, .. } = plan(job) catch Obstacle(_) {
+    expect model.best_rank(job) is none
+    return
+  }
+
+  // Each bay needs a pair of standards at both ends, unless its neighbor has put one there.
+  var used = Map<Text, Int>(), standing = Set<(Int, Int)>()
+  for lift in 1..layout.levels.size {
+    for bay in 1..layout.standards.size {
+      used.increment("deck {layout.standards[bay] - layout.standards[bay - 1]}")
+      for end in [bay - 1, bay] {
+        if not standing.add((lift, end)) { continue }
+        used.get_or_insert("standard {layout.levels[lift] - layout.levels[lift - 1]}", 0) += 2
+        used.increment("transom")
+        if lift == 1 { used.increment("sole board") }
+      }
+    }
+  }
+
+  for line in layout.tie_lines {
+    for _ in line.heights { used.increment("wall tie") }
+  }
+
+  expect parts.size == used.size and parts.all((name, count) => used.get(name) == count)
+}
+
+test "with beams too, the parts are those used in putting the scaffold up pair by pair" {
+  var bridges = 0
+  for seed in 0..3000 {
+    var job = drawn.entrance_job(u64(seed))
+    for edit bay in job.bays { bay.parts = one_of("deck {bay.length}") }
+    for edit lift in job.lifts { lift.pair_parts = one_of("transom {lift.height}") }
+    for edit beam in job.beams { beam.parts = one_of("beam {beam.length}") }
+    job.base_parts = one_of("sole board")
+    job.ties.parts = Map()
+    Plan { layout, parts, beams } = plan(job) catch Obstacle(_) { continue }
+
+    standards = layout.standards
+    var used: Parts = Map(), put_up = List<Beam>()
+    for pair, x in standards {
+      stands = model.feet(job, standards).has(pair)
+      if stands {
+        used.get_or_insert("sole board", 0) += 1
+      } else {
+        length = job.beams
+            .map(beam => beam.length)
+            .sorted()
+            .first_where(size => size >= standards[pair + 1] - standards[pair - 1])
+          else panic("a beam is long enough")
+        used.get_or_insert("beam {length}", 0) += 1
+        put_up.push(Beam { standard: pair, length })
+      }
+
+      for lift in 1..layout.levels.size {
+        if pair > 0 { used.get_or_insert("deck {x - standards[pair - 1]}", 0) += 1 }
+        if lift == 1 and not stands { continue }
+        height = layout.levels[lift] - layout.levels[lift - 1]
+        used.get_or_insert("standard {height}", 0) += 2
+        used.get_or_insert("transom {height}", 0) += 1
+      }
+    }
+
+    expect (seed, parts, beams) == (seed, used, put_up)
+    bridges += beams.size
+  }
+
+  expect bridges > 100
 }

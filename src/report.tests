@@ -1,7 +1,7 @@
 import ./drawn
 import ./job { StockBeam }
 import ./obstacles { Clash }
-import ./samples { blank_wall, opening, street_front, stretch }
+import ./samples { blank_wall, drive_front, long_beam_front, opening, street_front, stretch }
 
 fn described(obstacle: Obstacle) -> List<Text> {
   var job = blank_wall(9000, 7000, [2500], [2000])
@@ -71,7 +71,7 @@ test "stretches are given with where they are, and with the limits on beams, tie
 }
 
 test "a drive that's too wide is given with the longest beam" {
-  job = street_front(10000, [stretch("drive", 3000, 7000)], [3000, 4999, 4000])
+  job = drive_front(beams: [3000, 4999, 4000])
   obstacle = obstacle_of(job) else panic("no beam spans two bays")
   expect describe_obstacle(job, obstacle).lines()[..3] == [
     "No layout works. However the bays and lifts are arranged, this stretch can't be kept clear:",
@@ -81,10 +81,8 @@ test "a drive that's too wide is given with the longest beam" {
 }
 
 test "a beam that's too long is given with how long one may be" {
-  var job = street_front(5000, [stretch("drive", 500, 4500)], [8000])
-  job.ties.across = 5000
   (side, limit) = each((0, 5000), (1499, 7998))
-  job.overhang.side = side
+  job = long_beam_front(side)
   obstacle = obstacle_of(job) else panic("the beam doesn't fit")
   expect describe_obstacle(job, obstacle).lines()[1..4] == [
     "  drive: 500 to 4500 across",
@@ -94,8 +92,7 @@ test "a beam that's too long is given with how long one may be" {
 }
 
 test "an opening that's in the way of a beam's ties is given with the rule that needs them" {
-  var job = street_front(10000, [stretch("drive", 3000, 7000)], [5000])
-  job.ties.across = 5000
+  var job = drive_front(across: 5000)
   job.openings = [opening("stairs", 2000, 0, 1000, 5900)]
   obstacle = obstacle_of(job) else panic("the pair at 2500 can't be tied")
   expect describe_obstacle(job, obstacle).lines()[1..6] == [

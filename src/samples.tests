@@ -46,3 +46,18 @@ pub fn street_front(length: Length, keep_clear: [Stretch], beams: [Length] = [])
 pub fn spans_of(ends: [(Position, Position)]) -> List<Span> {
   ends.map(((first, last)) => Span { first, last })
 }
+
+// A drive from 3000 to 7000, under the pair at 5000.
+pub fn drive_front(across: Length = 4000, beams: List<Length> = [5000]) -> Job {
+  var job = street_front(10000, [stretch("drive", 3000, 7000)], beams)
+  job.ties.across = across
+  job
+}
+
+// The pair at 2500 has to hang, and the only beam is 3000 longer than its two bays.
+pub fn long_beam_front(side: Distance) -> Job {
+  var job = street_front(5000, [stretch("drive", 500, 4500)], [8000])
+  job.ties.across = 5000
+  job.overhang.side = side
+  job
+}
