@@ -37,9 +37,8 @@ Comments in src/rules.stet cite these by number.
 ### Ties
 - Spacing is measured where ties meet the wall, and not between the standards that they hold.
 - Lines needn't use the same lifts, so a pattern may be staggered.
-- Between the outermost ties, standards and lifts that the spacing doesn't need are left untied,
-  apart from pairs that carry a beam. The number of ties isn't part of the ranking, and isn't always
-  the least possible.
+- Below a line's top tie, the lifts that the spacing doesn't need are left untied. The number of
+  ties isn't part of the ranking, and isn't always the least possible.
 - Where the pair before the last can reach as far along the wall, the last line may stand away from
   its standards, within reach, if that spares a line.
 - The bays, the lifts and the lines are chosen first. Then lines move to go higher, and only then to
@@ -77,7 +76,6 @@ Comments in src/rules.stet cite these by number.
   job's stretches would leave no layout on a blank wall. Both are listed in the job's order.
 - An explanation only says how long a beam may be if the job lists one that's longer.
 
-### Jobs and layouts of my own
+### Refused jobs
 - A job is refused if it has an unknown field, a stock size listed twice, an opening that passes the
   wall's edge, or a total too large for 64 bits. Openings may overlap.
-- A layout of my own that lacks the headroom isn't valid, but its parts are still counted.
