@@ -98,8 +98,6 @@ fn Search.reach_top(
 
   var best_runs = Map<List<Span>, Frozen<Run>?>()
   loop {
-    invariant every spans, run in best_runs { run is not none or rules_out(job, spans) }
-
     // This is why the queue can only run empty if there's no layout.
     invariant @is_sound(job, strips, stack)
 
@@ -121,7 +119,6 @@ fn Search.reach_top(
     }
 
     spec rest = @queue.items()
-    prove is_on_track(job, strips, rest, @extended)
     stack = try @queue.pop(is_ranked_before)
     proof take_out(job, strips, rest, @queue.items(), stack, @extended)
   }

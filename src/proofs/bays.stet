@@ -169,7 +169,6 @@ proof fn leave_spots(job: Job, anchorable: [Span], layout: Layout, j: Int, befor
   claim before.taken_at(job.ties, anchorable, standard, is_kept_clear(job, standard)) is some(taken)
     and taken <= taken_by(job, layout, j)
 
-  rises(layout.standards)
   if carries_beam(job, layout.standards, j - 1) { hold_bearer(job, anchorable, layout, j - 1) }
   if carries_beam(job, layout.standards, j) { hold_bearer(job, anchorable, layout, j) }
 }
